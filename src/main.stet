@@ -8,13 +8,16 @@ import server/config
 import server/http
 import server/members
 import server/saved_state
+import ./access
 import ./accounts
 import ./models
+import ./schools
 import ./state { database }
 
 fn add_routes(edit router: http.Router<Text>) {
   accounts.add_routes(edit router)
   models.add_routes(edit router)
+  schools.add_routes(edit router)
   router.health("/healthz", () => true)
 }
 
@@ -26,12 +29,13 @@ pub fn main() {
   system.private_file_modes()  // so that this machine's other users can't read what it saves
   host = settings.host("HOST") else "127.0.0.1"
   port = settings.port("PORT") else 8080
-  http_config = http.Config { max_body: 65_536 }
+  http_config = http.Config { max_body: 65_536, staff_role: access.admin_rank }
 
   // Check the settings first, since opening the data may upgrade it, and that can't be undone.
   http_config.validate(host)
   with saved_state.Store = database.open() {
-    members.add_admin_from_env("ADMIN_NAME", "ADMIN_PASSWORD", database)
+    role = access.next_admin_rank(database.members())
+    members.add_admin_from_env("ADMIN_NAME", "ADMIN_PASSWORD", database, role)
     cores.each(config.core_count(port), _ => {
       http.serve(
         host,

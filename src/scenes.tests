@@ -8,11 +8,32 @@ pub fn with_server(scene: fn()) {
   scenarios.run(main.main, settings: ["ADMIN_NAME=ada", "ADMIN_PASSWORD=ada password"], scene)
 }
 
-pub fn log_in(name: Str) -> TestClient {
+pub fn logged_in(name: Str) -> TestClient {
   as_user(name)
     .with_login(anonymous().post("/login", "name={name}&password={name}+password", :form))
 }
 
 pub fn put_model(client: TestClient, model: Str, support_ends: Str) -> Reply {
   client.put("/models/{model}", json.object().put("support_ends", support_ends).finish())
+}
+
+pub fn add_technician(admin: TestClient, name: Str) -> TestClient {
+  expect admin.post("/staff", staff_form(name, "technician", none)).status() == 201
+  logged_in(name)
+}
+
+// Adds a school, and returns its office, whose account has the same name.
+pub fn add_school(admin: TestClient, school: Str) -> TestClient {
+  expect admin.put("/schools/{school}", `{"title":"A school"}`).status() == 201
+  expect admin.post("/staff", staff_form(school, "office", school)).status() == 201
+  logged_in(school)
+}
+
+pub fn staff_form(name: Str, role: Str, school: Text?) -> Text {
+  json.object()
+    .put("name", name)
+    .put("password", "{name} password")
+    .put("role", role)
+    .put("school", school)
+    .finish()
 }

@@ -6,7 +6,15 @@ import server/store
 // `support_ends` is the last day on which the model gets security updates.
 pub data Model { support_ends: Date }
 
-pub type State { pub models: store.Table<Text, Model> = store.Table.new(max_rows: 10_000) }
+pub type Title = Text where 1 <= it.char_count() <= 200
+pub data School { title: Title }
+
+pub type State {
+  pub models: store.Table<Text, Model> = store.Table.new(max_rows: 10_000),
+  pub schools: store.Table<Text, School> = store.Table.new(max_rows: 10_000),
+  pub offices: store.Table<Text, Text> = store.Table(),  // each office account's school
+}
+
 pub State is store.Tables
 
 pub const database = saved_state.Database<State>.new()
@@ -16,9 +24,16 @@ pub State is saved_state.Stored {
 
   fn rules(before: State, after: State, edit tx: Tx) {
     // A new table won't compile until it's listed here.
-    State { models } = after
+    State { models, schools, offices } = after
 
     models_stay = models.all_changes(before.models, (_, _, model) => model is not none)
     tx.guard_rule("a model is never removed", models_stay)
+
+    schools_stay = schools.all_changes(before.schools, (_, _, school) => school is not none)
+    tx.guard_rule("a school is never removed", schools_stay)
+
+    office_has_school =
+      offices.all_new_values(before.offices, school => school, id => schools.has(id))
+    tx.guard_rule("an office belongs to a recorded school", office_has_school)
   }
 }

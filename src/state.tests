@@ -5,6 +5,7 @@
 fn broken_by(make_edit: fn(edit State)) -> Text? {
   var before = State {}
   before.models.put("long", Model { support_ends: Date { year: 2031, month: 6, day: 30 } })
+  before.schools.put("north", School { title: "North" })
   var after = copy before, tx = saved_state.fake_tx("ada", Moment.epoch())
   make_edit(edit after)
   saved_state.run_rules(before, after, edit tx)
@@ -12,3 +13,7 @@ fn broken_by(make_edit: fn(edit State)) -> Text? {
 }
 
 expect broken_by(state => state.models.remove("long")) == "a model is never removed"
+expect broken_by(state => state.schools.remove("north")) == "a school is never removed"
+
+expect broken_by(state => state.offices.put("bo", "west"))
+  == "an office belongs to a recorded school"
