@@ -12,12 +12,14 @@ import ./access
 import ./accounts
 import ./models
 import ./schools
+import ./policy
 import ./state { database }
 
 fn add_routes(edit router: http.Router<Text>) {
   accounts.add_routes(edit router)
   models.add_routes(edit router)
   schools.add_routes(edit router)
+  policy.add_routes(edit router)
   router.health("/healthz", () => true)
 }
 

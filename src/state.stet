@@ -1,7 +1,22 @@
 // The stored data, and the rules that every change to it has to pass.
+import json { Json }
 import time { Date }
 import server/saved_state { Tx }
 import server/store
+import ./calendar { YearEnd }
+
+// The share of a battery's original capacity that's gone, in percent.
+pub type Wear = Int where 0 <= it <= 100
+
+pub type Days = Int where it >= 0
+
+pub data Policy {
+  year_end: YearEnd = YearEnd { month: 6, day: 30 },
+  max_software_age_days: Days = 180,
+  max_battery_wear: Wear = 30,
+}
+
+pub Policy is Json
 
 // `support_ends` is the last day on which the model gets security updates.
 pub data Model { support_ends: Date }
@@ -10,6 +25,7 @@ pub type Title = Text where 1 <= it.char_count() <= 200
 pub data School { title: Title }
 
 pub type State {
+  pub policy: Policy = Policy {},
   pub models: store.Table<Text, Model> = store.Table.new(max_rows: 10_000),
   pub schools: store.Table<Text, School> = store.Table.new(max_rows: 10_000),
   pub offices: store.Table<Text, Text> = store.Table(),  // each office account's school
@@ -24,7 +40,7 @@ pub State is saved_state.Stored {
 
   fn rules(before: State, after: State, edit tx: Tx) {
     // A new table won't compile until it's listed here.
-    State { models, schools, offices } = after
+    State { policy: _, models, schools, offices } = after
 
     models_stay = models.all_changes(before.models, (_, _, model) => model is not none)
     tx.guard_rule("a model is never removed", models_stay)
