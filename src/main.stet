@@ -13,6 +13,8 @@ import ./accounts
 import ./models
 import ./schools
 import ./policy
+import ./laptops
+import ./counts
 import ./state { database }
 
 fn add_routes(edit router: http.Router<Text>) {
@@ -20,6 +22,8 @@ fn add_routes(edit router: http.Router<Text>) {
   models.add_routes(edit router)
   schools.add_routes(edit router)
   policy.add_routes(edit router)
+  laptops.add_routes(edit router)
+  counts.add_routes(edit router)
   router.health("/healthz", () => true)
 }
 

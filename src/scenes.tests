@@ -37,3 +37,7 @@ pub fn staff_form(name: Str, role: Str, school: Text?) -> Text {
     .put("school", school)
     .finish()
 }
+
+pub fn add_laptops(client: TestClient, model: Str, tags: List<Text>) -> Reply {
+  client.post("/laptops", json.object().put("model", model).put("tags", tags).finish())
+}

@@ -21,6 +21,16 @@ pub Policy is Json
 // `support_ends` is the last day on which the model gets security updates.
 pub data Model { support_ends: Date }
 
+pub type Status = issued | spare | in_repair | retired
+
+pub data Laptop { model: Text, battery_wear: Wear, status: Status = :spare }
+
+pub data LaptopIndexes { status: store.Index<Text> }
+
+pub LaptopIndexes is store.Indexes<Text, Laptop> {
+  fn add_keys(edit self, _tag: Text, laptop: Laptop) { @status.add(laptop.status.name) }
+}
+
 pub type Title = Text where 1 <= it.char_count() <= 200
 pub data School { title: Title }
 
@@ -29,18 +39,25 @@ pub type State {
   pub models: store.Table<Text, Model> = store.Table.new(max_rows: 10_000),
   pub schools: store.Table<Text, School> = store.Table.new(max_rows: 10_000),
   pub offices: store.Table<Text, Text> = store.Table(),  // each office account's school
+  pub laptops: store.Table<Text, Laptop, store.InMemory, LaptopIndexes> =
+    store.Table.new(max_rows: 200_000),
 }
 
 pub State is store.Tables
 
 pub const database = saved_state.Database<State>.new()
 
+pub fn State.support_ends(self, laptop: Laptop) -> Date {
+  model = @models.get(laptop.model) else panic("a laptop's model is recorded")
+  model.support_ends
+}
+
 pub State is saved_state.Stored {
   keeps_members = true
 
   fn rules(before: State, after: State, edit tx: Tx) {
     // A new table won't compile until it's listed here.
-    State { policy: _, models, schools, offices } = after
+    State { policy: _, models, schools, offices, laptops } = after
 
     models_stay = models.all_changes(before.models, (_, _, model) => model is not none)
     tx.guard_rule("a model is never removed", models_stay)
@@ -51,5 +68,12 @@ pub State is saved_state.Stored {
     office_has_school =
       offices.all_new_values(before.offices, school => school, id => schools.has(id))
     tx.guard_rule("an office belongs to a recorded school", office_has_school)
+
+    laptops_stay = laptops.all_changes(before.laptops, (_, _, laptop) => laptop is not none)
+    tx.guard_rule("a laptop is never removed", laptops_stay)
+
+    laptop_has_model =
+      laptops.all_new_values(before.laptops, laptop => laptop.model, id => models.has(id))
+    tx.guard_rule("a laptop's model is recorded", laptop_has_model)
   }
 }

@@ -1,0 +1,104 @@
+// The routes for the inventory of laptops.
+import error
+import json { Json }
+import time { Date }
+import server/http { Request, Response }
+import server/verbs { Verbs }
+import ./access { Technician }
+import ./ids { Name, Tag }
+import ./sizes { PageSize, Tags }
+import ./state { database, Laptop, State, Status, Wear }
+
+pub fn add_routes(edit router: http.Router<Text>) {
+  router.read("GET /laptops", list)
+  router.read("GET /laptops/:tag", show)
+  router.write("POST /laptops", add)
+  router.write("PATCH /laptops/:tag", change)
+}
+
+data LaptopView is Json {
+  tag: Text,
+  model: Text,
+  support_ends: Date,
+  battery_wear: Int,
+  status: Status,
+}
+
+fn view(state: State, tag: Str, laptop: Laptop) -> LaptopView {
+  LaptopView {
+    tag,
+    model: laptop.model,
+    support_ends: state.support_ends(laptop),
+    battery_wear: laptop.battery_wear,
+    status: laptop.status,
+  }
+}
+
+data Wanted is http.Query { status: Status?, from: Text = "", limit: PageSize = 100 }
+data LaptopPage is Json { laptops: List<LaptopView>, next: Text? }
+
+fn list(_: Technician, request: Request, wanted: Wanted) -> LaptopPage {
+  database.read(request, state => {
+    var rows = state.laptops.all_by(it => it.status)
+    if wanted.status is some(status) { rows = rows.from(status.name).through(status.name) }
+    page = rows.page(wanted.from, wanted.limit, (tag, laptop) => view(state, tag, laptop))
+    LaptopPage { laptops: page.items, next: page.next }
+  })
+}
+
+fn show(_: Technician, request: Request, tag: Tag) -> LaptopView {
+  database.read(request, state => view(state, tag, error.found(state.laptops.get(tag))))
+}
+
+data Delivery is Json { model: Name, tags: Tags, battery_wear: Wear = 0 }
+data Added is Json { tags: Tags }
+
+fn add(by: Technician, request: Request, delivery: Delivery) -> Response {
+  database.write(request, by.caller, (state, _) => {
+    check_model(state, delivery.model)
+    for at, tag in delivery.tags {
+      if state.laptops.has(tag) {
+        fail error.with_field(error.conflict("that tag is in use", code: "tag_taken"), "tags[{at}]")
+      }
+
+      state.laptops.insert(tag, Laptop {
+        model: delivery.model,
+        battery_wear: delivery.battery_wear,
+      })
+    }
+
+    http.json_of(201, Added { tags: delivery.tags })
+  })
+}
+
+data Changes { model: Name?, battery_wear: Wear?, status: Status? }
+Changes is Json { null_is_none = false }
+
+fn change(by: Technician, request: Request, tag: Tag, changes: Changes) -> Response {
+  database.write(request, by.caller, (state, _) => {
+    var laptop = error.found(state.laptops.get(tag))
+    if changes.battery_wear is some(wear) { laptop.battery_wear = wear }
+    if changes.model is some(model) {
+      check_model(state, model)
+      laptop.model = model
+    }
+
+    if changes.status is some(status) {
+      if (status is :issued) != (laptop.status is :issued) {
+        fail error.conflict(
+          "a laptop is issued by an assignment, until it's returned",
+          code: "needs_assignment_or_return",
+        )
+      }
+
+      laptop.status = status
+    }
+
+    state.laptops.put(tag, laptop)
+    http.json_of(200, view(state, tag, laptop))
+  })
+}
+
+fn check_model(state: State, model: Str) {
+  _ = error.check_field("model", state.models.get(model), "isn't recorded")
+}
