@@ -6,6 +6,7 @@ import server/http { Request, Response }
 import server/verbs { Verbs }
 import ./access { Technician }
 import ./ids { Name, Tag }
+import ./readiness { Defect, Staleness }
 import ./sizes { PageSize, Tags }
 import ./state { database, Laptop, State, Status, Wear }
 
@@ -22,15 +23,26 @@ data LaptopView is Json {
   support_ends: Date,
   battery_wear: Int,
   status: Status,
+  image: Text?,
+  installed: Date?,
+  stale: Staleness?,
+  defect: Defect?,
+  is_ready: Bool,
 }
 
-fn view(state: State, tag: Str, laptop: Laptop) -> LaptopView {
+fn view(state: State, tag: Str, laptop: Laptop, today: Date) -> LaptopView {
+  stale = readiness.staleness(state.policy, state.image_on(laptop), today)
   LaptopView {
     tag,
     model: laptop.model,
     support_ends: state.support_ends(laptop),
     battery_wear: laptop.battery_wear,
     status: laptop.status,
+    image: laptop.software?.image,
+    installed: laptop.software?.date,
+    stale: if laptop.status is :spare { stale } else { none },
+    defect: readiness.defect(state, laptop, today),
+    is_ready: readiness.is_ready(state, laptop, today),
   }
 }
 
@@ -38,16 +50,18 @@ data Wanted is http.Query { status: Status?, from: Text = "", limit: PageSize = 
 data LaptopPage is Json { laptops: List<LaptopView>, next: Text? }
 
 fn list(_: Technician, request: Request, wanted: Wanted) -> LaptopPage {
+  today = time.date(Clock.now())
   database.read(request, state => {
     var rows = state.laptops.all_by(it => it.status)
     if wanted.status is some(status) { rows = rows.from(status.name).through(status.name) }
-    page = rows.page(wanted.from, wanted.limit, (tag, laptop) => view(state, tag, laptop))
+    page = rows.page(wanted.from, wanted.limit, (tag, laptop) => view(state, tag, laptop, today))
     LaptopPage { laptops: page.items, next: page.next }
   })
 }
 
 fn show(_: Technician, request: Request, tag: Tag) -> LaptopView {
-  database.read(request, state => view(state, tag, error.found(state.laptops.get(tag))))
+  today = time.date(Clock.now())
+  database.read(request, state => view(state, tag, error.found(state.laptops.get(tag)), today))
 }
 
 data Delivery is Json { model: Name, tags: Tags, battery_wear: Wear = 0 }
@@ -75,7 +89,7 @@ data Changes { model: Name?, battery_wear: Wear?, status: Status? }
 Changes is Json { null_is_none = false }
 
 fn change(by: Technician, request: Request, tag: Tag, changes: Changes) -> Response {
-  database.write(request, by.caller, (state, _) => {
+  database.write(request, by.caller, (state, tx) => {
     var laptop = error.found(state.laptops.get(tag))
     if changes.battery_wear is some(wear) { laptop.battery_wear = wear }
     if changes.model is some(model) {
@@ -95,7 +109,7 @@ fn change(by: Technician, request: Request, tag: Tag, changes: Changes) -> Respo
     }
 
     state.laptops.put(tag, laptop)
-    http.json_of(200, view(state, tag, laptop))
+    http.json_of(200, view(state, tag, laptop, time.date(tx.now)))
   })
 }
 

@@ -15,6 +15,8 @@ import ./schools
 import ./policy
 import ./laptops
 import ./counts
+import ./images
+import ./reinstalls
 import ./state { database }
 
 fn add_routes(edit router: http.Router<Text>) {
@@ -24,6 +26,8 @@ fn add_routes(edit router: http.Router<Text>) {
   policy.add_routes(edit router)
   laptops.add_routes(edit router)
   counts.add_routes(edit router)
+  images.add_routes(edit router)
+  reinstalls.add_routes(edit router)
   router.health("/healthz", () => true)
 }
 

@@ -41,3 +41,11 @@ pub fn staff_form(name: Str, role: Str, school: Text?) -> Text {
 pub fn add_laptops(client: TestClient, model: Str, tags: List<Text>) -> Reply {
   client.post("/laptops", json.object().put("model", model).put("tags", tags).finish())
 }
+
+pub fn put_image(client: TestClient, image: Str, released: Str) -> Reply {
+  client.put("/images/{image}", json.object().put("released", released).finish())
+}
+
+pub fn install(client: TestClient, image: Str, tags: List<Text>) -> Reply {
+  client.post("/images/{image}/installations", json.object().put("tags", tags).finish())
+}

@@ -21,9 +21,18 @@ pub Policy is Json
 // `support_ends` is the last day on which the model gets security updates.
 pub data Model { support_ends: Date }
 
+// A release of the software that technicians install.
+pub data Image { released: Date, is_withdrawn: Bool = false }
+pub data Installation { image: Text, date: Date }
+
 pub type Status = issued | spare | in_repair | retired
 
-pub data Laptop { model: Text, battery_wear: Wear, status: Status = :spare }
+pub data Laptop {
+  model: Text,
+  battery_wear: Wear,
+  software: Installation? = none,
+  status: Status = :spare,
+}
 
 pub data LaptopIndexes { status: store.Index<Text> }
 
@@ -41,6 +50,7 @@ pub type State {
   pub offices: store.Table<Text, Text> = store.Table(),  // each office account's school
   pub laptops: store.Table<Text, Laptop, store.InMemory, LaptopIndexes> =
     store.Table.new(max_rows: 200_000),
+  pub images: store.Table<Text, Image> = store.Table.new(max_rows: 10_000),
 }
 
 pub State is store.Tables
@@ -52,12 +62,17 @@ pub fn State.support_ends(self, laptop: Laptop) -> Date {
   model.support_ends
 }
 
+pub fn State.image_on(self, laptop: Laptop) -> Image? {
+  installation = try laptop.software
+  some(@images.get(installation.image) else panic("an installed image is recorded"))
+}
+
 pub State is saved_state.Stored {
   keeps_members = true
 
   fn rules(before: State, after: State, edit tx: Tx) {
     // A new table won't compile until it's listed here.
-    State { policy: _, models, schools, offices, laptops } = after
+    State { policy: _, models, schools, offices, laptops, images } = after
 
     models_stay = models.all_changes(before.models, (_, _, model) => model is not none)
     tx.guard_rule("a model is never removed", models_stay)
@@ -75,5 +90,20 @@ pub State is saved_state.Stored {
     laptop_has_model =
       laptops.all_new_values(before.laptops, laptop => laptop.model, id => models.has(id))
     tx.guard_rule("a laptop's model is recorded", laptop_has_model)
+
+    images_stay = images.all_changes(before.images, (_, old_image, new_image) => {
+      new_image is some(image) and (image.is_withdrawn or old_image?.is_withdrawn != true)
+    })
+
+    tx.guard_rule("an image is never removed, and a withdrawal is final", images_stay)
+
+    laptop_has_image = laptops.all_new_values(
+      before.laptops,
+      laptop => laptop.software,
+      software => {
+        if software is some(installation) { images.has(installation.image) } else { true }
+      },
+    )
+    tx.guard_rule("an installed image is recorded", laptop_has_image)
   }
 }

@@ -1,12 +1,14 @@
 // These tests break each rule in `State.rules` on purpose. The routes never do, so nothing else
 // would notice if a rule were weakened or removed.
+import ./samples { date }
 
 // Returns the name of the rule that this edit breaks.
 fn broken_by(make_edit: fn(edit State)) -> Text? {
   var before = State {}
-  before.models.put("long", Model { support_ends: Date { year: 2031, month: 6, day: 30 } })
+  before.models.put("long", Model { support_ends: date("2031-06-30") })
   before.schools.put("north", School { title: "North" })
   before.laptops.put("A", Laptop { model: "long", battery_wear: 0 })
+  before.images.put("bad", Image { released: date("2027-01-01"), is_withdrawn: true })
   var after = copy before, tx = saved_state.fake_tx("ada", Moment.epoch())
   make_edit(edit after)
   saved_state.run_rules(before, after, edit tx)
@@ -23,3 +25,15 @@ expect broken_by(state => state.laptops.remove("A")) == "a laptop is never remov
 
 expect broken_by(state => state.laptops.put("B", Laptop { model: "unknown", battery_wear: 0 }))
   == "a laptop's model is recorded"
+
+test "an image is never removed, and a withdrawal is final" {
+  rule = "an image is never removed, and a withdrawal is final"
+  expect broken_by(state => state.images.remove("bad")) == rule
+  expect broken_by(state => state.images.put("bad", Image { released: date("2027-01-01") })) == rule
+}
+
+test "an installed image is recorded" {
+  software = Installation { image: "unknown", date: date("2027-01-01") }
+  laptop = Laptop { model: "long", battery_wear: 0, software }
+  expect broken_by(state => state.laptops.put("A", laptop)) == "an installed image is recorded"
+}

@@ -1,0 +1,50 @@
+// Whether a laptop is fit to hand to a student. This is worked out from the date whenever it's
+// needed, so there's no stored mark that could fall behind.
+import time { Date }
+import ./state { Image, Laptop, Policy, State }
+
+pub type Staleness = no_software | withdrawn | aged
+
+// Returns why a laptop with this image needs reinstalling on `day`, or none if it's fresh.
+pub fn staleness(policy: Policy, installed: Image?, day: Date) -> Staleness? {
+  image = installed else return :no_software
+  if image.is_withdrawn { return :withdrawn }
+  if time.days_between(image.released, day) > policy.max_software_age_days { :aged } else { none }
+}
+
+// Returns the last day before the image is too old, or none if that's after the year 9999.
+pub fn fresh_through(policy: Policy, image: Image) -> Date? {
+  image.released.plus_days(policy.max_software_age_days)
+}
+
+// What keeps a laptop from being handed out, and wouldn't be cured by reinstalling.
+pub type Defect = support_too_short | battery_worn
+
+pub fn defect(state: State, laptop: Laptop, today: Date) -> Defect? {
+  year_end = state.policy.year_end
+  if year_end.last_full_year(state.support_ends(laptop)) < year_end.year_of(today) {
+    return :support_too_short
+  }
+
+  if laptop.battery_wear > state.policy.max_battery_wear { :battery_worn } else { none }
+}
+
+pub fn is_ready(state: State, laptop: Laptop, today: Date) -> Bool {
+  claim result == meets_standard(state, laptop, today)
+
+  laptop.status is :spare
+    and defect(state, laptop, today) is none
+    and staleness(state.policy, state.image_on(laptop), today) is none
+}
+
+// What "ready" means in the claims. It reads the rows itself, so keep it apart from the code.
+pub spec fn meets_standard(state: State, laptop: Laptop, today: Date) -> Bool {
+  laptop.status is :spare
+    and laptop.battery_wear <= state.policy.max_battery_wear
+    and state.models.row(laptop.model) is some(model)
+    and state.policy.year_end.ends_by(state.policy.year_end.year_of(today), model.support_ends)
+    and laptop.software is some(installation)
+    and state.images.row(installation.image) is some(image)
+    and not image.is_withdrawn
+    and time.days_between(image.released, today) <= state.policy.max_software_age_days
+}

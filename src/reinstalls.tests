@@ -1,0 +1,61 @@
+import server/scenarios { TestClient, wait }
+import ./scenes { add_laptops, install, logged_in, put_image, put_model, with_server }
+
+// Shelves A and B, with software that's 180 days old today.
+fn with_two_spares(scene: fn(TestClient)) {
+  with_server(() => {
+    ada = logged_in("ada")
+    _ = put_model(ada, "c734", "2030-06-30")
+    _ = add_laptops(ada, "c734", ["A", "B"])
+    expect put_image(ada, "fall", "2026-09-02").status() == 201
+    expect install(ada, "fall", ["A", "B"]).status() == 200
+    scene(ada)
+  })
+}
+
+test "a spare goes stale as its software ages, until it gets a newer image" with scenarios {
+  with_two_spares(ada => {
+    expect ada.get("/laptops/A").json_at("is_ready") == "true"
+    expect ada.get("/reinstalls").int_at("spares.size") == 0
+    expect ada.get("/reinstalls?by=2027-03-02").int_at("spares.size") == 2
+
+    wait(24h)
+    expect ada.get("/laptops/A").json_at("is_ready") == "false"
+    expect install(ada, "fall", ["A"]).text_at("stale") == "aged"
+    _ = put_image(ada, "spring", "2027-03-02")
+    _ = install(ada, "spring", ["B"])
+    expect ada.get("/reinstalls").json_at("spares")
+      == `[{"tag":"A","model":"c734","stale":"aged","image":"fall","fresh_through":"2027-03-01"}]`
+  })
+}
+
+test "a withdrawal makes spares stale at once, and saving the image again doesn't undo it"
+    with scenarios {
+  with_two_spares(ada => {
+    _ = ada.patch("/laptops/B", `{"status":"in_repair"}`)
+    expect ada.post("/images/fall/withdrawal", "").status() == 204
+    expect put_image(ada, "fall", "2027-03-01").status() == 200
+    expect ada.get("/images").text_at("images.0.stale") == "withdrawn"
+    expect ada.get("/reinstalls").json_at("spares")
+      == `[{"tag":"A","model":"c734","stale":"withdrawn","image":"fall"}]`
+  })
+}
+
+test "a spare with no software is due, and says if reinstalling won't be enough" with scenarios {
+  with_two_spares(ada => {
+    _ = put_model(ada, "old", "2027-06-29")
+    _ = add_laptops(ada, "old", ["C"])
+    expect ada.get("/reinstalls").json_at("spares")
+      == `[{"tag":"C","model":"old","stale":"no_software","defect":"support_too_short"}]`
+  })
+}
+
+test "a future release or an unknown laptop is refused" with scenarios {
+  with_two_spares(ada => {
+    expect put_image(ada, "spring", "2027-03-03").status() == 400
+    expect install(ada, "spring", ["A"]).status() == 404
+    expect put_image(ada, "spring", "2027-03-02").status() == 201
+    expect install(ada, "spring", ["A", "Z"]).text_at("field") == "tags[1]"
+    expect ada.get("/laptops/A").text_at("image") == "fall"
+  })
+}
