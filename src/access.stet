@@ -1,8 +1,10 @@
 // Who may do what. An office keeps one school's roll, technicians look after the whole district's
 // laptops, and an admin may do both, and also manages the accounts.
+import error
 import server/http
 import server/members { Members }
 import server/verbs
+import ./state { State }
 
 pub const office_rank = 0
 pub const technician_rank = 1
@@ -22,3 +24,19 @@ pub fn next_admin_rank(everyone: Members) -> Int {
 
 pub type Technician = verbs.HasRole<Text, technician_rank>
 pub type Admin = http.Staff<Text>
+
+pub type Action = see_roll | change_roll
+
+table may(role: Role, is_own_school: Bool, action: Action) -> Bool {
+  :admin      | _    | _         => true
+  :technician | _    | :see_roll => true
+  :office     | true | _         => true
+  _           | _    | _         => false
+}
+
+// Fails unless the caller may do this at the school, and the school is recorded.
+pub fn permit(state: State, caller: http.SignedIn<Text>, school: Str, action: Action) {
+  is_own_school = state.offices.get(caller.id) is some(own) and own == school
+  if not may(role_of(caller.role), is_own_school, action) { fail error.forbidden() }
+  if not state.schools.has(school) { fail error.not_found() }
+}

@@ -8,6 +8,9 @@ pub type Name = Text
 // A laptop's asset tag or serial number.
 pub type Tag = Text where is_code(it), "must be 1 to 32 of A-Z, 0-9 and '-'"
 
+// Identifies a student across the whole district. It's text, so that leading zeros are kept.
+pub type StudentNumber = Text where is_code(it), "must be 1 to 32 of A-Z, 0-9 and '-'"
+
 fn is_name(text: Str) -> Bool {
   1 <= text.size <= 64
     and not text.starts_with(".")

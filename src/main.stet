@@ -17,6 +17,7 @@ import ./laptops
 import ./counts
 import ./images
 import ./reinstalls
+import ./students
 import ./state { database }
 
 fn add_routes(edit router: http.Router<Text>) {
@@ -28,6 +29,7 @@ fn add_routes(edit router: http.Router<Text>) {
   counts.add_routes(edit router)
   images.add_routes(edit router)
   reinstalls.add_routes(edit router)
+  students.add_routes(edit router)
   router.health("/healthz", () => true)
 }
 

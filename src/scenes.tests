@@ -49,3 +49,16 @@ pub fn put_image(client: TestClient, image: Str, released: Str) -> Reply {
 pub fn install(client: TestClient, image: Str, tags: List<Text>) -> Reply {
   client.post("/images/{image}/installations", json.object().put("tags", tags).finish())
 }
+
+data RollEntry is json.Json { number: Text, graduation_year: Int, has_left: Bool = false }
+
+pub fn enroll(client: TestClient, school: Str, students: [(Str, Int)]) -> Reply {
+  entries = students.map(((number, graduation_year)) => RollEntry { number, graduation_year })
+  client.post("/schools/{school}/students", json.object().put("students", entries).finish())
+}
+
+pub fn mark_left(client: TestClient, school: Str, number: Str) {
+  entries: List<RollEntry> = [RollEntry { number, graduation_year: 2030, has_left: true }]
+  form = json.object().put("students", entries).finish()
+  expect client.post("/schools/{school}/students", form).status() == 204
+}

@@ -3,7 +3,8 @@ import json { Json }
 import time { Date }
 import server/saved_state { Tx }
 import server/store
-import ./calendar { YearEnd }
+import ./access
+import ./calendar { Year, YearEnd }
 
 // The share of a battery's original capacity that's gone, in percent.
 pub type Wear = Int where 0 <= it <= 100
@@ -43,6 +44,19 @@ pub LaptopIndexes is store.Indexes<Text, Laptop> {
 pub type Title = Text where 1 <= it.char_count() <= 200
 pub data School { title: Title }
 
+// `has_left` is for a student who goes before graduating.
+pub data Student { school: Text, graduation_year: Year, has_left: Bool = false }
+
+pub fn Student.attends(self, school_year: Int) -> Bool {
+  not @has_left and school_year <= @graduation_year
+}
+
+pub data StudentIndexes { school: store.Index<Text> }
+
+pub StudentIndexes is store.Indexes<Text, Student> {
+  fn add_keys(edit self, _number: Text, student: Student) { @school.add(student.school) }
+}
+
 pub type State {
   pub policy: Policy = Policy {},
   pub models: store.Table<Text, Model> = store.Table.new(max_rows: 10_000),
@@ -51,6 +65,8 @@ pub type State {
   pub laptops: store.Table<Text, Laptop, store.InMemory, LaptopIndexes> =
     store.Table.new(max_rows: 200_000),
   pub images: store.Table<Text, Image> = store.Table.new(max_rows: 10_000),
+  pub students: store.Table<Text, Student, store.InMemory, StudentIndexes> =
+    store.Table.new(max_rows: 200_000),
 }
 
 pub State is store.Tables
@@ -72,7 +88,9 @@ pub State is saved_state.Stored {
 
   fn rules(before: State, after: State, edit tx: Tx) {
     // A new table won't compile until it's listed here.
-    State { policy: _, models, schools, offices, laptops, images } = after
+    State { policy: _, models, schools, offices, laptops, images, students } = after
+    today = time.date(tx.now)
+    this_year = before.policy.year_end.year_of(today)
 
     models_stay = models.all_changes(before.models, (_, _, model) => model is not none)
     tx.guard_rule("a model is never removed", models_stay)
@@ -105,5 +123,21 @@ pub State is saved_state.Stored {
       },
     )
     tx.guard_rule("an installed image is recorded", laptop_has_image)
+
+    student_has_school =
+      students.all_new_values(before.students, student => student.school, id => schools.has(id))
+    tx.guard_rule("a student belongs to a recorded school", student_has_school)
+
+    only_own_students = students.all_changes(before.students, (_, old_student, new_student) => {
+      own = before.offices.get(tx.user_id) else return tx.role >= access.admin_rank
+      match (old_student, new_student) {
+        (some(earlier), some(later)) =>
+          later.school == own and (earlier.school == own or not earlier.attends(this_year))
+        (some(student), none) | (none, some(student)) => student.school == own
+        (none, none) => true
+      }
+    })
+
+    tx.guard_rule("an office changes only its own students", only_own_students)
   }
 }

@@ -3,13 +3,19 @@
 import ./samples { date }
 
 // Returns the name of the rule that this edit breaks.
-fn broken_by(make_edit: fn(edit State)) -> Text? {
+fn broken_by(make_edit: fn(edit State)) -> Text? { broken_as("ada", access.admin_rank, make_edit) }
+
+fn broken_as(user_id: Str, rank: Int, make_edit: fn(edit State)) -> Text? {
   var before = State {}
   before.models.put("long", Model { support_ends: date("2031-06-30") })
   before.schools.put("north", School { title: "North" })
   before.laptops.put("A", Laptop { model: "long", battery_wear: 0 })
   before.images.put("bad", Image { released: date("2027-01-01"), is_withdrawn: true })
-  var after = copy before, tx = saved_state.fake_tx("ada", Moment.epoch())
+  before.schools.put("south", School { title: "South" })
+  before.offices.put("olga", "south")
+  before.students.put("1", Student { school: "north", graduation_year: 2028 })
+  var after = copy before
+  var tx = saved_state.fake_tx(user_id, date("2027-03-01").start_of_day(), rank)
   make_edit(edit after)
   saved_state.run_rules(before, after, edit tx)
   tx.broken_rule.map(rule => "{rule.text()}")
@@ -36,4 +42,20 @@ test "an installed image is recorded" {
   software = Installation { image: "unknown", date: date("2027-01-01") }
   laptop = Laptop { model: "long", battery_wear: 0, software }
   expect broken_by(state => state.laptops.put("A", laptop)) == "an installed image is recorded"
+}
+
+expect broken_by(state => state.students.put("9", Student {
+  school: "west",
+  graduation_year: 2028,
+})) == "a student belongs to a recorded school"
+
+test "an office changes only its own students" {
+  rule = "an office changes only its own students"
+  (user_id, rank) = each(("olga", access.office_rank), ("tess", access.technician_rank))
+  at_north = Student { school: "north", graduation_year: 2030 }
+  at_south = Student { school: "south", graduation_year: 2030 }
+  expect broken_as(user_id, rank, state => state.students.remove("1")) == rule
+  expect broken_as(user_id, rank, state => state.students.put("1", at_north)) == rule
+  expect broken_as(user_id, rank, state => state.students.put("1", at_south)) == rule
+  expect broken_as(user_id, rank, state => state.students.put("9", at_north)) == rule
 }

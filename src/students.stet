@@ -1,0 +1,83 @@
+// The routes for each school's roll. The service knows a student only by their number.
+import error
+import json { Json }
+import time
+import server/http { Request, Response, SignedIn }
+import server/verbs { Verbs }
+import ./access
+import ./calendar { Year }
+import ./ids { Name, StudentNumber }
+import ./sizes { PageSize }
+import ./state { database, Student }
+
+pub fn add_routes(edit router: http.Router<Text>) {
+  router.read("GET /schools/:school/students", list)
+  router.write("DELETE /schools/:school/students/:number", remove)
+  router.with(http.Options { max_body: 256 * sizes.max_batch }, group => {
+    group.write("POST /schools/:school/students", save)
+  })
+}
+
+data Wanted is http.Query { from: Text = "", limit: PageSize = 100 }
+data StudentView { number: Text, graduation_year: Int, has_left: Bool }
+data StudentPage is Json { students: List<StudentView>, next: Text? }
+
+fn list(caller: SignedIn<Text>, request: Request, school: Name, wanted: Wanted) -> StudentPage {
+  database.read(request, state => {
+    access.permit(state, caller, school, :see_roll)
+    roll = state.students.all_with_key(it => it.school, school)
+    page = roll.page(wanted.from, wanted.limit, (number, student) => StudentView {
+      number,
+      graduation_year: student.graduation_year,
+      has_left: student.has_left,
+    })
+
+    StudentPage { students: page.items, next: page.next }
+  })
+}
+
+data Entry { number: StudentNumber, graduation_year: Year, has_left: Bool = false }
+type Entries = List<Entry> where 1 <= it.size <= sizes.max_batch
+data RollForm is Json { students: Entries }
+
+// Adds or corrects the students who are listed, and leaves the rest of the roll alone.
+fn save(caller: SignedIn<Text>, request: Request, school: Name, form: RollForm) -> Response {
+  database.write(request, caller, (state, tx) => {
+    access.permit(state, caller, school, :change_roll)
+    this_year = state.policy.year_end.year_of(time.date(tx.now))
+    var seen = Set<Text>()
+    for at, entry in form.students {
+      Entry { number, graduation_year, has_left } = entry
+      if seen.has(number) {
+        fail error.with_field(error.bad_request("that student is listed twice"), "students[{at}]")
+      }
+
+      if state.students.get(number) is some(known)
+          and known.school != school
+          and known.attends(this_year) {
+        refusal = error.conflict("that student attends another school", code: "enrolled_elsewhere")
+        fail error.with_field(refusal, "students[{at}]")
+      }
+
+      seen.add(number)
+      state.students.put(number, Student { school, graduation_year, has_left })
+    }
+
+    http.empty(204)
+  })
+}
+
+fn remove(
+  caller: SignedIn<Text>,
+  request: Request,
+  school: Name,
+  number: StudentNumber,
+) -> Response {
+  database.write(request, caller, (state, _) => {
+    access.permit(state, caller, school, :change_roll)
+    student = error.found(state.students.get(number))
+    if student.school != school { fail error.not_found() }
+    state.students.remove(number)
+    http.empty(204)
+  })
+}
