@@ -28,17 +28,25 @@ pub data Installation { image: Text, date: Date }
 
 pub type Status = issued | spare | in_repair | retired
 
+// A loan's last year isn't stored, so that it follows any correction to a support date, a
+// graduation year or the calendar.
+pub data Loan { student: Text, first_year: Year }
+
 pub data Laptop {
   model: Text,
   battery_wear: Wear,
   software: Installation? = none,
   status: Status = :spare,
-}
+  loan: Loan? = none,
+} where (status is :issued) == (loan is not none)
 
-pub data LaptopIndexes { status: store.Index<Text> }
+pub data LaptopIndexes { status: store.Index<Text>, holder: store.Index<Text> }
 
 pub LaptopIndexes is store.Indexes<Text, Laptop> {
-  fn add_keys(edit self, _tag: Text, laptop: Laptop) { @status.add(laptop.status.name) }
+  fn add_keys(edit self, _tag: Text, laptop: Laptop) {
+    @status.add(laptop.status.name)
+    if laptop.loan is some(loan) { @holder.add_unique(loan.student) }
+  }
 }
 
 pub type Title = Text where 1 <= it.char_count() <= 200
@@ -81,6 +89,11 @@ pub fn State.support_ends(self, laptop: Laptop) -> Date {
 pub fn State.image_on(self, laptop: Laptop) -> Image? {
   installation = try laptop.software
   some(@images.get(installation.image) else panic("an installed image is recorded"))
+}
+
+// Returns the laptop that a student holds, with its tag.
+pub fn State.laptop_of(self, number: Str) -> (Text, Laptop)? {
+  @laptops.find(it => it.holder, number)
 }
 
 pub State is saved_state.Stored {
