@@ -23,6 +23,7 @@ data LaptopView is Json {
   support_ends: Date,
   battery_wear: Int,
   status: Status,
+  student: Text?,
   image: Text?,
   installed: Date?,
   stale: Staleness?,
@@ -38,6 +39,7 @@ fn view(state: State, tag: Str, laptop: Laptop, today: Date) -> LaptopView {
     support_ends: state.support_ends(laptop),
     battery_wear: laptop.battery_wear,
     status: laptop.status,
+    student: laptop.loan?.student,
     image: laptop.software?.image,
     installed: laptop.software?.date,
     stale: if laptop.status is :spare { stale } else { none },

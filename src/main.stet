@@ -18,6 +18,7 @@ import ./counts
 import ./images
 import ./reinstalls
 import ./students
+import ./assignments
 import ./state { database }
 
 fn add_routes(edit router: http.Router<Text>) {
@@ -30,6 +31,7 @@ fn add_routes(edit router: http.Router<Text>) {
   images.add_routes(edit router)
   reinstalls.add_routes(edit router)
   students.add_routes(edit router)
+  assignments.add_routes(edit router)
   router.health("/healthz", () => true)
 }
 

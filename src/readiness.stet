@@ -21,8 +21,7 @@ pub fn fresh_through(policy: Policy, image: Image) -> Date? {
 pub type Defect = support_too_short | battery_worn
 
 pub fn defect(state: State, laptop: Laptop, today: Date) -> Defect? {
-  year_end = state.policy.year_end
-  if year_end.last_full_year(state.support_ends(laptop)) < year_end.year_of(today) {
+  if state.last_full_year(laptop) < state.policy.year_end.year_of(today) {
     return :support_too_short
   }
 

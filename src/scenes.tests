@@ -62,3 +62,30 @@ pub fn mark_left(client: TestClient, school: Str, number: Str) {
   form = json.object().put("students", entries).finish()
   expect client.post("/schools/{school}/students", form).status() == 204
 }
+
+// Adds a ready spare, of a model that's named for the end of its support.
+pub fn shelve(client: TestClient, tag: Str, support_ends: Str) {
+  _ = put_model(client, support_ends, support_ends)
+  _ = put_image(client, "fresh", "2027-03-01")
+  expect add_laptops(client, support_ends, [tag]).status() == 201
+  expect install(client, "fresh", [tag]).status() == 200
+}
+
+// Runs a scene as the admin of a district that has the school "north", and these spares.
+pub fn with_district(spares: [(Str, Str)], scene: fn(TestClient)) {
+  with_server(() => {
+    ada = logged_in("ada")
+    expect ada.put("/schools/north", `{"title":"North"}`).status() == 201
+    for (tag, support_ends) in spares { shelve(ada, tag, support_ends) }
+    scene(ada)
+  })
+}
+
+pub fn assign(client: TestClient, number: Str) -> Reply {
+  client.post("/students/{number}/assignment", "")
+}
+
+pub fn hand_in(client: TestClient, tag: Str, student: Str, status: Str) -> Reply {
+  form = json.object().put("student", student).put("status", status).finish()
+  client.post("/laptops/{tag}/return", form)
+}

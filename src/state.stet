@@ -5,6 +5,7 @@ import server/saved_state { Tx }
 import server/store
 import ./access
 import ./calendar { Year, YearEnd }
+import ./readiness
 
 // The share of a battery's original capacity that's gone, in percent.
 pub type Wear = Int where 0 <= it <= 100
@@ -86,6 +87,11 @@ pub fn State.support_ends(self, laptop: Laptop) -> Date {
   model.support_ends
 }
 
+// Returns the last school year that the laptop's support covers in full.
+pub fn State.last_full_year(self, laptop: Laptop) -> Int {
+  @policy.year_end.last_full_year(@support_ends(laptop))
+}
+
 pub fn State.image_on(self, laptop: Laptop) -> Image? {
   installation = try laptop.software
   some(@images.get(installation.image) else panic("an installed image is recorded"))
@@ -152,5 +158,34 @@ pub State is saved_state.Stored {
     })
 
     tx.guard_rule("an office changes only its own students", only_own_students)
+
+    loan_is_supported = laptops.all_changes(before.laptops, (_, old_laptop, new_laptop) => {
+      laptop = new_laptop else return true
+      loan = laptop.loan else return true
+      old_laptop?.loan == loan or this_year <= loan.first_year <= after.last_full_year(laptop)
+    })
+
+    tx.guard_rule("a laptop is issued only for a school year that it lasts", loan_is_supported)
+
+    was_ready = laptops.all_changes(before.laptops, (_, old_laptop, new_laptop) => {
+      loan = new_laptop?.loan else return true
+      old_laptop is some(laptop)
+        and (laptop.loan == loan or readiness.is_ready(before, laptop, today))
+    })
+
+    tx.guard_rule("only a ready spare is issued", was_ready)
+
+    holder_is_recorded = laptops.all_new_values(
+      before.laptops,
+      laptop => laptop.loan?.student,
+      holder => {
+        if holder is some(number) { students.has(number) } else { true }
+      },
+    )
+    holders_stay = students.all_changes(before.students, (number, _, student) => {
+      student is not none or laptops.count_by(it => it.holder, number) == 0
+    })
+
+    tx.guard_rule("a laptop's holder is on a roll", holder_is_recorded and holders_stay)
   }
 }

@@ -1,21 +1,22 @@
 // These tests break each rule in `State.rules` on purpose. The routes never do, so nothing else
 // would notice if a rule were weakened or removed.
-import ./samples { date }
+import ./samples { date, district, today }
 
 // Returns the name of the rule that this edit breaks.
 fn broken_by(make_edit: fn(edit State)) -> Text? { broken_as("ada", access.admin_rank, make_edit) }
 
 fn broken_as(user_id: Str, rank: Int, make_edit: fn(edit State)) -> Text? {
-  var before = State {}
+  var before = district([("READY", "2029-01-31"), ("HELD", "2029-01-31")])
   before.models.put("long", Model { support_ends: date("2031-06-30") })
-  before.schools.put("north", School { title: "North" })
   before.laptops.put("A", Laptop { model: "long", battery_wear: 0 })
   before.images.put("bad", Image { released: date("2027-01-01"), is_withdrawn: true })
   before.schools.put("south", School { title: "South" })
   before.offices.put("olga", "south")
   before.students.put("1", Student { school: "north", graduation_year: 2028 })
+  before.students.put("2", Student { school: "north", graduation_year: 2028 })
+  lend(edit before, "HELD", "2", 2027)
   var after = copy before
-  var tx = saved_state.fake_tx(user_id, date("2027-03-01").start_of_day(), rank)
+  var tx = saved_state.fake_tx(user_id, today.start_of_day(), rank)
   make_edit(edit after)
   saved_state.run_rules(before, after, edit tx)
   tx.broken_rule.map(rule => "{rule.text()}")
@@ -58,4 +59,27 @@ test "an office changes only its own students" {
   expect broken_as(user_id, rank, state => state.students.put("1", at_north)) == rule
   expect broken_as(user_id, rank, state => state.students.put("1", at_south)) == rule
   expect broken_as(user_id, rank, state => state.students.put("9", at_north)) == rule
+}
+
+fn lend(edit state: State, tag: Str, student: Str, first_year: Year) {
+  laptop = state.laptops.get(tag) else panic("the test's laptop is recorded")
+  state.laptops.put(tag, Laptop { ..laptop, status: :issued, loan: Loan { student, first_year } })
+}
+
+test "a laptop is issued only for a school year that it lasts" {
+  rule = "a laptop is issued only for a school year that it lasts"
+  expect broken_by(state => lend(edit state, "READY", "1", 2028)) is none
+  expect broken_by(state => lend(edit state, "READY", "1", 2029)) == rule
+  expect broken_by(state => lend(edit state, "READY", "1", 2026)) == rule
+}
+
+test "only a ready spare is issued" {
+  tag = each("A", "HELD")
+  expect broken_by(state => lend(edit state, tag, "1", 2027)) == "only a ready spare is issued"
+}
+
+test "a laptop's holder is on a roll" {
+  rule = "a laptop's holder is on a roll"
+  expect broken_by(state => lend(edit state, "READY", "9", 2027)) == rule
+  expect broken_by(state => state.students.remove("2")) == rule
 }

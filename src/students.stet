@@ -19,7 +19,7 @@ pub fn add_routes(edit router: http.Router<Text>) {
 }
 
 data Wanted is http.Query { from: Text = "", limit: PageSize = 100 }
-data StudentView { number: Text, graduation_year: Int, has_left: Bool }
+data StudentView { number: Text, graduation_year: Int, has_left: Bool, laptop: Text? }
 data StudentPage is Json { students: List<StudentView>, next: Text? }
 
 fn list(caller: SignedIn<Text>, request: Request, school: Name, wanted: Wanted) -> StudentPage {
@@ -30,6 +30,7 @@ fn list(caller: SignedIn<Text>, request: Request, school: Name, wanted: Wanted) 
       number,
       graduation_year: student.graduation_year,
       has_left: student.has_left,
+      laptop: state.laptop_of(number).map(((tag, _)) => tag),
     })
 
     StudentPage { students: page.items, next: page.next }
@@ -77,6 +78,10 @@ fn remove(
     access.permit(state, caller, school, :change_roll)
     student = error.found(state.students.get(number))
     if student.school != school { fail error.not_found() }
+    if state.laptop_of(number) is not none {
+      fail error.conflict("the student still has a laptop", code: "has_laptop")
+    }
+
     state.students.remove(number)
     http.empty(204)
   })

@@ -1,0 +1,65 @@
+import tasks
+import server/scenarios { move_clock }
+import ./scenes { assign, enroll, logged_in, mark_left, hand_in, with_district }
+
+test "a laptop is issued, stays its student's, and is returned" with scenarios {
+  with_district([("A", "2033-06-30"), ("B", "2030-01-31")], ada => {
+    _ = enroll(ada, "north", [("1", 2029), ("2", 2031)])
+    expect assign(ada, "1").body
+      == `{"student":"1","tag":"B","first_year":2027,"last_year":2029,"lasts_until_graduation":true}`
+    expect ada.get("/laptops/B").text_at("student") == "1"
+    expect ada.get("/schools/north/students").text_at("students.0.laptop") == "B"
+
+    expect assign(ada, "1").text_at("error") == "has_laptop"
+    expect ada.patch("/laptops/B", `{"status":"spare"}`).status() == 409
+    expect ada.delete("/schools/north/students/1").text_at("error") == "has_laptop"
+    expect hand_in(ada, "B", "2", "spare").text_at("error") == "not_holder"
+    expect hand_in(ada, "B", "1", "issued").status() == 400
+
+    expect hand_in(ada, "B", "1", "in_repair").status() == 204
+    expect assign(ada, "1").text_at("tag") == "A"
+    expect ada.get("/counts").body == `{"issued":1,"spare":0,"in_repair":1,"retired":0,"total":2}`
+  })
+}
+
+test "a loan ends with the last school year that's supported in full" with scenarios {
+  with_district([("A", "2030-01-31")], ada => {
+    _ = enroll(ada, "north", [("1", 2031)])
+    expect assign(ada, "1").body
+      == `{"student":"1","tag":"A","first_year":2027,"last_year":2029,"lasts_until_graduation":false}`
+  })
+}
+
+test "nothing is issued to a student who has gone, or for a year that's over" with scenarios {
+  with_district([("A", "2033-06-30")], ada => {
+    _ = enroll(ada, "north", [("1", 2026), ("2", 2030), ("3", 2030)])
+    mark_left(ada, "north", "2")
+    for number in ["1", "2"] {
+      expect assign(ada, number).text_at("error") == "not_attending"
+    }
+
+    expect assign(ada, "9").status() == 404
+    expect ada.post("/students/3/assignment?school_year=2026", "").status() == 400
+    expect ada.post("/students/3/assignment?school_year=2029", "").status() == 400
+    expect ada.post("/students/3/assignment?school_year=2028", "").int_at("first_year") == 2028
+  })
+}
+
+test "in July, a laptop that expires in the winter is no longer issued" with scenarios {
+  with_district([("A", "2028-01-31")], ada => {
+    _ = enroll(ada, "north", [("1", 2028)])
+    move_clock(24h * 122)
+    expect assign(logged_in("ada"), "1").text_at("error") == "none_ready"
+  })
+}
+
+test "requests at the same time never share a laptop or give a student two" with scenarios {
+  with_district([("A", "2033-06-30"), ("B", "2033-06-30")], ada => {
+    _ = enroll(ada, "north", [("0", 2030), ("1", 2030), ("2", 2030)])
+    replies = simulate(only: [], () => tasks.map_index(6, i => assign(ada, "{i / 2}")))
+    issued = replies.filter(reply => reply.status() == 201)
+    expect issued.size == 2 and replies.count(reply => reply.status() == 409) == 4
+    expect issued[0].text_at("tag") != issued[1].text_at("tag")
+    expect issued[0].text_at("student") != issued[1].text_at("student")
+  })
+}
