@@ -6,12 +6,14 @@ import server/http { Request, Response }
 import server/verbs { Verbs }
 import ./access { Technician }
 import ./calendar { Year }
-import ./ids { StudentNumber, Tag }
+import ./ids { Name, StudentNumber, Tag }
 import ./matching
+import ./sizes
 import ./state { database, Laptop, State, Status }
 
 pub fn add_routes(edit router: http.Router<Text>) {
   router.write("POST /students/:number/assignment", assign_student)
+  router.write("POST /schools/:school/assignments", assign_school)
   router.write("POST /laptops/:tag/return", take_back)
 }
 
@@ -67,6 +69,42 @@ fn assign_student(by: Technician, request: Request, number: StudentNumber, term:
       :none_ready => fail error.conflict("no ready laptop lasts through {year}", code: "none_ready")
     }
   })
+}
+
+// `waiting` counts the students who still have no laptop. `has_more` means that the batch was full,
+// so another request may serve some of them.
+data Handout is Json { assigned: List<Assignment>, waiting: Int, has_more: Bool }
+
+fn assign_school(by: Technician, request: Request, school: Name, term: Term) -> Response {
+  database.write(request, by.caller, (state, tx) => {
+    if not state.schools.has(school) { fail error.not_found() }
+    today = time.date(tx.now)
+    year = term.year(state, today)
+    http.json_of(200, hand_out(edit state, school, year, today, sizes.max_batch))
+  })
+}
+
+// Serves those who graduate soonest first. A younger student who can't get a laptop that lasts then
+// never takes one that would have lasted for an older one.
+fn hand_out(edit state: State, school: Str, year: Year, today: Date, limit: Int) -> Handout {
+  var queue = state.students.all_with_key(it => it.school, school).to_list()
+  queue.retain(((number, student)) => student.attends(year) and state.laptop_of(number) is none)
+  queue.sort_by_int(((_, student)) => student.graduation_year)
+
+  var shelf = matching.ready_shelf(state, today), assigned = List<Assignment>()
+  for (number, _) in queue.first_items(limit) {
+    invariant matching.is_shelf_of(shelf, state, today)
+
+    match matching.issue(edit state, edit shelf, number, year, today) {
+      :issued(tag) => assigned.push(assignment(state, number, tag, year))
+      :none_ready => break
+      :not_attending | :has_laptop => panic("everyone in the queue needs a laptop")
+    }
+  }
+
+  waiting = queue.size - assigned.size
+  has_more = waiting > 0 and assigned.size == limit
+  Handout { assigned, waiting, has_more }
 }
 
 // It names the student, so that a late repeat can't take the laptop from its next holder.

@@ -1,6 +1,8 @@
 import tasks
 import server/scenarios { move_clock }
-import ./scenes { assign, enroll, logged_in, mark_left, hand_in, with_district }
+import ./samples
+import ./scenes { add_school, assign, enroll, logged_in, mark_left, hand_in, with_district }
+import ./state { Student }
 
 test "a laptop is issued, stays its student's, and is returned" with scenarios {
   with_district([("A", "2033-06-30"), ("B", "2030-01-31")], ada => {
@@ -62,4 +64,29 @@ test "requests at the same time never share a laptop or give a student two" with
     expect issued[0].text_at("tag") != issued[1].text_at("tag")
     expect issued[0].text_at("student") != issued[1].text_at("student")
   })
+}
+
+test "a whole school is served, oldest students first" with scenarios {
+  with_district([("A", "2028-06-30"), ("B", "2029-06-30"), ("C", "2027-06-01")], ada => {
+    _ = enroll(add_school(ada, "south"), "south", [("9", 2027)])
+    _ = enroll(ada, "north", [("1", 2032), ("2", 2031), ("3", 2028), ("4", 2026)])
+    handout = ada.post("/schools/north/assignments", "")
+    expect handout.text_at("assigned.0.student") == "3" and handout.text_at("assigned.0.tag") == "A"
+    expect handout.text_at("assigned.1.student") == "2" and handout.text_at("assigned.1.tag") == "B"
+    expect ada.post("/schools/north/assignments", "").body
+      == `{"assigned":[],"waiting":1,"has_more":false}`
+    expect ada.post("/schools/nowhere/assignments", "").status() == 404
+  })
+}
+
+test "a full batch says that there's more to do" {
+  var state = samples.district([("A", "2030-06-30"), ("B", "2030-06-30")])
+  for number in ["1", "2"] {
+    state.students.put(number, Student { school: "north", graduation_year: 2030 })
+  }
+
+  expect hand_out(edit state, "north", 2027, samples.today, 1)
+    is Handout { waiting: 1, has_more: true, .. }
+  expect hand_out(edit state, "north", 2027, samples.today, 1)
+    is Handout { waiting: 0, has_more: false, .. }
 }
