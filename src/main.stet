@@ -19,6 +19,7 @@ import ./images
 import ./reinstalls
 import ./students
 import ./assignments
+import ./collections
 import ./state { database }
 
 fn add_routes(edit router: http.Router<Text>) {
@@ -32,6 +33,7 @@ fn add_routes(edit router: http.Router<Text>) {
   reinstalls.add_routes(edit router)
   students.add_routes(edit router)
   assignments.add_routes(edit router)
+  collections.add_routes(edit router)
   router.health("/healthz", () => true)
 }
 

@@ -1,0 +1,62 @@
+import server/scenarios { TestClient, move_clock }
+import ./scenes {
+  add_school, assign, enroll, hand_in, logged_in, mark_left, put_model, with_district,
+}
+
+// Student 1 graduates in 2027 with A. The others graduate in 2030: 2 has C, which lasts, and 3 has
+// B, which expires in the middle of school year 2029.
+fn with_three_loans(scene: fn(TestClient)) {
+  with_district([("A", "2027-08-31"), ("B", "2029-01-31"), ("C", "2033-06-30")], ada => {
+    _ = enroll(ada, "north", [("1", 2027), ("2", 2030), ("3", 2030)])
+    for number in ["1", "2", "3"] { expect assign(ada, number).status() == 201 }
+    scene(ada)
+  })
+}
+
+fn pickups(client: TestClient, school: Str, year: Int) -> Text {
+  collection = json.decode<Collection>(client.get("/schools/{school}/collections/{year}").body)
+  lines = collection.laptops.map(pickup => {
+    "{pickup.student} {pickup.tag} {pickup.reason.name}{if pickup.is_overdue { " overdue" } else { "" }}"
+  })
+
+  lines.join(", ")
+}
+
+test "a laptop is collected at graduation, or the summer before its support ends" with scenarios {
+  with_three_loans(ada => {
+    expect pickups(ada, "north", 2026) == ""
+    expect pickups(ada, "north", 2027) == "1 A graduation"
+    expect pickups(ada, "north", 2028) == "1 A graduation, 3 B support_ends"
+  })
+}
+
+test "a laptop that wasn't collected is overdue until it's returned" with scenarios {
+  with_three_loans(_ => {
+    move_clock(24h * 122)
+    ada = logged_in("ada")
+    expect pickups(ada, "north", 2027) == "1 A graduation overdue"
+    _ = hand_in(ada, "A", "1", "retired")
+    expect pickups(ada, "north", 2027) == ""
+  })
+}
+
+test "the list follows corrections to support dates and to the roll" with scenarios {
+  with_three_loans(ada => {
+    _ = enroll(ada, "north", [("1", 2028)])
+    _ = put_model(ada, "2033-06-30", "2027-05-01")
+    mark_left(ada, "north", "3")
+    expect pickups(ada, "north", 2027)
+      == "1 A support_ends, 2 C support_ends overdue, 3 B left overdue"
+  })
+}
+
+test "a laptop moves to its student's new school, whose list only its office sees" with scenarios {
+  with_three_loans(ada => {
+    south = add_school(ada, "south")
+    mark_left(ada, "north", "3")
+    _ = enroll(south, "south", [("3", 2030)])
+    expect pickups(south, "south", 2028) == "3 B support_ends"
+    expect pickups(ada, "north", 2028) == "1 A graduation"
+    expect south.get("/schools/north/collections/2028").status() == 403
+  })
+}
