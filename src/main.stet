@@ -20,6 +20,7 @@ import ./reinstalls
 import ./students
 import ./assignments
 import ./collections
+import ./purchases
 import ./state { database }
 
 fn add_routes(edit router: http.Router<Text>) {
@@ -34,6 +35,7 @@ fn add_routes(edit router: http.Router<Text>) {
   students.add_routes(edit router)
   assignments.add_routes(edit router)
   collections.add_routes(edit router)
+  purchases.add_routes(edit router)
   router.health("/healthz", () => true)
 }
 
