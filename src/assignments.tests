@@ -14,6 +14,7 @@ test "a laptop is issued, stays its student's, and is returned" with scenarios {
 
     expect assign(ada, "1").text_at("error") == "has_laptop"
     expect ada.patch("/laptops/B", `{"status":"spare"}`).status() == 409
+    expect ada.patch("/laptops/B", `{"status":"issued"}`).status() == 409
     expect ada.delete("/schools/north/students/1").text_at("error") == "has_laptop"
     expect hand_in(ada, "B", "2", "spare").text_at("error") == "not_holder"
     expect hand_in(ada, "B", "1", "issued").status() == 400

@@ -100,7 +100,7 @@ fn change(by: Technician, request: Request, tag: Tag, changes: Changes) -> Respo
     }
 
     if changes.status is some(status) {
-      if (status is :issued) != (laptop.status is :issued) {
+      if status is :issued or laptop.status is :issued {
         fail error.conflict(
           "a laptop is issued by an assignment, until it's returned",
           code: "needs_assignment_or_return",

@@ -47,6 +47,7 @@ fn set_up_school(name: Str) -> Customer {
   tag = assign(technician, "{code}-S1").text_at("tag")
   _ = technician.post("/schools/{name}/assignments", "")
   _ = hand_in(technician, tag, "{code}-S1", "spare")
+  _ = technician.patch("/laptops/{tag}", `{"model":"2030-01-31","battery_wear":5}`)
   for status in ["in_repair", "retired", "spare"] {
     _ = technician.patch("/laptops/{tag}", json.object().put("status", status).finish())
   }
