@@ -1,0 +1,106 @@
+// Runs the built server with as many laptops and students as it allows, all in one school, and
+// kills it partway through. It prints how long each of the large requests took.
+import exec
+import json { Json }
+import settings
+import time
+import unix
+import web
+
+const size = 200_000
+const batch = 1000
+const model_count = 20
+
+data Login is Json { name: Text, password: Text }
+data Session is Json { token: Text }
+data Student is Json { number: Text, graduation_year: Int, has_left: Bool = false }
+
+// Starts the server, and waits until it says that it's ready.
+fn start() -> exec.Child {
+  program = settings.program("PROGRAM") else panic("PROGRAM isn't set")
+  options = exec.Start {
+    output: :pipe,
+    error: :inherit,
+    overrides: exec.any_environment(),
+    settings: [
+      exec.EnvVar { name: "ADMIN_NAME", value: "ada" },
+      exec.EnvVar { name: "ADMIN_PASSWORD", value: "a long password" },
+    ],
+  }
+
+  :started(server) = exec.start(program, options) else panic("the server didn't start")
+  if Exec.stream(server, :output)?.next() is none { panic("the server didn't start") }
+  server
+}
+
+// Fails unless the server answers with a 2xx.
+fn send(api: web.Client, method: Str, path: Url, body: Str) {
+  _ = api.request(path, web.Request { method, body: :bytes("application/json", body) })
+}
+
+fn timed(api: web.Client, method: Str, path: Url) -> json.Doc {
+  began = Clock.monotonic()
+  response = api.request(path, web.Request { method, max_body: 64 << 20 })
+  Console.print("{method} {Str(path)}: {Clock.monotonic() - began}")
+  json.parse(response.body)
+}
+
+fn fill(api: web.Client, this_year: Int) {
+  send(api, "PUT", "/schools/north", `{"title":"North"}`)
+  send(api, "PUT", "/images/fresh", json.object().put("released", time.date(Clock.now())).finish())
+  for model in 0..model_count {
+    support_ends = "{this_year + 1 + model % 7}-01-{10 + model}"
+    send(api, "PUT", "/models/m{model}", json.object().put("support_ends", support_ends).finish())
+  }
+
+  for first in 0..size by batch {
+    // Scattering the tags mixes the models, so that the spares aren't already in order of expiry.
+    codes = List.filled_by(batch, i => ((first + i) * 7919 % size).zero_pad(32))
+    model = "m{first / batch % model_count}"
+    send(api, "POST", "/laptops", json.object().put("model", model).put("tags", codes).finish())
+    send(api, "POST", "/images/fresh/installations", json.object().put("tags", codes).finish())
+    students =
+      List.filled_by(batch, i => Student { number: codes[i], graduation_year: this_year + i % 8 })
+    send(api, "POST", "/schools/north/students", json.object().put("students", students).finish())
+  }
+}
+
+fn main() {
+  url = settings.url("URL") else panic("URL isn't set")
+  var api = web.Client { site: web.site(url) }, server = start()
+  login = Login { name: "ada", password: "a long password" }
+  token = api.post_json<Session>("/login", json.encode(login)).token
+  api.auth = web.bearer_from_secret(copy token, url)
+  this_year = timed(api, "GET", "/policy").at("school_year").int()
+  fill(api, this_year)
+
+  _ = timed(api, "POST", "/students/{0.zero_pad(32)}/assignment")
+  handout = timed(api, "POST", "/schools/north/assignments")
+  issued = batch + 1
+  if handout.at("waiting").int() != size - issued { panic("a full batch wasn't assigned") }
+
+  _ = exec.stop(server, :kill, 0s)
+  server = start()
+  counts = timed(api, "GET", "/counts")
+  if counts.at("issued").int() != issued or counts.at("total").int() != size {
+    panic("a laptop or a loan is lost")
+  }
+
+  collection = timed(api, "GET", "/schools/north/collections/{this_year}")
+  if collection.at("laptops").items().count() != issued {
+    panic("a graduate's laptop isn't listed")
+  }
+
+  reinstalls = timed(api, "GET", "/reinstalls")
+  if reinstalls.at("spares").items().count() != 0 { panic("a fresh spare is listed as stale") }
+  forecast = timed(api, "GET", "/purchases?years=50&enrollment=steady")
+  if forecast.at("years").item(0).at("purchases").int() != 0 {
+    panic("this year needs no purchases")
+  }
+
+  // On Windows, :term is a kill.
+  stopped = exec.stop(server, :term, 30s)
+  if stopped is not :exited(0) and Process.system() is not :windows {
+    panic("the server didn't stop cleanly")
+  }
+}
