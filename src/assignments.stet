@@ -12,9 +12,13 @@ import ./sizes
 import ./state { database, Laptop, State, Status }
 
 pub fn add_routes(edit router: http.Router<Text>) {
-  router.write("POST /students/:number/assignment", assign_student)
-  router.write("POST /schools/:school/assignments", assign_school)
   router.write("POST /laptops/:tag/return", take_back)
+
+  // These look at every spare, which takes about half a second in the largest district.
+  router.with(http.Options { cpu: 3s }, group => {
+    group.write("POST /students/:number/assignment", assign_student)
+    group.write("POST /schools/:school/assignments", assign_school)
+  })
 }
 
 data Term is http.Query { school_year: Year? }

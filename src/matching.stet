@@ -4,7 +4,10 @@ import ./calendar { Year, YearEnd }
 import ./readiness
 import ./state { Laptop, Loan, State, Status }
 
-pub type Spare { tag: Text, support_ends: Date, battery_wear: Int }
+pub type SpareDetails { tag: Text, support_ends: Date, battery_wear: Int }
+
+// Taking a spare off the shelf shifts all the later ones, so each is only a pointer.
+pub type Spare = Frozen<SpareDetails>
 
 // Returns the ready spares, with those that expire soonest first. Finding them is the slow part, so
 // a change that serves many students does it once, and passes the shelf to each `issue`.
@@ -39,11 +42,11 @@ fn ready_spares(state: State, today: Date) -> List<Spare> {
     invariant has_no_repeats(spares)
 
     if readiness.is_ready(state, laptop, today) {
-      spares.push(Spare {
+      spares.push(Frozen.of(SpareDetails {
         tag,
         support_ends: state.support_ends(laptop),
         battery_wear: laptop.battery_wear,
-      })
+      }))
     }
   }
 
