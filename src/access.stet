@@ -16,8 +16,10 @@ pub fn role_of(rank: Int) -> Role {
   if rank >= admin_rank { :admin } else if rank == technician_rank { :technician } else { :office }
 }
 
-// A new admin outranks the earlier ones, and so can remove one who has left the district.
-pub fn next_admin_rank(everyone: Members) -> Int {
+// Returns the rank of the admin who is named at startup. A new one outranks the earlier ones, and
+// so can remove one who has left the district.
+pub fn rank_for_admin(everyone: Members, name: Str) -> Int {
+  if everyone.by_name(name) is some(member) and member.role >= admin_rank { return member.role }
   highest = everyone.list().items.map(member => member.role).max() else return admin_rank
   max(highest + 1, admin_rank)
 }

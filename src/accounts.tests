@@ -1,4 +1,5 @@
-import server/scenarios { anonymous, as_user, kill, start }
+import server/scenarios { anonymous, as_user, checkpoint, kill, start }
+import ./main
 import ./scenes { add_school, add_technician, logged_in, put_model, staff_form, with_server }
 
 test "an admin adds technicians and offices, who get only their own rights" with scenarios {
@@ -50,4 +51,18 @@ test "a new admin can remove an earlier one, but not the other way round" with s
     expect ben.delete("/staff/{staff.text_at("staff.0.id")}").status() == 204
     expect ada.get("/schools").status() == 401
   })
+}
+
+test "a restart with the same admin logs no warning" with scenarios {
+  name = each("ada", "ada@example.com")
+  scenarios.run(
+    main.main,
+    settings: ["ADMIN_NAME={name}", "ADMIN_PASSWORD=a long password"],
+    () => {
+      kill()
+      since = checkpoint()
+      start([])
+      expect not since.was_logged("no working admin")
+    },
+  )
 }

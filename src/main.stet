@@ -52,7 +52,7 @@ pub fn main() {
   // Check the settings first, since opening the data may upgrade it, and that can't be undone.
   http_config.validate(host)
   with saved_state.Store = database.open() {
-    role = access.next_admin_rank(database.members())
+    role = access.rank_for_admin(database.members(), settings.text("ADMIN_NAME") else "")
     members.add_admin_from_env("ADMIN_NAME", "ADMIN_PASSWORD", database, role)
     cores.each(config.core_count(port), _ => {
       http.serve(
