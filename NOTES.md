@@ -9,6 +9,10 @@
 - **What if support is cut short after a laptop is issued?** The new date is accepted, since it's a
   fact. The loan shrinks to the school years that are still covered, and if this one isn't, the
   laptop is overdue on the collection list.
+- **Should purchases allow for students who haven't enrolled yet?** By default they don't, so later
+  years come out low. `enrollment=steady` assumes that a newcomer replaces each graduate.
+- **When does a school year end, and how old or worn is too much?** June 30, 180 days and 30% are
+  guesses, which an admin can change.
 
 ## Rules that must always hold
 1. No laptop is assigned for a school year that outlasts its support.
@@ -18,3 +22,27 @@
 5. No student holds two laptops, and nobody is given one that another student still holds.
 6. A school's office sees and changes only its own students.
 7. The purchases are enough for every student each year, and no more than that.
+
+## Other rules
+- Today is the date in UTC. An image's release date may be at most a day after it.
+- Spares are one pool for the whole district. Among those that expire on the same day, the least
+  worn is chosen, and then the first by tag.
+- A school's handout serves those who graduate soonest first, so the youngest wait in a shortage.
+- Nothing frees an issued laptop but its return, which has to name its holder. Until then the
+  student can't be deleted or get another, even for next year.
+- A summer's list includes what was due earlier and is still out. A laptop is overdue if its student
+  has left or graduated, or its support doesn't cover this school year.
+- Only spares are marked stale. One that also has a worn battery or too little support is listed
+  with that `defect`.
+- A withdrawal is final. Installing a stale image is recorded, and the reply says that it's stale.
+- A laptop is never deleted. A retired one can be put back into service, as when it's found again.
+- The forecast counts every laptop that isn't retired, even one that needs a repair or a battery. It
+  counts a student from the day that they're on a roll, and looks at most 50 years ahead.
+- Posting to a roll replaces the listed students' details, `has_left` too, and leaves the others.
+- Student numbers are unique in the district. Another school can take a student over once they've
+  left or graduated, and any laptop goes with them.
+- If one item of a batch is refused, none is saved.
+- Tags and student numbers have up to 32 of A-Z, 0-9 and "-". Models, images and schools have names
+  of up to 64 of a-z, 0-9, "-" and ".", and there are at most 10,000 of each.
+- Starting with a new `ADMIN_NAME` adds an admin who can remove the earlier ones. Staff who forget a
+  password are removed and added again.
