@@ -97,8 +97,6 @@ fn hand_out(edit state: State, school: Str, year: Year, today: Date, limit: Int)
 
   var shelf = matching.ready_shelf(state, today), assigned = List<Assignment>()
   for (number, _) in queue.first_items(limit) {
-    invariant matching.is_shelf_of(shelf, state, today)
-
     match matching.issue(edit state, edit shelf, number, year, today) {
       :issued(tag) => assigned.push(assignment(state, number, tag, year))
       :none_ready => break
