@@ -31,6 +31,11 @@ pub fn defect(state: State, laptop: Laptop, today: Date) -> Defect? {
 pub fn is_ready(state: State, laptop: Laptop, today: Date) -> Bool {
   claim result == meets_standard(state, laptop, today)
 
+  // A laptop that no longer gets updates is never ready.
+  claim if result {
+    state.models.row(laptop.model) is some(model) and today <= model.support_ends
+  }
+
   laptop.status is :spare
     and defect(state, laptop, today) is none
     and staleness(state.policy, state.image_on(laptop), today) is none
@@ -41,7 +46,7 @@ pub spec fn meets_standard(state: State, laptop: Laptop, today: Date) -> Bool {
   laptop.status is :spare
     and laptop.battery_wear <= state.policy.max_battery_wear
     and state.models.row(laptop.model) is some(model)
-    and state.policy.year_end.ends_by(state.policy.year_end.year_of(today), model.support_ends)
+    and state.policy.year_end.current_year_ends_by(today, model.support_ends)
     and laptop.software is some(installation)
     and state.images.row(installation.image) is some(image)
     and not image.is_withdrawn
