@@ -85,17 +85,31 @@ pub fn issue(
     }
   }
 
-  // Nobody is told that there's no laptop while one would do.
+  // If none does, it's the one that expires soonest of those that last the school year.
+  claim if result is :issued(tag) and (old state).students.row(number) is some(student) {
+    can_serve(old state, tag, student.graduation_year, today) or every other: Text {
+      if can_serve(old state, other, year, today) { expires_no_later(old state, tag, other, today) }
+    }
+  }
+
+  // Each refusal is true, so a student who needs a laptop gets one if any would do.
+  claim (result is :not_attending) == not (old state).is_enrolled(number, year)
+  claim (result is :has_laptop)
+    == ((old state).is_enrolled(number, year) and (old state).has_laptop(number))
   claim if result is :none_ready {
     every tag: Text { not can_serve(old state, tag, year, today) }
   }
 
-  // That laptop is now the student's, and no other has changed.
+  // That laptop is now the student's, and nothing else has changed.
   claim if result is :issued(tag) {
-    state.laptops.row(tag)?.loan is some(loan)
+    (old state).laptops.row(tag) is some(spare)
+      and state.laptops.row(tag) is some(lent)
+      and lent.loan is some(loan)
       and loan.student == number
       and loan.first_year == year
+      and lent == Laptop { ..spare, status: :issued, loan }
       and state.laptops.differs_only_at((old state).laptops, tag)
+      and identical(state, State { ..old state, laptops: state.laptops })
   } else {
     identical(state, old state)
   }

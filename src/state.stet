@@ -57,7 +57,14 @@ pub data School { title: Title }
 pub data Student { school: Text, graduation_year: Year, has_left: Bool = false }
 
 pub fn Student.attends(self, school_year: Int) -> Bool {
+  claim result == not @is_gone_by(school_year)
+
   not @has_left and school_year <= @graduation_year
+}
+
+// Whether the student has left, or graduates before this school year begins.
+pub spec fn Student.is_gone_by(self, school_year: Int) -> Bool {
+  @has_left or @graduation_year < school_year
 }
 
 pub data StudentIndexes { school: store.Index<Text> }
@@ -99,7 +106,25 @@ pub fn State.image_on(self, laptop: Laptop) -> Image? {
 
 // Returns the laptop that a student holds, with its tag.
 pub fn State.laptop_of(self, number: Str) -> (Text, Laptop)? {
+  claim (result is not none) == @has_laptop(number)
+  claim if result is some((tag, laptop)) {
+    @laptops.row(tag) == some(laptop)
+      and every other: Text { @holds(number, other) == (other == tag) }
+  }
+
   @laptops.find(it => it.holder, number)
+}
+
+pub spec fn State.holds(self, number: Str, tag: Str) -> Bool {
+  @laptops.row(tag)?.loan is some(loan) and loan.student == number
+}
+
+pub spec fn State.has_laptop(self, number: Str) -> Bool {
+  any tag: Text { @holds(number, tag) }
+}
+
+pub spec fn State.is_enrolled(self, number: Str, school_year: Int) -> Bool {
+  @students.row(number) is some(student) and not student.is_gone_by(school_year)
 }
 
 pub State is saved_state.Stored {
