@@ -25,6 +25,9 @@ data Term is http.Query { school_year: Year? }
 
 // Returns the school year to assign for. It's this one, unless the caller asks for the next.
 fn Term.year(self, state: State, today: Date) -> Year {
+  claim succeeds == @is_open(state, today)
+  claim if succeeds { result == @asked_for(state, today) }
+
   this_year = state.policy.year_end.year_of(today)
   year = @school_year else this_year
   if year < this_year or year > this_year + 1 {
@@ -37,12 +40,35 @@ fn Term.year(self, state: State, today: Date) -> Year {
   year
 }
 
+spec fn Term.asked_for(self, state: State, today: Date) -> Int {
+  @school_year else state.policy.year_end.year_of(today)
+}
+
+// The year isn't over, and the one two before it is.
+spec fn Term.is_open(self, state: State, today: Date) -> Bool {
+  (year_end, year) = (state.policy.year_end, @asked_for(state, today))
+  year_end.ends_before(year - 2, today) and not year_end.ends_before(year, today)
+}
+
 data Assignment is Json {
   student: Text,
   tag: Text,
   first_year: Int,
   last_year: Int,
   lasts_until_graduation: Bool,
+}
+
+// Whether the reply tells the truth about a recorded loan.
+spec fn Assignment.is_true_of(self, state: State) -> Bool {
+  state.students.row(@student) is some(student)
+    and state.laptops.row(@tag) is some(laptop)
+    and laptop.loan is some(loan)
+    and loan.student == @student
+    and loan.first_year == @first_year
+    and @first_year <= @last_year
+    and state.may_keep(student, laptop, @last_year)
+    and not state.may_keep(student, laptop, @last_year + 1)
+    and @lasts_until_graduation == state.supports(laptop, student.graduation_year)
 }
 
 // Describes a loan that has just been made.
@@ -61,18 +87,36 @@ fn assignment(state: State, number: Str, tag: Str, first_year: Int) -> Assignmen
 
 fn assign_student(by: Technician, request: Request, number: StudentNumber, term: Term) -> Response {
   database.write(request, by.caller, (state, tx) => {
-    if not state.students.has(number) { fail error.not_found() }
-    today = time.date(tx.now)
-    year = term.year(state, today)
-    var shelf = matching.ready_shelf(state, today)
-    match matching.issue(edit state, edit shelf, number, year, today) {
-      :issued(tag) => http.json_of(201, assignment(state, number, tag, year))
-      :not_attending =>
-        fail error.conflict("the student doesn't attend in {year}", code: "not_attending")
-      :has_laptop => fail error.conflict("the student already has a laptop", code: "has_laptop")
-      :none_ready => fail error.conflict("no ready laptop lasts through {year}", code: "none_ready")
-    }
+    http.json_of(201, serve(edit state, number, term, time.date(tx.now)))
   })
+}
+
+fn serve(edit state: State, number: Str, term: Term, today: Date) -> Assignment {
+  claim if succeeds {
+    result.is_true_of(state)
+      and result.student == number
+      and result.first_year == term.asked_for(old state, today)
+  }
+
+  // A student who needs a laptop gets one, if any would do.
+  claim succeeds
+    == (term.is_open(old state, today)
+      and (old state).is_enrolled(number, term.asked_for(old state, today))
+      and not (old state).has_laptop(number)
+      and any tag: Text {
+        matching.can_serve(old state, tag, term.asked_for(old state, today), today)
+      })
+
+  if not state.students.has(number) { fail error.not_found() }
+  year = term.year(state, today)
+  var shelf = matching.ready_shelf(state, today)
+  match matching.issue(edit state, edit shelf, number, year, today) {
+    :issued(tag) => assignment(state, number, tag, year)
+    :not_attending =>
+      fail error.conflict("the student doesn't attend in {year}", code: "not_attending")
+    :has_laptop => fail error.conflict("the student already has a laptop", code: "has_laptop")
+    :none_ready => fail error.conflict("no ready laptop lasts through {year}", code: "none_ready")
+  }
 }
 
 // `waiting` counts the students who still have no laptop. `has_more` means that the batch was full,
@@ -91,6 +135,12 @@ fn assign_school(by: Technician, request: Request, school: Name, term: Term) -> 
 // Serves those who graduate soonest first. A younger student who can't get a laptop that lasts then
 // never takes one that would have lasted for an older one.
 fn hand_out(edit state: State, school: Str, year: Year, today: Date, limit: Int) -> Handout {
+  claim every item in result.assigned {
+    item.is_true_of(state)
+      and item.first_year == year
+      and state.students.row(item.student)?.school == school
+  }
+
   var queue = state.students.all_with_key(it => it.school, school).to_list()
   queue.retain(((number, student)) => student.attends(year) and state.laptop_of(number) is none)
   queue.sort_by_int(((_, student)) => student.graduation_year)

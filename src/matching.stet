@@ -143,7 +143,7 @@ spec fn ready_until(state: State, tag: Str, today: Date) -> Date? {
   }
 }
 
-spec fn can_serve(state: State, tag: Str, year: Int, today: Date) -> Bool {
+pub spec fn can_serve(state: State, tag: Str, year: Int, today: Date) -> Bool {
   ready_until(state, tag, today) is some(date) and state.policy.year_end.ends_by(year, date)
 }
 

@@ -99,6 +99,17 @@ pub fn State.last_full_year(self, laptop: Laptop) -> Int {
   @policy.year_end.last_full_year(@support_ends(laptop))
 }
 
+// Whether the laptop gets updates through the last day of this school year.
+pub spec fn State.supports(self, laptop: Laptop, school_year: Int) -> Bool {
+  @models.row(laptop.model) is some(model)
+    and @policy.year_end.ends_by(school_year, model.support_ends)
+}
+
+// Whether both the student and the laptop's support last the whole of this school year.
+pub spec fn State.may_keep(self, student: Student, laptop: Laptop, school_year: Int) -> Bool {
+  not student.is_gone_by(school_year) and @supports(laptop, school_year)
+}
+
 pub fn State.image_on(self, laptop: Laptop) -> Image? {
   installation = try laptop.software
   some(@images.get(installation.image) else panic("an installed image is recorded"))
