@@ -9,7 +9,7 @@ import ./calendar { Year }
 import ./ids { Name, StudentNumber, Tag }
 import ./matching
 import ./sizes
-import ./state { database, Laptop, State, Status }
+import ./state { database, Laptop, State, Status, Student }
 
 pub fn add_routes(edit router: http.Router<Text>) {
   router.write("POST /laptops/:tag/return", take_back)
@@ -141,12 +141,25 @@ fn hand_out(edit state: State, school: Str, year: Year, today: Date, limit: Int)
       and state.students.row(item.student)?.school == school
   }
 
-  var queue = state.students.all_with_key(it => it.school, school).to_list()
-  queue.retain(((number, student)) => student.attends(year) and state.laptop_of(number) is none)
-  queue.sort_by_int(((_, student)) => student.graduation_year)
+  // Whoever is passed over is reported as waiting, and graduates no sooner than those served.
+  claim every number: Text {
+    if needs_laptop(old state, number, school, year) {
+      (any item in result.assigned { item.student == number })
+        or (result.waiting > 0
+          and every item in result.assigned { graduates_no_later(old state, item.student, number) })
+    }
+  }
 
+  // Unless the reply asks for another request, students wait only because no laptop would do.
+  claim if result.waiting != 0 and not result.has_more {
+    every tag: Text { not matching.can_serve(state, tag, year, today) }
+  }
+
+  queue = queue_of(state, school, year)
   var shelf = matching.ready_shelf(state, today), assigned = List<Assignment>()
-  for (number, _) in queue.first_items(limit) {
+  for at, (number, _) in queue.first_items(limit) {
+    invariant assigned.size == at and every i in 0..at { assigned[i].student == queue[i].0 }
+
     match matching.issue(edit state, edit shelf, number, year, today) {
       :issued(tag) => assigned.push(assignment(state, number, tag, year))
       :none_ready => break
@@ -157,6 +170,46 @@ fn hand_out(edit state: State, school: Str, year: Year, today: Date, limit: Int)
   waiting = queue.size - assigned.size
   has_more = waiting > 0 and assigned.size == limit
   Handout { assigned, waiting, has_more }
+}
+
+fn queue_of(state: State, school: Str, year: Year) -> List<(Text, Student)> {
+  claim every (number, student) in result { state.students.row(number) == some(student) }
+  claim every number: Text {
+    needs_laptop(state, number, school, year) == any row in result { row.0 == number }
+  }
+
+  claim every i in 0..result.size {
+    every j in 0..i { result[j].1.graduation_year <= result[i].1.graduation_year }
+  }
+
+  var queue = state.students.all_with_key(it => it.school, school).to_list()
+  prove every number: Text {
+    if needs_laptop(state, number, school, year) {
+      any row in queue { row.0 == number }
+    }
+  }
+
+  queue.retain(((number, student)) => student.attends(year) and state.laptop_of(number) is none)
+  prove every number: Text {
+    if needs_laptop(state, number, school, year) {
+      any row in queue { row.0 == number }
+    }
+  }
+
+  queue.sort_by_int(((_, student)) => student.graduation_year)
+  queue
+}
+
+spec fn needs_laptop(state: State, number: Str, school: Str, year: Int) -> Bool {
+  state.students.row(number)?.school == school
+    and state.is_enrolled(number, year)
+    and not state.has_laptop(number)
+}
+
+spec fn graduates_no_later(state: State, number: Str, other: Str) -> Bool {
+  state.students.row(number) is some(student)
+    and state.students.row(other) is some(other_student)
+    and student.graduation_year <= other_student.graduation_year
 }
 
 // It names the student, so that a late repeat can't take the laptop from its next holder.

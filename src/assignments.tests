@@ -2,7 +2,6 @@ import tasks
 import server/scenarios { move_clock }
 import ./samples
 import ./scenes { add_school, assign, enroll, logged_in, mark_left, hand_in, with_district }
-import ./state { Student }
 
 test "a laptop is issued, stays its student's, and is returned" with scenarios {
   with_district([("A", "2033-06-30"), ("B", "2030-01-31")], ada => {
