@@ -1,6 +1,6 @@
 // Each school's list of the laptops to collect in a summer.
 import json { Json }
-import time
+import time { Date }
 import server/http { Request, SignedIn }
 import server/verbs { Verbs }
 import ./access
@@ -15,15 +15,19 @@ pub fn add_routes(edit router: http.Router<Text>) {
 
 type Reason = left | graduation | support_ends
 
+spec fn Reason.is_true_of(self, state: State, student: Student, laptop: Laptop) -> Bool {
+  match self {
+    :left => student.has_left
+    :graduation => not student.has_left and state.supports(laptop, student.graduation_year)
+    :support_ends => not student.has_left and not state.supports(laptop, student.graduation_year)
+  }
+}
+
 // Returns why the laptop has to come back by the end of school year `year`, or none if it may stay.
 fn reason_to_collect(state: State, student: Student, laptop: Laptop, year: Year) -> Reason? {
   // It stays out only if both its student and its support last the whole of the next year.
-  claim if state.models.row(laptop.model) is some(model) {
-    (result is none)
-      == (not student.has_left
-        and student.graduation_year >= year + 1
-        and state.policy.year_end.ends_by(year + 1, model.support_ends))
-  }
+  claim (result is none) == state.may_keep(student, laptop, year + 1)
+  claim if result is some(reason) { reason.is_true_of(state, student, laptop) }
 
   supported_through = state.last_full_year(laptop)
   if student.has_left { return :left }
@@ -39,16 +43,64 @@ fn list(caller: SignedIn<Text>, request: Request, school: Name, year: Year) -> C
   today = time.date(Clock.now())
   database.read(request, state => {
     access.permit(state, caller, school, :see_roll)
-    this_year = state.policy.year_end.year_of(today)
-    var laptops = List<Pickup>()
-    for row in state.students.all_with_key(it => it.school, school) {
-      (number, student) = (row.key(), row.value())
-      (tag, laptop) = state.laptop_of(number) else continue
-      reason = reason_to_collect(state, student, laptop, year) else continue
-      is_overdue = not student.attends(this_year) or state.last_full_year(laptop) < this_year
-      laptops.push(Pickup { student: number, tag, reason, is_overdue })
+    Collection { laptops: to_collect(state, school, year, today) }
+  })
+}
+
+fn to_collect(state: State, school: Str, year: Year, today: Date) -> List<Pickup> {
+  // No laptop is missed that one of the school's students can't keep for the whole of next year.
+  claim every number: Text {
+    every tag: Text {
+      if is_due(state, school, year, number, tag) {
+        any pickup in result { pickup.student == number and pickup.tag == tag }
+      }
+    }
+  }
+
+  claim every pickup in result {
+    is_due(state, school, year, pickup.student, pickup.tag) and pickup.is_true_of(state, today)
+  }
+
+  claim every i in 0..result.size {
+    every j in 0..i { result[j].tag != result[i].tag }
+  }
+
+  this_year = state.policy.year_end.year_of(today)
+  var laptops = List<Pickup>()
+  for row in state.students.all_with_key(it => it.school, school) {
+    invariant every pickup in laptops {
+      state.holds(pickup.student, pickup.tag) and not _rest.rows_left().has(pickup.student)
     }
 
-    Collection { laptops }
-  })
+    invariant every holder: Text {
+      every held: Text {
+        if is_due(state, school, year, holder, held) and not _rest.rows_left().has(holder) {
+          any pickup in laptops { pickup.student == holder and pickup.tag == held }
+        }
+      }
+    }
+
+    (number, student) = (row.key(), row.value())
+    (tag, laptop) = state.laptop_of(number) else continue
+    reason = reason_to_collect(state, student, laptop, year) else continue
+    is_overdue = not student.attends(this_year) or state.last_full_year(laptop) < this_year
+    laptops.push(Pickup { student: number, tag, reason, is_overdue })
+  }
+
+  laptops
+}
+
+spec fn is_due(state: State, school: Str, year: Int, number: Str, tag: Str) -> Bool {
+  state.holds(number, tag)
+    and state.laptops.row(tag) is some(laptop)
+    and state.students.row(number) is some(student)
+    and student.school == school
+    and not state.may_keep(student, laptop, year + 1)
+}
+
+spec fn Pickup.is_true_of(self, state: State, today: Date) -> Bool {
+  state.laptops.row(@tag) is some(laptop)
+    and state.students.row(@student) is some(student)
+    and @reason.is_true_of(state, student, laptop)
+    and @is_overdue == not state.may_keep(student, laptop, state.policy.year_end.year_of(today))
 }

@@ -1,6 +1,6 @@
 import server/scenarios { TestClient, move_clock }
 import ./scenes {
-  add_school, assign, enroll, hand_in, logged_in, mark_left, put_model, with_district,
+  add_school, assign, enroll, hand_in, logged_in, mark_left, put_model, set_year_end, with_district,
 }
 
 // Student 1 graduates in 2027 with A. The others graduate in 2030: 2 has C, which lasts, and 3 has
@@ -47,6 +47,52 @@ test "the list follows corrections to support dates and to the roll" with scenar
     mark_left(ada, "north", "3")
     expect pickups(ada, "north", 2027)
       == "1 A support_ends, 2 C support_ends overdue, 3 B left overdue"
+  })
+}
+
+test "the list follows a change to an issued laptop's model" with scenarios {
+  with_three_loans(ada => {
+    expect ada.patch("/laptops/C", `{"model":"2029-01-31"}`).text_at("student") == "2"
+    expect ada.patch("/laptops/B", `{"model":"2033-06-30"}`).text_at("student") == "3"
+    expect pickups(ada, "north", 2027) == "1 A graduation"
+    expect pickups(ada, "north", 2028) == "1 A graduation, 2 C support_ends"
+    expect pickups(ada, "north", 2030) == "1 A graduation, 2 C support_ends, 3 B graduation"
+
+    _ = put_model(ada, "a-day-short", "2027-06-29")
+    expect ada.patch("/laptops/C", `{"model":"a-day-short"}`).status() == 200
+    expect pickups(ada, "north", 2026) == "2 C support_ends overdue"
+    expect pickups(ada, "north", 2027) == "1 A graduation, 2 C support_ends overdue"
+  })
+}
+
+test "the list follows the year's end when it moves past a support date" with scenarios {
+  with_three_loans(ada => {
+    set_year_end(ada, 8, 31)
+    expect pickups(ada, "north", 2026) == ""
+    expect pickups(ada, "north", 2027) == "1 A graduation"
+
+    set_year_end(ada, 9, 1)
+    expect pickups(ada, "north", 2026) == "1 A support_ends overdue"
+    expect pickups(ada, "north", 2027) == "1 A support_ends overdue"
+  })
+}
+
+test "the list follows the year's end when it moves to before today" with scenarios {
+  with_three_loans(ada => {
+    // Student 1 has now graduated, and B lasts one more school year.
+    set_year_end(ada, 1, 31)
+    expect pickups(ada, "north", 2028) == "1 A graduation overdue"
+    expect pickups(ada, "north", 2029) == "1 A graduation overdue, 3 B support_ends"
+  })
+}
+
+test "a loan for next year is collected this summer if its support is cut" with scenarios {
+  with_district([("A", "2028-06-30")], ada => {
+    _ = enroll(ada, "north", [("1", 2028)])
+    expect ada.post("/students/1/assignment?school_year=2028", "").status() == 201
+    expect pickups(ada, "north", 2027) == ""
+    _ = put_model(ada, "2028-06-30", "2028-06-29")
+    expect pickups(ada, "north", 2027) == "1 A support_ends"
   })
 }
 

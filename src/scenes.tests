@@ -89,3 +89,8 @@ pub fn hand_in(client: TestClient, tag: Str, student: Str, status: Str) -> Reply
   form = json.object().put("student", student).put("status", status).finish()
   client.post("/laptops/{tag}/return", form)
 }
+
+pub fn set_year_end(admin: TestClient, month: Int, day: Int) {
+  form = json.object().object("year_end", json.object().put("month", month).put("day", day))
+  expect admin.patch("/policy", form.finish()).status() == 200
+}
