@@ -5,7 +5,7 @@ import time
 import server/http { Request }
 import server/verbs { Verbs }
 import ./access { Technician }
-import ./state { database, State }
+import ./state { Laptop, database, State }
 
 pub fn add_routes(edit router: http.Router<Text>) { router.read("GET /purchases", show) }
 
@@ -33,19 +33,33 @@ fn show(_: Technician, request: Request, assumptions: Assumptions) -> Forecast {
 }
 
 fn forecast(state: State, this_year: Int, assumptions: Assumptions) -> Forecast {
+  claim result.years.size == assumptions.years
+  claim every ahead, plan in result.years {
+    plan.school_year == this_year + ahead and plan.laptops == laptops_in(state, plan.school_year)
+  }
+
+  claim every plan in result.years {
+    plan.students == match assumptions.enrollment {
+      :recorded => students_in(state, plan.school_year)
+      :steady => students_in(state, this_year)
+    }
+  }
+
+  // There's a laptop for every student, and none to spare in a year when any is bought.
+  claim every ahead, plan in result.years {
+    available =
+      plan.laptops + in_service(result.years.map(year => year.purchases), ahead, assumptions.life)
+    available >= plan.students
+      and (plan.purchases == 0 or (plan.purchases > 0 and available == plan.students))
+  }
+
   roll = state.students.all().values()
   students = List.filled_by(assumptions.years, ahead => {
     year = if assumptions.enrollment is :steady { this_year } else { this_year + ahead }
     roll.count(student => student.attends(year))
   })
 
-  // A laptop that needs a repair, a battery or software still counts, until it's retired.
-  var last_years = List<Int>()
-  for row in state.laptops.all() {
-    laptop = row.value()
-    if laptop.status is not :retired { last_years.push(state.last_full_year(laptop)) }
-  }
-
+  last_years = last_full_years(state)
   laptops =
     List.filled_by(assumptions.years, ahead => last_years.count(last => last >= this_year + ahead))
   shortfalls = List.filled_by(assumptions.years, ahead => students[ahead] - laptops[ahead])
@@ -58,6 +72,38 @@ fn forecast(state: State, this_year: Int, assumptions: Assumptions) -> Forecast 
   })
 
   Forecast { years }
+}
+
+// A laptop that needs a repair, a battery or software still counts, until it's retired.
+fn last_full_years(state: State) -> List<Int> {
+  claim every year: Int {
+    result.count(last => last >= year) == laptops_in(state, year)
+  }
+
+  rows = state.laptops.all().to_list()
+  var last_years = List<Int>()
+  for at, (_, laptop) in rows {
+    invariant every year: Int {
+      last_years.count(last => last >= year)
+        == rows[..at].count(((_, seen)) => is_usable(state, seen, year))
+    }
+
+    if laptop.status is not :retired { last_years.push(state.last_full_year(laptop)) }
+  }
+
+  last_years
+}
+
+spec fn students_in(state: State, year: Int) -> Int {
+  state.students.entries().count(((_, student)) => not student.is_gone_by(year))
+}
+
+spec fn laptops_in(state: State, year: Int) -> Int {
+  state.laptops.entries().count(((_, laptop)) => is_usable(state, laptop, year))
+}
+
+spec fn is_usable(state: State, laptop: Laptop, year: Int) -> Bool {
+  laptop.status is :issued | :spare | :in_repair and state.supports(laptop, year)
 }
 
 // Returns how many to buy in each year, given how far the laptops owned today fall short in it.
