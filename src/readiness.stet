@@ -47,8 +47,22 @@ pub spec fn meets_standard(state: State, laptop: Laptop, today: Date) -> Bool {
     and laptop.battery_wear <= state.policy.max_battery_wear
     and state.models.row(laptop.model) is some(model)
     and state.policy.year_end.current_year_ends_by(today, model.support_ends)
-    and laptop.software is some(installation)
+    and is_fresh(state, laptop, today)
+}
+
+pub spec fn is_fresh(state: State, laptop: Laptop, day: Date) -> Bool {
+  laptop.software is some(installation)
     and state.images.row(installation.image) is some(image)
     and not image.is_withdrawn
-    and time.days_between(image.released, today) <= state.policy.max_software_age_days
+    and time.days_between(image.released, day) <= state.policy.max_software_age_days
+}
+
+pub spec fn Staleness.is_true_of(self, state: State, laptop: Laptop, day: Date) -> Bool {
+  installation = laptop.software else return self is :no_software
+  image = state.images.row(installation.image) else return false
+  match self {
+    :no_software => false
+    :withdrawn => image.is_withdrawn
+    :aged => time.days_between(image.released, day) > state.policy.max_software_age_days
+  }
 }

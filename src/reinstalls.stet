@@ -2,6 +2,7 @@
 import json { Json }
 import time { Date }
 import server/http { Request }
+import server/store
 import server/verbs { Verbs }
 import ./access { Technician }
 import ./readiness { Defect, Staleness }
@@ -26,14 +27,43 @@ data DuePage is Json { spares: List<Due>, next: Text? }
 
 fn list(_: Technician, request: Request, wanted: Wanted) -> DuePage {
   day = wanted.by else time.date(Clock.now())
-  database.read(request, state => {
-    spares = state.laptops.all_with_key(it => it.status, Status.spare.name)
-    page = spares.page(wanted.from, wanted.limit, (tag, laptop) => due(state, tag, laptop, day))
-    DuePage { spares: page.items, next: page.next }
-  })
+  database.read(request, state => due_page(state, wanted, day))
+}
+
+// A proof doesn't know which rows the store puts on which page. So that no stale spare is missed is
+// claimed of the two things that `page` is given, `all_spares` and `due`.
+fn due_page(state: State, wanted: Wanted, day: Date) -> DuePage {
+  claim every item in result.spares { state.laptops.row(item.tag)?.status == :spare }
+  claim every item in result.spares {
+    state.laptops.row(item.tag) is some(laptop) and not readiness.is_fresh(state, laptop, day)
+  }
+
+  spares = all_spares(state)
+  prove every tag: Text {
+    if spares.plan.rows.get(tag) is some(laptop) {
+      identical(state.laptops.row(tag), some(laptop)) and laptop.status is :spare
+    }
+  }
+
+  page = spares.page(wanted.from, wanted.limit, (tag, laptop) => due(state, tag, laptop, day))
+  DuePage { spares: page.items, next: page.next }
+}
+
+fn all_spares(state: State) -> store.Iter<Text, Laptop, store.InMemory, store.ByIndex<Text>> {
+  claim result.plan.is_exact and not result.plan.is_limited
+  claim every tag: Text {
+    result.rows_left().has(tag) == (state.laptops.row(tag)?.status == :spare)
+  }
+
+  state.laptops.all_with_key(it => it.status, Status.spare.name)
 }
 
 fn due(state: State, tag: Str, laptop: Laptop, day: Date) -> Due? {
+  claim (result is none) == readiness.is_fresh(state, laptop, day)
+  claim if result is some(item) {
+    item.tag == tag and item.stale.is_true_of(state, laptop, day)
+  }
+
   installed = state.image_on(laptop)
   stale = try readiness.staleness(state.policy, installed, day)
   Due {

@@ -50,6 +50,25 @@ test "a spare with no software is due, and says if reinstalling won't be enough"
   })
 }
 
+test "the pages have each stale spare once, whatever their size" with scenarios {
+  with_two_spares(ada => {
+    _ = add_laptops(ada, "c734", ["C", "D", "E", "F", "G", "H", "I"])
+    _ = install(ada, "fall", ["D", "I"])
+    _ = ada.patch("/laptops/F", `{"status":"retired"}`)
+    for limit in 1..=5 {
+      var listed = List<Text>(), next: Text? = ""
+      while next is some(cursor) {
+        page = json.decode<DuePage>(ada.get("/reinstalls?limit={limit}&from={cursor}").body)
+        expect page.spares.size == min(limit, 4 - listed.size)
+        listed += page.spares.map(spare => spare.tag)
+        next = page.next
+      }
+
+      expect listed == ["C", "E", "G", "H"]
+    }
+  })
+}
+
 test "a future release or an unknown laptop is refused" with scenarios {
   with_two_spares(ada => {
     expect put_image(ada, "spring", "2027-03-03").status() == 400
