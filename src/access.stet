@@ -36,9 +36,12 @@ table may(role: Role, is_own_school: Bool, action: Action) -> Bool {
   _           | _    | _         => false
 }
 
-// Fails unless the caller may do this at the school, and the school is recorded.
-pub fn permit(state: State, caller: http.SignedIn<Text>, school: Str, action: Action) {
-  is_own_school = state.offices.get(caller.id) is some(own) and own == school
-  if not may(role_of(caller.role), is_own_school, action) { fail error.forbidden() }
+// Fails unless the user may do this at the school, and the school is recorded. In a change, pass
+// `tx.user_id` and `tx.role`, which are what `State.rules` judges by.
+pub fn permit(state: State, user_id: Str, rank: Int, school: Str, action: Action) {
+  // An account that has a school is an office whatever its rank, as it is to `State.rules`.
+  role: Role = if state.offices.has(user_id) { :office } else { role_of(rank) }
+  is_own_school = state.offices.get(user_id) is some(own) and own == school
+  if not may(role, is_own_school, action) { fail error.forbidden() }
   if not state.schools.has(school) { fail error.not_found() }
 }

@@ -141,6 +141,8 @@ fn hand_out(edit state: State, school: Str, year: Year, today: Date, limit: Int)
       and state.students.row(item.student)?.school == school
   }
 
+  claim matching.only_lends(old state, state, year, today)
+
   // Whoever is passed over is reported as waiting, and graduates no sooner than those served.
   claim every number: Text {
     if needs_laptop(old state, number, school, year) {
@@ -158,6 +160,7 @@ fn hand_out(edit state: State, school: Str, year: Year, today: Date, limit: Int)
   queue = queue_of(state, school, year)
   var shelf = matching.ready_shelf(state, today), assigned = List<Assignment>()
   for at, (number, _) in queue.first_items(limit) {
+    invariant matching.only_lends(old state, state, year, today)
     invariant assigned.size == at and every i in 0..at { assigned[i].student == queue[i].0 }
 
     match matching.issue(edit state, edit shelf, number, year, today) {

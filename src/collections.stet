@@ -42,7 +42,7 @@ data Collection is Json { laptops: List<Pickup> }
 fn list(caller: SignedIn<Text>, request: Request, school: Name, year: Year) -> Collection {
   today = time.date(Clock.now())
   database.read(request, state => {
-    access.permit(state, caller, school, :see_roll)
+    access.permit(state, caller.id, caller.role, school, :see_roll)
     Collection { laptops: to_collect(state, school, year, today) }
   })
 }

@@ -102,12 +102,8 @@ pub fn issue(
 
   // That laptop is now the student's, and nothing else has changed.
   claim if result is :issued(tag) {
-    (old state).laptops.row(tag) is some(spare)
-      and state.laptops.row(tag) is some(lent)
-      and lent.loan is some(loan)
-      and loan.student == number
-      and loan.first_year == year
-      and lent == Laptop { ..spare, status: :issued, loan }
+    is_lent(old state, state, tag, year)
+      and state.holds(number, tag)
       and state.laptops.differs_only_at((old state).laptops, tag)
       and identical(state, State { ..old state, laptops: state.laptops })
   } else {
@@ -151,6 +147,23 @@ spec fn expires_no_later(state: State, tag: Str, other: Str, today: Date) -> Boo
   ready_until(state, tag, today) is some(date)
     and ready_until(state, other, today) is some(other_date)
     and date <= other_date
+}
+
+// The only difference is that some laptops that could serve `year` are now lent for it.
+pub spec fn only_lends(before: State, after: State, year: Int, today: Date) -> Bool {
+  identical(after, State { ..before, laptops: after.laptops }) and every tag: Text {
+    identical(after.laptops.row(tag), before.laptops.row(tag))
+      or (can_serve(before, tag, year, today) and is_lent(before, after, tag, year))
+  }
+}
+
+spec fn is_lent(before: State, after: State, tag: Str, year: Int) -> Bool {
+  before.laptops.row(tag) is some(spare)
+    and after.laptops.row(tag) is some(lent)
+    and lent.loan is some(loan)
+    and loan.first_year == year
+    and before.is_enrolled(loan.student, year)
+    and lent == Laptop { ..spare, status: :issued, loan }
 }
 
 spec fn has_no_repeats(spares: [Spare]) -> Bool {

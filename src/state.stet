@@ -148,27 +148,35 @@ pub State is saved_state.Stored {
     this_year = before.policy.year_end.year_of(today)
 
     models_stay = models.all_changes(before.models, (_, _, model) => model is not none)
-    tx.guard_rule("a model is never removed", models_stay)
+    kept_models_stay = tx.keeps_rule("a model is never removed", models_stay)
+    proved require kept_models_stay
 
     schools_stay = schools.all_changes(before.schools, (_, _, school) => school is not none)
-    tx.guard_rule("a school is never removed", schools_stay)
+    kept_schools_stay = tx.keeps_rule("a school is never removed", schools_stay)
+    proved require kept_schools_stay
 
     office_has_school =
       offices.all_new_values(before.offices, school => school, id => schools.has(id))
-    tx.guard_rule("an office belongs to a recorded school", office_has_school)
+    kept_office_has_school =
+      tx.keeps_rule("an office belongs to a recorded school", office_has_school)
+    proved require kept_office_has_school
 
     laptops_stay = laptops.all_changes(before.laptops, (_, _, laptop) => laptop is not none)
-    tx.guard_rule("a laptop is never removed", laptops_stay)
+    kept_laptops_stay = tx.keeps_rule("a laptop is never removed", laptops_stay)
+    proved require kept_laptops_stay
 
     laptop_has_model =
       laptops.all_new_values(before.laptops, laptop => laptop.model, id => models.has(id))
-    tx.guard_rule("a laptop's model is recorded", laptop_has_model)
+    kept_laptop_has_model = tx.keeps_rule("a laptop's model is recorded", laptop_has_model)
+    proved require kept_laptop_has_model
 
     images_stay = images.all_changes(before.images, (_, old_image, new_image) => {
       new_image is some(image) and (image.is_withdrawn or old_image?.is_withdrawn != true)
     })
 
-    tx.guard_rule("an image is never removed, and a withdrawal is final", images_stay)
+    kept_images_stay =
+      tx.keeps_rule("an image is never removed, and a withdrawal is final", images_stay)
+    proved require kept_images_stay
 
     laptop_has_image = laptops.all_new_values(
       before.laptops,
@@ -177,11 +185,14 @@ pub State is saved_state.Stored {
         if software is some(installation) { images.has(installation.image) } else { true }
       },
     )
-    tx.guard_rule("an installed image is recorded", laptop_has_image)
+    kept_laptop_has_image = tx.keeps_rule("an installed image is recorded", laptop_has_image)
+    proved require kept_laptop_has_image
 
     student_has_school =
       students.all_new_values(before.students, student => student.school, id => schools.has(id))
-    tx.guard_rule("a student belongs to a recorded school", student_has_school)
+    kept_student_has_school =
+      tx.keeps_rule("a student belongs to a recorded school", student_has_school)
+    proved require kept_student_has_school
 
     only_own_students = students.all_changes(before.students, (_, old_student, new_student) => {
       own = before.offices.get(tx.user_id) else return tx.role >= access.admin_rank
@@ -193,7 +204,9 @@ pub State is saved_state.Stored {
       }
     })
 
-    tx.guard_rule("an office changes only its own students", only_own_students)
+    kept_only_own_students =
+      tx.keeps_rule("an office changes only its own students", only_own_students)
+    proved require kept_only_own_students
 
     loan_is_supported = laptops.all_changes(before.laptops, (_, old_laptop, new_laptop) => {
       laptop = new_laptop else return true
@@ -201,7 +214,9 @@ pub State is saved_state.Stored {
       old_laptop?.loan == loan or this_year <= loan.first_year <= after.last_full_year(laptop)
     })
 
-    tx.guard_rule("a laptop is issued only for a school year that it lasts", loan_is_supported)
+    kept_loan_is_supported =
+      tx.keeps_rule("a laptop is issued only for a school year that it lasts", loan_is_supported)
+    proved require kept_loan_is_supported
 
     was_ready = laptops.all_changes(before.laptops, (_, old_laptop, new_laptop) => {
       loan = new_laptop?.loan else return true
@@ -209,7 +224,8 @@ pub State is saved_state.Stored {
         and (laptop.loan == loan or readiness.is_ready(before, laptop, today))
     })
 
-    tx.guard_rule("only a ready spare is issued", was_ready)
+    kept_was_ready = tx.keeps_rule("only a ready spare is issued", was_ready)
+    proved require kept_was_ready
 
     holder_is_recorded = laptops.all_new_values(
       before.laptops,
@@ -222,6 +238,8 @@ pub State is saved_state.Stored {
       student is not none or laptops.count_by(it => it.holder, number) == 0
     })
 
-    tx.guard_rule("a laptop's holder is on a roll", holder_is_recorded and holders_stay)
+    kept_holders =
+      tx.keeps_rule("a laptop's holder is on a roll", holder_is_recorded and holders_stay)
+    proved require kept_holders
   }
 }

@@ -8,7 +8,7 @@ import ./access
 import ./calendar { Year }
 import ./ids { Name, StudentNumber }
 import ./sizes { PageSize }
-import ./state { database, Student }
+import ./state { State, database, Student }
 
 pub fn add_routes(edit router: http.Router<Text>) {
   router.read("GET /schools/:school/students", list)
@@ -24,7 +24,7 @@ data StudentPage is Json { students: List<StudentView>, next: Text? }
 
 fn list(caller: SignedIn<Text>, request: Request, school: Name, wanted: Wanted) -> StudentPage {
   database.read(request, state => {
-    access.permit(state, caller, school, :see_roll)
+    access.permit(state, caller.id, caller.role, school, :see_roll)
     roll = state.students.all_with_key(it => it.school, school)
     page = roll.page(wanted.from, wanted.limit, (number, student) => StudentView {
       number,
@@ -44,28 +44,48 @@ data RollForm is Json { students: Entries }
 // Adds or corrects the students who are listed, and leaves the rest of the roll alone.
 fn save(caller: SignedIn<Text>, request: Request, school: Name, form: RollForm) -> Response {
   database.write(request, caller, (state, tx) => {
-    access.permit(state, caller, school, :change_roll)
+    access.permit(state, tx.user_id, tx.role, school, :change_roll)
     this_year = state.policy.year_end.year_of(time.date(tx.now))
-    var seen = Set<Text>()
-    for at, entry in form.students {
-      Entry { number, graduation_year, has_left } = entry
-      if seen.has(number) {
-        fail error.with_field(error.bad_request("that student is listed twice"), "students[{at}]")
-      }
-
-      if state.students.get(number) is some(known)
-          and known.school != school
-          and known.attends(this_year) {
-        refusal = error.conflict("that student attends another school", code: "enrolled_elsewhere")
-        fail error.with_field(refusal, "students[{at}]")
-      }
-
-      seen.add(number)
-      state.students.put(number, Student { school, graduation_year, has_left })
-    }
-
+    save_entries(edit state, school, form.students, this_year)
     http.empty(204)
   })
+}
+
+fn save_entries(edit state: State, school: Str, entries: [Entry], this_year: Int) {
+  claim changes_only_roll(old state, state, school, this_year)
+
+  var seen = Set<Text>()
+  for at, entry in entries {
+    invariant changes_only_roll(old state, state, school, this_year)
+
+    Entry { number, graduation_year, has_left } = entry
+    if seen.has(number) {
+      fail error.with_field(error.bad_request("that student is listed twice"), "students[{at}]")
+    }
+
+    if state.students.get(number) is some(known)
+        and known.school != school
+        and known.attends(this_year) {
+      refusal = error.conflict("that student attends another school", code: "enrolled_elsewhere")
+      fail error.with_field(refusal, "students[{at}]")
+    }
+
+    seen.add(number)
+    state.students.put(number, Student { school, graduation_year, has_left })
+  }
+}
+
+// Each student who has changed is now at this school, and wasn't attending another.
+spec fn changes_only_roll(before: State, after: State, school: Str, this_year: Int) -> Bool {
+  every number: Text {
+    identical(after.students.row(number), before.students.row(number))
+      or (after.students.row(number)?.school == school
+        and not attends_elsewhere(before, number, school, this_year))
+  }
+}
+
+spec fn attends_elsewhere(state: State, number: Str, school: Str, this_year: Int) -> Bool {
+  state.is_enrolled(number, this_year) and state.students.row(number)?.school != school
 }
 
 fn remove(
@@ -74,8 +94,8 @@ fn remove(
   school: Name,
   number: StudentNumber,
 ) -> Response {
-  database.write(request, caller, (state, _) => {
-    access.permit(state, caller, school, :change_roll)
+  database.write(request, caller, (state, tx) => {
+    access.permit(state, tx.user_id, tx.role, school, :change_roll)
     student = error.found(state.students.get(number))
     if student.school != school { fail error.not_found() }
     if state.laptop_of(number) is not none {
