@@ -142,6 +142,8 @@ fn hand_out(edit state: State, school: Str, year: Year, today: Date, limit: Int)
   }
 
   claim matching.only_lends(old state, state, year, today)
+  claim matching.new_loans_are_best(old state, state, today)
+  claim matching.nobody_gets_a_second(old state, state)
 
   // Whoever is passed over is reported as waiting, and graduates no sooner than those served.
   claim every number: Text {
@@ -161,6 +163,8 @@ fn hand_out(edit state: State, school: Str, year: Year, today: Date, limit: Int)
   var shelf = matching.ready_shelf(state, today), assigned = List<Assignment>()
   for at, (number, _) in queue.first_items(limit) {
     invariant matching.only_lends(old state, state, year, today)
+    invariant matching.new_loans_are_best(old state, state, today)
+    invariant matching.nobody_gets_a_second(old state, state)
     invariant assigned.size == at and every i in 0..at { assigned[i].student == queue[i].0 }
 
     match matching.issue(edit state, edit shelf, number, year, today) {

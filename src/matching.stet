@@ -149,6 +149,31 @@ spec fn expires_no_later(state: State, tag: Str, other: Str, today: Date) -> Boo
     and date <= other_date
 }
 
+// For each laptop that's newly lent, no ready spare that's left would have been a better choice.
+pub spec fn new_loans_are_best(before: State, after: State, today: Date) -> Bool {
+  every tag: Text {
+    if after.laptops.row(tag)?.loan is some(loan)
+        and before.laptops.row(tag)?.loan != loan
+        and after.students.row(loan.student) is some(student) {
+      every other: Text {
+        if can_serve(before, other, student.graduation_year, today)
+            and after.laptops.row(other)?.loan is none {
+          can_serve(before, tag, student.graduation_year, today)
+            and expires_no_later(before, tag, other, today)
+        }
+      }
+    }
+  }
+}
+
+pub spec fn nobody_gets_a_second(before: State, after: State) -> Bool {
+  every tag: Text {
+    if after.laptops.row(tag)?.loan is some(loan) and not before.holds(loan.student, tag) {
+      every other: Text { other == tag or not after.holds(loan.student, other) }
+    }
+  }
+}
+
 // The only difference is that some laptops that could serve `year` are now lent for it.
 pub spec fn only_lends(before: State, after: State, year: Int, today: Date) -> Bool {
   identical(after, State { ..before, laptops: after.laptops }) and every tag: Text {

@@ -5,6 +5,7 @@ import server/saved_state { Tx }
 import server/store
 import ./access
 import ./calendar { Year, YearEnd }
+import ./matching
 import ./readiness
 
 // The share of a battery's original capacity that's gone, in percent.
@@ -241,5 +242,12 @@ pub State is saved_state.Stored {
     kept_holders =
       tx.keeps_rule("a laptop's holder is on a roll", holder_is_recorded and holders_stay)
     proved require kept_holders
+
+    // These never run. The first would read every spare in each change, and the holders' unique
+    // index already checks the second. The `if` leaves out the tests that break a rule on purpose.
+    if not tx.skips_proof {
+      proved require matching.new_loans_are_best(before, after, today)
+      proved require matching.nobody_gets_a_second(before, after)
+    }
   }
 }
