@@ -3,11 +3,12 @@ import json
 import tasks
 import server/access_test { Customer }
 import server/request_search
-import server/scenarios { Reply, TestClient }
-import ./plain_district { Machine, PlainDistrict }
+import server/scenarios { Reply, TestClient, move_clock }
+import ./plain_district { Machine, PlainDistrict, Pupil }
+import ./samples
 import ./scenes {
   add_laptops, install, put_image, put_model, add_school, add_technician, assign, enroll, hand_in,
-  logged_in, shelve, staff_form, with_district, with_server,
+  logged_in, post_roll, RollEntry, set_year_end, shelve, staff_form, with_district, with_server,
 }
 
 fn assign_with_key(client: TestClient, number: Int) -> Reply {
@@ -100,28 +101,83 @@ type Slot = Int where 0 <= it <= 4
 const expiries: [Str; 5] = ["2027-06-29", "2027-06-30", "2029-01-31", "2029-06-30", "2035-06-30"]
 const wears: [Int; 5] = [0, 10, 30, 31, 100]
 const image_names: [Str; 5] = ["old", "a", "a", "b", "b"]
+const schools_named: [Str; 5] = ["north", "north", "south", "north", "south"]
+const year_ends: [(Int, Int); 5] = [(1, 31), (3, 1), (6, 29), (7, 1), (12, 31)]
+const ages: [Int; 5] = [0, 179, 181, 302, 2000]
+
+// From the first day, 121 days lead to the last day of the school year.
+const pauses: [Int; 5] = [1, 121, 122, 306, 366]
 
 type Step =
-  | assign(student: Slot)
-  | enroll(student: Slot, years: Slot)
+  | assign(student: Slot, is_for_next_year: Bool)
+  | hand_out(school: Slot, is_for_next_year: Bool)
+  | enroll(student: Slot, school: Slot, years: Slot)
+  | leave(student: Slot)
+  | remove(student: Slot, school: Slot)
   | shelve(laptop: Slot, status: Shelved)
   | wear(laptop: Slot, wear: Slot)
   | install(laptop: Slot, image: Slot)
+  | change_model(laptop: Slot, model: Slot)
   | change_support(model: Slot, expiry: Slot)
+  | release_a
   | withdraw_b
+  | move_year_end(year_end: Slot)
+  | change_limits(age: Slot, wear: Slot)
+  | pause(days: Slot)
 
 type Shelved = spare | in_repair | retired
 
-fn take_step(ada: TestClient, edit plain: PlainDistrict, step: Step) {
+const loan_fields: [Str; 5] = [
+  "student", "tag", "first_year", "last_year", "lasts_until_graduation",
+]
+
+// Returns some of an object's fields, as the model writes them.
+fn line_at(reply: Reply, prefix: Str, fields: [Str]) -> Text {
+  fields.map(field => reply.json_at("{prefix}{field}").replace(`"`, "")).join(" ")
+}
+
+fn lines_at(reply: Reply, list: Str, fields: [Str]) -> List<Text> {
+  List.filled_by(reply.int_at("{list}.size"), i => line_at(reply, "{list}.{i}.", fields))
+}
+
+// Returns a school year, and the query that asks for it.
+fn term(plain: PlainDistrict, is_next_year: Bool) -> (Int, Text) {
+  year = plain.this_year()
+  if is_next_year { (year + 1, "?school_year={year + 1}") } else { (year, "") }
+}
+
+fn save_pupil(ada: TestClient, edit plain: PlainDistrict, pupil: Pupil) {
+  Pupil { number, school, graduation_year, has_left } = pupil
+  reply = post_roll(ada, school, [RollEntry { number, graduation_year, has_left }])
+  expect reply.status() == plain.enroll(pupil)
+}
+
+fn take_step(edit ada: TestClient, edit plain: PlainDistrict, step: Step) {
   match step {
-    :assign(student) => {
-      reply = assign(ada, "{student}")
-      expected = plain.assign("{student}")
-      expect reply.text_at(if reply.status() == 201 { "tag" } else { "error" }) == expected
+    :assign(student, is_for_next_year) => {
+      (year, query) = term(plain, is_for_next_year)
+      reply = ada.post("/students/{student}/assignment{query}", "")
+      answer = line_at(reply, "", if reply.status() == 201 { loan_fields } else { ["error"] })
+      expect answer == plain.assign("{student}", year)
     }
-    :enroll(student, years) => {
-      _ = enroll(ada, "north", [("{student}", 2026 + years)])
-      plain.graduation_years["{student}"] = 2026 + years
+    :hand_out(school, is_for_next_year) => {
+      (year, query) = term(plain, is_for_next_year)
+      reply = ada.post("/schools/{schools_named[school]}/assignments{query}", "")
+      expect (lines_at(reply, "assigned", loan_fields), reply.int_at("waiting"))
+        == plain.hand_out(schools_named[school], year)
+    }
+    :enroll(student, school, years) => save_pupil(ada, edit plain, Pupil {
+      number: "{student}",
+      school: schools_named[school],
+      graduation_year: plain.this_year() - 1 + years,
+      has_left: false,
+    })
+    :leave(student) => if plain.pupils.get("{student}") is some(pupil) {
+      save_pupil(ada, edit plain, Pupil { ..pupil, has_left: true })
+    }
+    :remove(student, school) => {
+      reply = ada.delete("/schools/{schools_named[school]}/students/{student}")
+      expect reply.status() == plain.remove(schools_named[school], "{student}")
     }
     :shelve(laptop, status) => {
       edit machine = plain.machines[laptop]
@@ -141,19 +197,40 @@ fn take_step(ada: TestClient, edit plain: PlainDistrict, step: Step) {
       _ = install(ada, image_names[image], ["L{laptop}"])
       plain.machines[laptop].image = image_names[image]
     }
+    :change_model(laptop, model) => {
+      _ = ada.patch("/laptops/L{laptop}", json.object().put("model", "m{model}").finish())
+      plain.machines[laptop].model = model
+    }
     :change_support(model, expiry) => {
       _ = put_model(ada, "m{model}", expiries[expiry])
       plain.support_ends[model] = expiries[expiry]
     }
+    :release_a => {
+      _ = put_image(ada, "a", "{plain.today}")
+      plain.releases["a"] = plain.today
+    }
     :withdraw_b => {
       _ = ada.post("/images/b/withdrawal", "")
-      plain.fresh_images = ["a"]
+      plain.withdrawn = ["b"]
+    }
+    :move_year_end(year_end) => {
+      (month, day) = year_ends[year_end]
+      set_year_end(ada, month, day)
+      plain.year_end = "{month.zero_pad(2)}-{day.zero_pad(2)}"
+    }
+    :change_limits(age, wear) => {
+      form =
+        json.object().put("max_software_age_days", ages[age]).put("max_battery_wear", wears[wear])
+      _ = ada.patch("/policy", form.finish())
+      plain.max_age = ages[age]
+      plain.max_wear = wears[wear]
+    }
+    :pause(days) => {
+      move_clock(24h * pauses[days])
+      ada = logged_in("ada")  // The session may have run out.
+      plain.today = plain.today.plus_days(pauses[days]) else panic("a test ends before 9999")
     }
   }
-}
-
-fn tags_in(reply: Reply, list: Str) -> List<Text> {
-  List.filled_by(reply.int_at("{list}.size"), i => reply.text_at("{list}.{i}.tag")).sorted()
 }
 
 fn expect_same_reports(ada: TestClient, plain: PlainDistrict) {
@@ -162,33 +239,66 @@ fn expect_same_reports(ada: TestClient, plain: PlainDistrict) {
     expect counts.int_at(status) == plain.machines.count(machine => machine.status == status)
   }
 
-  expect tags_in(ada.get("/reinstalls"), "spares") == plain.to_reinstall()
-  for summer in 2027..=2029 {
-    expect tags_in(ada.get("/schools/north/collections/{summer}"), "laptops")
-      == plain.to_collect(summer)
+  for (query, day) in [("", plain.today), ("?by=2027-12-28", samples.date("2027-12-28"))] {
+    expect lines_at(ada.get("/reinstalls{query}"), "spares", ["tag", "stale"])
+      == plain.to_reinstall(day)
   }
 
-  forecast = ada.get("/purchases?life=2")
-  expect List.filled_by(5, i => forecast.int_at("years.{i}.purchases")) == plain.to_buy()
+  for school in ["north", "south"] {
+    roll = ada.get("/schools/{school}/students")
+    expect lines_at(roll, "students", ["number", "graduation_year", "has_left"])
+      == plain.roll(school).map(pupil => "{pupil.number} {pupil.graduation_year} {pupil.has_left}")
+    for summer in plain.this_year() - 1..=plain.this_year() + 2 {
+      collection = ada.get("/schools/{school}/collections/{summer}")
+      expect lines_at(collection, "laptops", ["student", "tag", "reason", "is_overdue"])
+        == plain.to_collect(school, summer)
+    }
+  }
+
+  for enrollment in ["recorded", "steady"] {
+    forecast = ada.get("/purchases?life=2&enrollment={enrollment}")
+    expect lines_at(forecast, "years", ["school_year", "students", "laptops", "purchases"])
+      == plain.to_buy(enrollment)
+  }
+}
+
+// Takes the steps in both the server and the model, and compares their reports after every ten.
+fn expect_agreement(steps: [Step]) {
+  with_district([], admin => {
+    var ada = admin, plain = PlainDistrict { today: samples.today }
+    _ = ada.put("/schools/south", `{"title":"South"}`)
+    for (image, released) in [("old", "2026-09-01"), ("a", "2026-09-02"), ("b", "2026-09-02")] {
+      _ = put_image(ada, image, released)
+      plain.releases[image] = samples.date(released)
+    }
+
+    for i in 0..5 {
+      take_step(edit ada, edit plain, :change_support(i, 4 - i))
+      _ = add_laptops(ada, "m{i}", ["L{i}"])
+      plain.machines.push(Machine { tag: "L{i}", model: i })
+      take_step(edit ada, edit plain, :install(i, max(i, 1)))
+      take_step(edit ada, edit plain, :enroll(i, i, 4 - i))
+    }
+
+    for chunk in steps.chunks(10) {
+      for step in chunk { take_step(edit ada, edit plain, step) }
+      expect_same_reports(ada, plain)
+    }
+
+    for student in 0..5 { take_step(edit ada, edit plain, :assign(student, false)) }
+    expect_same_reports(ada, plain)
+  })
 }
 
 test "the server agrees with a plain model" (steps: List<Step>) with scenarios {
   set_time_limit(5m)
-  with_district([], ada => {
-    var plain = PlainDistrict { fresh_images: ["a", "b"] }
-    _ = put_image(ada, "old", "2026-09-01")
-    for image in plain.fresh_images { _ = put_image(ada, image, "2026-09-02") }
-    for i in 0..5 {
-      take_step(ada, edit plain, :change_support(i, 4 - i))
-      _ = add_laptops(ada, "m{i}", ["L{i}"])
-      plain.machines.push(Machine { tag: "L{i}", model: i })
-      take_step(ada, edit plain, :install(i, max(i, 1)))
-      take_step(ada, edit plain, :enroll(i, 4 - i))
-    }
+  expect_agreement(steps)
+}
 
-    for step in steps { take_step(ada, edit plain, step) }
-    expect_same_reports(ada, plain)
-    for student in 0..5 { take_step(ada, edit plain, :assign(student)) }
-    expect_same_reports(ada, plain)
-  })
+// Most generated lists are too short for a loan to be made, outlive a change and be made again.
+type LongRun = List<Step> where 60 <= it.size <= 80
+
+test "the server agrees with a plain model over many steps" (steps: LongRun) with scenarios {
+  set_time_limit(5m)
+  expect_agreement(steps)
 }

@@ -1,5 +1,7 @@
 // A slow, plain model of the rules, which main.tests compares with the server. It calls none of the
-// server's code. Its dates are text, which sorts as they do, and its school year is always 2027.
+// server's code, and compares dates as text, which sorts as they do. An item of a reply is a line
+// of its fields, and a refusal is its code.
+import time { Date }
 
 pub data Machine {
   tag: Text,
@@ -10,32 +12,83 @@ pub data Machine {
   holder: Text = "",
 }
 
+pub data Pupil { number: Text, school: Text, graduation_year: Int, has_left: Bool }
+
 pub data PlainDistrict {
+  today: Date,
+  year_end: Text = "06-30",
+  max_age: Int = 180,
+  max_wear: Int = 30,
   support_ends: Map<Int, Text> = Map(),
-  fresh_images: List<Text> = [],
+  releases: Map<Text, Date> = Map(),
+  withdrawn: List<Text> = [],
   machines: List<Machine> = [],
-  graduation_years: Map<Text, Int> = Map(),
+  pupils: Map<Text, Pupil> = Map(),
 }
+
+pub fn PlainDistrict.this_year(self) -> Int {
+  var year = 2020
+  while "{year}-{@year_end}" < "{@today}" { year += 1 }
+  year
+}
+
+fn Pupil.is_in_school(self, year: Int) -> Bool { not @has_left and @graduation_year >= year }
 
 fn PlainDistrict.expiry(self, machine: Machine) -> Text {
   @support_ends.get(machine.model) else panic("the test recorded every model")
 }
 
 fn PlainDistrict.lasts(self, machine: Machine, year: Int) -> Bool {
-  @expiry(machine) >= "{year}-06-30"
+  @expiry(machine) >= "{year}-{@year_end}"
 }
 
-// Returns the tag that the student is given, or the code of the refusal.
-pub fn PlainDistrict.assign(edit self, number: Str) -> Text {
-  graduation_year = @graduation_years.get(number) else return "not_found"
-  if graduation_year < 2027 { return "not_attending" }
-  if @machines.any(machine => machine.holder == number) { return "has_laptop" }
+fn PlainDistrict.software(self, machine: Machine, day: Date) -> Text {
+  released = @releases.get(machine.image) else return "no_software"
+  if @withdrawn.has(machine.image) { return "withdrawn" }
+  if released.day_number() + @max_age < day.day_number() { "aged" } else { "fresh" }
+}
 
-  ready = @machines.filter(
-    machine => machine.status == "spare" and machine.wear <= 30 and @fresh_images.has(machine.image)
-  )
-  var fitting = ready.filter(machine => @lasts(machine, graduation_year))
-  if fitting.is_empty() { fitting = ready.filter(machine => @lasts(machine, 2027)) }
+fn PlainDistrict.held_by(self, number: Str) -> Machine? {
+  @machines.first_where(machine => machine.holder == number)
+}
+
+pub fn PlainDistrict.roll(self, school: Str) -> List<Pupil> {
+  @pupils.values().filter(pupil => pupil.school == school).sorted_by(pupil => pupil.number)
+}
+
+// Returns the reply's status, as `remove` does.
+pub fn PlainDistrict.enroll(edit self, pupil: Pupil) -> Int {
+  if @pupils.get(pupil.number) is some(known)
+      and known.school != pupil.school
+      and known.is_in_school(@this_year()) {
+    return 409
+  }
+
+  @pupils[pupil.number] = pupil
+  204
+}
+
+pub fn PlainDistrict.remove(edit self, school: Str, number: Str) -> Int {
+  if @pupils.get(number)?.school != school { return 404 }
+  if @held_by(number) is not none { return 409 }
+  _ = @pupils.swap_remove(number)
+  204
+}
+
+pub fn PlainDistrict.assign(edit self, number: Str, year: Int) -> Text {
+  pupil = @pupils.get(number) else return "not_found"
+  if not pupil.is_in_school(year) { return "not_attending" }
+  if @held_by(number) is not none { return "has_laptop" }
+
+  ready = @machines.filter(machine => {
+    machine.status == "spare"
+      and machine.wear <= @max_wear
+      and @software(machine, @today) == "fresh"
+  })
+
+  var fitting = ready.filter(machine => @lasts(machine, pupil.graduation_year))
+  lasts_until_graduation = not fitting.is_empty()
+  if fitting.is_empty() { fitting = ready.filter(machine => @lasts(machine, year)) }
   chosen = fitting.min_by(machine => (@expiry(machine), machine.wear, machine.tag))
     else return "none_ready"
   for edit machine in @machines {
@@ -44,32 +97,57 @@ pub fn PlainDistrict.assign(edit self, number: Str) -> Text {
     }
   }
 
-  chosen.tag
+  var last_year = year
+  while pupil.is_in_school(last_year + 1) and @lasts(chosen, last_year + 1) { last_year += 1 }
+  "{number} {chosen.tag} {year} {last_year} {lasts_until_graduation}"
 }
 
-pub fn PlainDistrict.to_reinstall(self) -> List<Text> {
-  @machines
-    .filter(machine => machine.status == "spare" and not @fresh_images.has(machine.image))
-    .map(machine => machine.tag)
-}
-
-pub fn PlainDistrict.to_collect(self, summer: Int) -> List<Text> {
-  due = @machines.filter(machine => {
-    @graduation_years.get(machine.holder) is some(year)
-      and (year <= summer or not @lasts(machine, summer + 1))
-  })
-
-  due.map(machine => machine.tag)
-}
-
-// Buys laptops that last two years, one at a time, until each year has enough.
-pub fn PlainDistrict.to_buy(self) -> List<Int> {
-  var bought_in = List<Int>()
-  for year in 2027..2032 {
-    students = @graduation_years.count((_, graduation_year) => graduation_year >= year)
-    owned = @machines.count(machine => machine.status != "retired" and @lasts(machine, year))
-    while owned + bought_in.count(then => year - then < 2) < students { bought_in.push(year) }
+// Returns the loans, and how many students are left waiting.
+pub fn PlainDistrict.hand_out(edit self, school: Str, year: Int) -> (List<Text>, Int) {
+  var loans = List<Text>(), waiting = 0
+  for pupil in @roll(school).sorted_by(pupil => pupil.graduation_year) {
+    answer = @assign(pupil.number, year)
+    match answer {
+      "not_attending" | "has_laptop" => {}
+      "none_ready" => waiting += 1
+      else => loans.push(answer)
+    }
   }
 
-  List.filled_by(5, ahead => bought_in.count(year => year == 2027 + ahead))
+  (loans, waiting)
+}
+
+pub fn PlainDistrict.to_reinstall(self, day: Date) -> List<Text> {
+  @machines
+    .filter(machine => machine.status == "spare" and @software(machine, day) != "fresh")
+    .map(machine => "{machine.tag} {@software(machine, day)}")
+}
+
+pub fn PlainDistrict.to_collect(self, school: Str, summer: Int) -> List<Text> {
+  var lines = List<Text>()
+  for pupil in @roll(school) {
+    machine = @held_by(pupil.number) else continue
+    if pupil.is_in_school(summer + 1) and @lasts(machine, summer + 1) { continue }
+    var reason: Text = "support_ends"
+    if @lasts(machine, pupil.graduation_year) { reason = "graduation" }
+    if pupil.has_left { reason = "left" }
+    may_be_out = pupil.is_in_school(@this_year()) and @lasts(machine, @this_year())
+    lines.push("{pupil.number} {machine.tag} {reason} {not may_be_out}")
+  }
+
+  lines
+}
+
+// Buys laptops that last two years, one at a time, until each of five years has enough.
+pub fn PlainDistrict.to_buy(self, enrollment: Str) -> List<Text> {
+  var bought_in = List<Int>(), lines = List<Text>()
+  for year in @this_year()..@this_year() + 5 {
+    counted_in = if enrollment == "steady" { @this_year() } else { year }
+    students = @pupils.count((_, pupil) => pupil.is_in_school(counted_in))
+    owned = @machines.count(machine => machine.status != "retired" and @lasts(machine, year))
+    while owned + bought_in.count(then => year - then < 2) < students { bought_in.push(year) }
+    lines.push("{year} {students} {owned} {bought_in.count(then => then == year)}")
+  }
+
+  lines
 }

@@ -50,17 +50,20 @@ pub fn install(client: TestClient, image: Str, tags: List<Text>) -> Reply {
   client.post("/images/{image}/installations", json.object().put("tags", tags).finish())
 }
 
-data RollEntry is json.Json { number: Text, graduation_year: Int, has_left: Bool = false }
+pub data RollEntry is json.Json { number: Text, graduation_year: Int, has_left: Bool = false }
 
-pub fn enroll(client: TestClient, school: Str, students: [(Str, Int)]) -> Reply {
-  entries = students.map(((number, graduation_year)) => RollEntry { number, graduation_year })
+pub fn post_roll(client: TestClient, school: Str, entries: List<RollEntry>) -> Reply {
   client.post("/schools/{school}/students", json.object().put("students", entries).finish())
 }
 
+pub fn enroll(client: TestClient, school: Str, students: [(Str, Int)]) -> Reply {
+  entries = students.map(((number, graduation_year)) => RollEntry { number, graduation_year })
+  post_roll(client, school, entries)
+}
+
 pub fn mark_left(client: TestClient, school: Str, number: Str) {
-  entries: List<RollEntry> = [RollEntry { number, graduation_year: 2030, has_left: true }]
-  form = json.object().put("students", entries).finish()
-  expect client.post("/schools/{school}/students", form).status() == 204
+  entry = RollEntry { number, graduation_year: 2030, has_left: true }
+  expect post_roll(client, school, [entry]).status() == 204
 }
 
 // Adds a ready spare, of a model that's named for the end of its support.
