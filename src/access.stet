@@ -39,6 +39,10 @@ table may(role: Role, is_own_school: Bool, action: Action) -> Bool {
 // Fails unless the user may do this at the school, and the school is recorded. In a change, pass
 // `tx.user_id` and `tx.role`, which are what `State.rules` judges by.
 pub fn permit(state: State, user_id: Str, rank: Int, school: Str, action: Action) {
+  claim if rank == office_rank {
+    succeeds == (state.offices.row(user_id) == school and state.schools.row(school) is not none)
+  }
+
   // An account that has a school is an office whatever its rank, as it is to `State.rules`.
   role: Role = if state.offices.has(user_id) { :office } else { role_of(rank) }
   is_own_school = state.offices.get(user_id) is some(own) and own == school

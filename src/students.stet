@@ -25,16 +25,22 @@ data StudentPage is Json { students: List<StudentView>, next: Text? }
 fn list(caller: SignedIn<Text>, request: Request, school: Name, wanted: Wanted) -> StudentPage {
   database.read(request, state => {
     access.permit(state, caller.id, caller.role, school, :see_roll)
-    roll = state.students.all_with_key(it => it.school, school)
-    page = roll.page(wanted.from, wanted.limit, (number, student) => StudentView {
-      number,
-      graduation_year: student.graduation_year,
-      has_left: student.has_left,
-      laptop: state.laptop_of(number).map(((tag, _)) => tag),
-    })
-
-    StudentPage { students: page.items, next: page.next }
+    roll_page(state, school, wanted)
   })
+}
+
+fn roll_page(state: State, school: Str, wanted: Wanted) -> StudentPage {
+  claim every view in result.students { state.students.row(view.number)?.school == school }
+
+  roll = state.students.all_with_key(it => it.school, school)
+  page = roll.page(wanted.from, wanted.limit, (number, student) => StudentView {
+    number,
+    graduation_year: student.graduation_year,
+    has_left: student.has_left,
+    laptop: state.laptop_of(number).map(((tag, _)) => tag),
+  })
+
+  StudentPage { students: page.items, next: page.next }
 }
 
 data Entry { number: StudentNumber, graduation_year: Year, has_left: Bool = false }
@@ -54,25 +60,63 @@ fn save(caller: SignedIn<Text>, request: Request, school: Name, form: RollForm) 
 fn save_entries(edit state: State, school: Str, entries: [Entry], this_year: Int) {
   claim changes_only_roll(old state, state, school, this_year)
 
+  // Nothing else about another school's students can get a batch refused.
+  claim if fails {
+    any i in 0..entries.size {
+      attends_elsewhere(old state, entries[i].number, school, this_year)
+        or any j in 0..i { entries[j].number == entries[i].number }
+    }
+  }
+
   var seen = Set<Text>()
   for at, entry in entries {
     invariant changes_only_roll(old state, state, school, this_year)
+    invariant every earlier: Text {
+      if seen.has(earlier) {
+        any j in 0..at { entries[j].number == earlier }
+      }
+    }
 
     Entry { number, graduation_year, has_left } = entry
     if seen.has(number) {
       fail error.with_field(error.bad_request("that student is listed twice"), "students[{at}]")
     }
 
-    if state.students.get(number) is some(known)
-        and known.school != school
-        and known.attends(this_year) {
-      refusal = error.conflict("that student attends another school", code: "enrolled_elsewhere")
-      fail error.with_field(refusal, "students[{at}]")
-    }
-
+    check_not_elsewhere(state, number, school, this_year, at)
     seen.add(number)
     state.students.put(number, Student { school, graduation_year, has_left })
   }
+}
+
+// Refuses the entry at position `at` of a batch, if another school still has its student.
+fn check_not_elsewhere(state: State, number: Str, school: Str, this_year: Int, at: Int) {
+  claim fails == attends_elsewhere(state, number, school, this_year)
+
+  if state.students.get(number) is some(known)
+      and known.school != school
+      and known.attends(this_year) {
+    refusal = error.conflict("that student attends another school", code: "enrolled_elsewhere")
+    fail error.with_field(refusal, "students[{at}]")
+  }
+}
+
+fn refusal_of(state: State, number: Str, school: Str, this_year: Int, at: Int) -> error.Error? {
+  check_not_elsewhere(state, number, school, this_year, at) catch refusal { return refusal }
+  none
+}
+
+// The refusal is the same in any two districts where the number attends some other school.
+pub proof fn refusal_tells_no_more(
+  a: State,
+  b: State,
+  number: Str,
+  school: Str,
+  year: Int,
+  at: Int,
+) {
+  require attends_elsewhere(a, number, school, year) == attends_elsewhere(b, number, school, year)
+
+  claim identical(refusal_of(a, number, school, year, at), refusal_of(b, number, school, year, at))
 }
 
 // Each student who has changed is now at this school, and wasn't attending another.
