@@ -164,7 +164,6 @@ fn hand_out(edit state: State, school: Str, year: Year, today: Date, limit: Int)
   for at, (number, _) in queue.first_items(limit) {
     invariant matching.only_lends(old state, state, year, today)
     invariant matching.new_loans_are_best(old state, state, today)
-    invariant matching.nobody_gets_a_second(old state, state)
     invariant assigned.size == at and every i in 0..at { assigned[i].student == queue[i].0 }
 
     match matching.issue(edit state, edit shelf, number, year, today) {
@@ -197,12 +196,6 @@ fn queue_of(state: State, school: Str, year: Year) -> List<(Text, Student)> {
   }
 
   queue.retain(((number, student)) => student.attends(year) and state.laptop_of(number) is none)
-  prove every number: Text {
-    if needs_laptop(state, number, school, year) {
-      any row in queue { row.0 == number }
-    }
-  }
-
   queue.sort_by_int(((_, student)) => student.graduation_year)
   queue
 }

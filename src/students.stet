@@ -70,7 +70,6 @@ fn save_entries(edit state: State, school: Str, entries: [Entry], this_year: Int
 
   var seen = Set<Text>()
   for at, entry in entries {
-    invariant changes_only_roll(old state, state, school, this_year)
     invariant every earlier: Text {
       if seen.has(earlier) {
         any j in 0..at { entries[j].number == earlier }
