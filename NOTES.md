@@ -8,7 +8,11 @@
   installing an old image again doesn't make a spare fresh.
 - **What if support is cut short after a laptop is issued?** The new date is accepted, since it's a
   fact. The loan shrinks to the school years that are still covered, and if this one isn't, the
-  laptop is overdue on the collection list.
+  laptop is overdue on the collection list. The same goes for a change to an issued laptop's model,
+  or to the year's end.
+- **May an office learn that a number attends another school?** It does, from `enrolled_elsewhere`,
+  and it can take over any former student without their old school's consent. The other reading has
+  an admin make each transfer. README.md lists all that shows.
 - **Should purchases allow for students who haven't enrolled yet?** By default they don't, so later
   years come out low. `enrollment=steady` assumes that a newcomer replaces each graduate.
 - **When does a school year end, and how old or worn is too much?** June 30, 180 days and 30% are
@@ -20,7 +24,7 @@
 3. Every laptop is counted exactly once, as issued, spare, in repair or retired.
 4. No student is handed a laptop with old or withdrawn software, or a worn-out battery.
 5. No student holds two laptops, and nobody is given one that another student still holds.
-6. A school's office sees and changes only its own students.
+6. A school's office sees and changes only its own students, apart from what README.md lists.
 7. The purchases are enough for every student each year, and no more than that.
 
 ## Other rules

@@ -71,25 +71,63 @@ error is `{"error", "message"}`, with a `field` if one is at fault. Send an `Ide
 to retry a write safely. A batch or a page has at most 1,000 items, and a district at most 200,000
 laptops and 200,000 students. NOTES.md has the finer rules.
 
+## What an office can learn of other schools
+
+An office sees only its own roll and collection list, apart from these:
+
+- `enrolled_elsewhere` tells it that a number attends some other school this year. It can try any
+  number, and can try again to learn when that stops. It isn't told the school, the graduation year
+  or the laptop.
+- It can take over any student who has left or graduated. It then sees the tag of any laptop that
+  they still hold, and when that's due. Their old school sees them go from its roll.
+- Spares and the limit of 200,000 students are shared. So the laptops that its students get hint at
+  what others have taken, and in a full district it can tell a former student's number from a new
+  one.
+
 ## What's proved
 
-The proofs trust the store. They take the student, the year and today's date as given, so the routes
-that supply those and write the replies are only tested.
+The proofs trust the store, the clock and the sign-in, and don't rule out a panic.
 
-- The laptop that's assigned was ready, and its support lasts through that school year's last day.
-- If any ready laptop lasts until the student's graduation, so does the chosen one, and none of
-  those expires sooner.
-- Nobody is told that there's no laptop while a ready one would last the year.
+**For every route that changes data,** including any that's added later:
+
+- A new loan is of a ready spare, for a school year that isn't over and that its support covers.
+- If a ready spare that's left would last until the student's graduation, so does the one that's
+  lent, and it expires no later.
+- No student gets a second laptop, or one that another student holds.
+- No laptop is removed from the records, and nor is a student who holds one.
+- An office changes only its own roll, and takes no student who attends another school.
+
+All but the second are also checked on every change. A loan's support is judged when it's made. A
+later correction to a support date, a laptop's model or the year's end is accepted, and then it's
+the collection list that calls the laptop back.
+
+**For the functions behind the replies.** That the routes pass them the right caller, school, year
+and date, and turn their answers into JSON and error codes, is only tested.
+
+- Each date is put in the right school year, wherever the year's end is set.
+- A request for this year or the next succeeds exactly when the student attends that year, holds no
+  laptop, and a ready one would last it. Each of `not_attending`, `has_laptop` and `none_ready` is
+  given only when it's true.
+- If no laptop lasts until graduation, the choice is the soonest to expire that lasts the year.
+- An assignment's `last_year` is the last school year that both the student and the support last in
+  full, and `lasts_until_graduation` says whether the support covers their final year.
+- A school's handout serves only its own students. If it passes over one who needs a laptop, it says
+  that some are waiting, and has served nobody who graduates later. Unless it says `has_more`, no
+  laptop that's left would do. The exact number `waiting` is only tested.
 - Each of the four counts is the number of laptops with that status, and they add up to all of them.
-- A held laptop is judged fit to stay out over a summer exactly when its student and its support
-  both last the next year. Finding a school's held laptops is only tested.
-- The purchases cover each year's shortfall, and none is bought that the year doesn't need. Counting
-  the students and laptops behind the shortfall is only tested.
+- A summer's collection list has each laptop that one of the school's students can't keep for all of
+  the next year, once, and no others. Its `reason` and `is_overdue` are right.
+- Everything on the reinstall list is a stale spare, and every stale spare is offered to the store's
+  paging, with a true reason. That the pages then miss none is only tested.
+- For each year, the forecast counts the students who attend (this year's, if `steady`), and the
+  laptops that last it and aren't retired. The purchases make up the difference, and none is bought
+  that the year doesn't need.
+- The permission check lets an office in at its own school and no other, and a page of a roll has
+  only that school's students.
+- `enrolled_elsewhere` depends on nothing stored but whether the number attends another school.
 
-**Checked on every change:** no student holds two laptops, no laptop is removed from the records, an
-office changes only its own roll, and a new loan is of a ready spare that lasts the year.
-
-**Only tested:** who may use each route, which students may get a laptop, ties, the choice when none
-lasts until graduation, the order of a school's handout, the reinstall list, and that loans survive
-crashes and requests at the same time. The server is also compared with a plain model of its rules,
-and run with the largest district.
+**Only tested:** who may use each route, ties between laptops, and that loans survive crashes and
+requests at the same time. That an office learns no more than is listed above is tested by comparing
+its replies in districts that differ only in other schools' students. The server is also run with
+the largest district, and compared with a plain model of its rules as years pass, the policy
+changes, and students leave or move between two schools.
