@@ -1,4 +1,4 @@
-import server/scenarios { TestClient, wait }
+import server/scenarios { TestClient, move_clock, wait }
 import ./scenes { add_laptops, install, logged_in, put_image, put_model, with_server }
 
 // Shelves A and B, with software that's 180 days old today.
@@ -76,5 +76,23 @@ test "a future release or an unknown laptop is refused" with scenarios {
     expect put_image(ada, "spring", "2027-03-02").status() == 201
     expect install(ada, "spring", ["A", "Z"]).text_at("field") == "tags[1]"
     expect ada.get("/laptops/A").text_at("image") == "fall"
+  })
+}
+
+test "a new release under an old name doesn't make the shelved spares fresh" with scenarios {
+  with_two_spares(_ => {
+    move_clock(24h * 366)
+    ada = logged_in("ada")
+    reply = put_image(ada, "fall", "2028-03-01")
+    expect ada.get("/reinstalls").int_at("spares.size") == 2
+    expect ada.get("/laptops/A").json_at("is_ready") == "false"
+    expect reply.status() == 409 and reply.text_at("error") == "installed_earlier"
+
+    // It was installed on 2027-03-01, so each of these could be a correction.
+    for released in ["2026-08-01", "2027-03-02", "2027-03-02"] {
+      expect put_image(ada, "fall", released).status() == 200
+    }
+
+    expect put_image(ada, "fall", "2027-03-03").status() == 409
   })
 }
