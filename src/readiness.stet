@@ -66,3 +66,19 @@ pub spec fn Staleness.is_true_of(self, state: State, laptop: Laptop, day: Date) 
     :aged => time.days_between(image.released, day) > state.policy.max_software_age_days
   }
 }
+
+// Software is at least as old as its installation, give or take a day for time zones. So without a
+// reinstall or a new age limit, a change never keeps a laptop fresh for longer than that allows.
+pub spec fn aged_software_stays_stale(before: State, after: State) -> Bool {
+  max_age = before.policy.max_software_age_days
+  after.policy.max_software_age_days != max_age or every tag: Text {
+    every day: Date {
+      if after.laptops.row(tag) is some(laptop)
+          and laptop.software is some(installation)
+          and time.days_between(installation.date, day) > max_age + 1
+          and Staleness.aged.is_true_of(before, laptop, day) {
+        not is_fresh(after, laptop, day)
+      }
+    }
+  }
+}

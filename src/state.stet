@@ -243,9 +243,10 @@ pub State is saved_state.Stored {
       tx.keeps_rule("a laptop's holder is on a roll", holder_is_recorded and holders_stay)
     proved require kept_holders
 
-    // These never run. The first would read every spare in each change, and the holders' unique
-    // index already checks the second. The `if` leaves out the tests that break a rule on purpose.
+    // These never run. The first two would read every laptop in each change, and the holders'
+    // unique index checks the third. The `if` leaves out the tests that break a rule on purpose.
     if not tx.skips_proof {
+      proved require readiness.aged_software_stays_stale(before, after)
       proved require matching.new_loans_are_best(before, after, today)
       proved require matching.nobody_gets_a_second(before, after)
     }
