@@ -38,6 +38,8 @@
   has left or graduated, or its support doesn't cover this school year.
 - Only spares are marked stale. One that also has a worn battery or too little support is listed
   with that `defect`.
+- An image's release date can be corrected, but not to more than a day after it was installed on a
+  laptop that still has it. That gets 409 `installed_earlier`, since a new release needs a new name.
 - A withdrawal is final. Installing a stale image is recorded, and the reply says that it's stale.
 - A laptop is never deleted. A retired one can be put back into service, as when it's found again.
 - The forecast counts every laptop that isn't retired, even one that needs a repair or a battery. It

@@ -8,7 +8,7 @@ import ./access { Technician }
 import ./ids { Name }
 import ./readiness { Staleness }
 import ./sizes { Tags }
-import ./state { database, Image, Installation, Policy }
+import ./state { database, Image, Installation, Policy, State }
 
 pub fn add_routes(edit router: http.Router<Text>) {
   router.read("GET /images", list)
@@ -40,17 +40,46 @@ data ImageForm is Json { released: Date }
 
 fn save(by: Technician, request: Request, image: Name, form: ImageForm) -> Response {
   database.write(request, by.caller, (state, tx) => {
-    // A mistyped year would keep the image fresh for years. The one day allows for time zones.
+    // A mistyped year would keep the image fresh for years.
     today = time.date(tx.now)
-    if time.days_between(today, form.released) > 1 {
+    if not is_out_by(form.released, today) {
       fail error.with_field(error.bad_request("that date is in the future"), "released")
     }
 
+    // A new release under an old name would make the laptops that have the old one look fresh.
     earlier = state.images.get(image)
+    if earlier is some(known)
+        and time.days_between(known.released, form.released) > 0
+        and was_installed_before(state, image, form.released) {
+      refusal = error.conflict(
+        "the image was installed before that date, so give the new release its own name",
+        code: "installed_earlier",
+      )
+      fail error.with_field(refusal, "released")
+    }
+
     saved = Image { released: form.released, is_withdrawn: earlier?.is_withdrawn else false }
     state.images.put(image, saved)
     http.json_of(if earlier is none { 201 } else { 200 }, view(state.policy, image, saved, today))
   })
+}
+
+// The one day allows for time zones.
+fn is_out_by(released: Date, day: Date) -> Bool { time.days_between(day, released) <= 1 }
+
+fn was_installed_before(state: State, image: Str, released: Date) -> Bool {
+  claim result == any tag: Text {
+    state.laptops.row(tag)?.software is some(software)
+      and software.image == image
+      and time.days_between(software.date, released) > 1
+  }
+
+  for row in state.laptops.all() {
+    installation = row.value().software else continue
+    if installation.image == image and not is_out_by(released, installation.date) { return true }
+  }
+
+  false
 }
 
 fn withdraw(by: Technician, request: Request, image: Name) -> Response {

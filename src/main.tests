@@ -120,6 +120,7 @@ type Step =
   | change_model(laptop: Slot, model: Slot)
   | change_support(model: Slot, expiry: Slot)
   | release_a
+  | install_new_release(last_laptop: Slot)
   | withdraw_b
   | move_year_end(year_end: Slot)
   | change_limits(age: Slot, wear: Slot)
@@ -150,6 +151,17 @@ fn save_pupil(ada: TestClient, edit plain: PlainDistrict, pupil: Pupil) {
   Pupil { number, school, graduation_year, has_left } = pupil
   reply = post_roll(ada, school, [RollEntry { number, graduation_year, has_left }])
   expect reply.status() == plain.enroll(pupil)
+}
+
+fn release_today(ada: TestClient, edit plain: PlainDistrict, image: Str) {
+  reply = put_image(ada, image, "{plain.today}")
+  expect reply.status() == plain.release_today(image)
+}
+
+fn install_on(ada: TestClient, edit plain: PlainDistrict, laptop: Slot, image: Str) {
+  _ = install(ada, image, ["L{laptop}"])
+  plain.machines[laptop].image = image
+  plain.machines[laptop].installed_on_day = plain.today.day_number()
 }
 
 fn take_step(edit ada: TestClient, edit plain: PlainDistrict, step: Step) {
@@ -193,10 +205,7 @@ fn take_step(edit ada: TestClient, edit plain: PlainDistrict, step: Step) {
       _ = ada.patch("/laptops/L{laptop}", json.object().put("battery_wear", wears[wear]).finish())
       plain.machines[laptop].wear = wears[wear]
     }
-    :install(laptop, image) => {
-      _ = install(ada, image_names[image], ["L{laptop}"])
-      plain.machines[laptop].image = image_names[image]
-    }
+    :install(laptop, image) => install_on(ada, edit plain, laptop, image_names[image])
     :change_model(laptop, model) => {
       _ = ada.patch("/laptops/L{laptop}", json.object().put("model", "m{model}").finish())
       plain.machines[laptop].model = model
@@ -205,9 +214,11 @@ fn take_step(edit ada: TestClient, edit plain: PlainDistrict, step: Step) {
       _ = put_model(ada, "m{model}", expiries[expiry])
       plain.support_ends[model] = expiries[expiry]
     }
-    :release_a => {
-      _ = put_image(ada, "a", "{plain.today}")
-      plain.releases["a"] = plain.today
+    :release_a => release_today(ada, edit plain, "a")
+    :install_new_release(last_laptop) => {
+      image = "{plain.today}"
+      release_today(ada, edit plain, image)
+      for laptop in 0..=last_laptop { install_on(ada, edit plain, laptop, image) }
     }
     :withdraw_b => {
       _ = ada.post("/images/b/withdrawal", "")

@@ -8,6 +8,7 @@ pub data Machine {
   model: Int,
   wear: Int = 0,
   image: Text = "",
+  installed_on_day: Int = 0,
   status: Text = "spare",
   holder: Text = "",
 }
@@ -56,7 +57,18 @@ pub fn PlainDistrict.roll(self, school: Str) -> List<Pupil> {
   @pupils.values().filter(pupil => pupil.school == school).sorted_by(pupil => pupil.number)
 }
 
-// Returns the reply's status, as `remove` does.
+// Returns the reply's status, as `enroll` and `remove` do.
+pub fn PlainDistrict.release_today(edit self, image: Str) -> Int {
+  yesterday = @today.day_number() - 1
+  if @machines.any(machine => machine.image == image and machine.installed_on_day < yesterday) {
+    return 409
+  }
+
+  status = if @releases.has(image) { 200 } else { 201 }
+  @releases[image] = @today
+  status
+}
+
 pub fn PlainDistrict.enroll(edit self, pupil: Pupil) -> Int {
   if @pupils.get(pupil.number) is some(known)
       and known.school != pupil.school
