@@ -1,5 +1,5 @@
 import server/scenarios
-import ./scenes { add_laptops, logged_in, put_model, with_server }
+import ./scenes { add_laptops, enroll, logged_in, put_model, with_district, with_server }
 
 test "a delivery with a tag that's in use adds nothing" with scenarios {
   with_server(() => {
@@ -48,5 +48,15 @@ test "a change leaves the rest of a laptop alone" with scenarios {
 
     laptop = ada.get("/laptops/A")
     expect laptop.int_at("battery_wear") == 12 and laptop.text_at("support_ends") == "2033-06-30"
+  })
+}
+
+test "a laptop that's issued between two pages of the inventory is still listed" with scenarios {
+  with_district([("A", "2030-06-30"), ("B", "2030-06-30"), ("C", "2030-06-30")], ada => {
+    _ = enroll(ada, "north", [("1", 2030), ("2", 2030)])
+    first = ada.get("/laptops?limit=1")
+    expect ada.post("/schools/north/assignments", "").int_at("assigned.size") == 2
+    rest = json.decode<LaptopPage>(ada.get("/laptops?from={first.text_at("next")}").body)
+    expect rest.laptops.map(laptop => laptop.tag) == ["B", "C"]
   })
 }
