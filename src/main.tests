@@ -273,8 +273,8 @@ fn expect_same_reports(ada: TestClient, plain: PlainDistrict) {
   }
 }
 
-// Takes the steps in both the server and the model, and compares their reports after every ten.
-fn expect_agreement(steps: [Step]) {
+// Runs a scene as the admin of a district with five laptops and five students, and with its model.
+fn with_plain_district(scene: fn(edit TestClient, edit PlainDistrict)) {
   with_district([], admin => {
     var ada = admin, plain = PlainDistrict { today: samples.today }
     _ = ada.put("/schools/south", `{"title":"South"}`)
@@ -291,6 +291,13 @@ fn expect_agreement(steps: [Step]) {
       take_step(edit ada, edit plain, :enroll(i, i, 4 - i))
     }
 
+    scene(edit ada, edit plain)
+  })
+}
+
+// Takes the steps in both the server and the model, and compares their reports after every ten.
+fn expect_agreement(steps: [Step]) {
+  with_plain_district((ada, plain) => {
     for chunk in steps.chunks(10) {
       for step in chunk { take_step(edit ada, edit plain, step) }
       expect_same_reports(ada, plain)
@@ -312,4 +319,39 @@ type LongRun = List<Step> where 60 <= it.size <= 80
 test "the server agrees with a plain model over many steps" (steps: LongRun) with scenarios {
   set_time_limit(5m)
   expect_agreement(steps)
+}
+
+// The path of each paged list, and the fields that hold its items and their names.
+const paged_lists: [(Str, Str, Str); 4] = [
+  ("/laptops?", "laptops", "tag"),
+  ("/laptops?status=spare&", "laptops", "tag"),
+  ("/reinstalls?by=2040-01-01&", "spares", "tag"),
+  ("/schools/north/students?", "students", "number"),
+]
+
+test "whatever changes between pages, an item that stays in a list is on exactly one" (
+  steps: List<Step>,
+  first_page_size: Slot,
+) with scenarios {
+  set_time_limit(5m)
+  with_plain_district((ada, plain) => {
+    first_pages = paged_lists.map(((path, _, _)) => ada.get("{path}limit={first_page_size + 1}"))
+    var stayed = paged_lists.map(((path, items, name)) => lines_at(ada.get(path), items, [name]))
+    for step in steps {
+      take_step(edit ada, edit plain, step)
+      for i, (path, items, name) in paged_lists {
+        still_listed = lines_at(ada.get(path), items, [name])
+        stayed[i].retain(item => still_listed.has(item))
+      }
+    }
+
+    for i, (path, items, name) in paged_lists {
+      var listed = lines_at(first_pages[i], items, [name])
+      if json.parse(first_pages[i].body).at("next").opt_text() is some(cursor) {
+        listed += lines_at(ada.get("{path}from={cursor}"), items, [name])
+      }
+
+      for item in stayed[i] { expect listed.count(other => other == item) == 1 }
+    }
+  })
 }
