@@ -47,6 +47,7 @@
 - Posting to a roll replaces the listed students' details, `has_left` too, and leaves the others.
 - Student numbers are unique in the district. Another school can take a student over once they've
   left or graduated, and any laptop goes with them.
+- A paged list goes by tag or student number, so an item that stays in it is on exactly one page.
 - If one item of a batch is refused, none is saved.
 - Tags and student numbers have up to 32 of A-Z, 0-9 and "-". Models, images and schools have names
   of up to 64 of a-z, 0-9, "-" and ".", and there are at most 10,000 of each.

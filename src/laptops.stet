@@ -54,9 +54,12 @@ data LaptopPage is Json { laptops: List<LaptopView>, next: Text? }
 fn list(_: Technician, request: Request, wanted: Wanted) -> LaptopPage {
   today = time.date(Clock.now())
   database.read(request, state => {
-    var rows = state.laptops.all_by(it => it.status)
-    if wanted.status is some(status) { rows = rows.from(status.name).through(status.name) }
-    page = rows.page(wanted.from, wanted.limit, (tag, laptop) => view(state, tag, laptop, today))
+    // This goes by tag, since a change of status mustn't move a laptop to another page.
+    page = state.laptops.all().page(wanted.from, wanted.limit, (tag, laptop) => {
+      is_wanted = wanted.status is none or wanted.status == laptop.status
+      if is_wanted { some(view(state, tag, laptop, today)) } else { none }
+    })
+
     LaptopPage { laptops: page.items, next: page.next }
   })
 }
