@@ -96,3 +96,10 @@ test "a new release under an old name doesn't make the shelved spares fresh" wit
     expect put_image(ada, "fall", "2027-03-03").status() == 409
   })
 }
+
+test "a date in the past doesn't hide the spares that are stale today" with scenarios {
+  with_two_spares(ada => {
+    wait(24h)
+    expect ada.get("/reinstalls?by=2027-03-01").int_at("spares.size") == 2
+  })
+}
