@@ -14,6 +14,21 @@ pub fn add_routes(edit router: http.Router<Text>) { router.read("GET /reinstalls
 // `by` looks ahead, to the spares that will be stale on that date.
 data Wanted is http.Query { by: Date?, from: Text = "", limit: PageSize = 100 }
 
+// Returns the day on which to judge the spares.
+fn Wanted.day(self, today: Date) -> Date { @by else today }
+
+// Whatever date is asked for, a spare is due exactly if it's stale today or on that date.
+pub proof fn no_date_hides_a_stale_spare(
+  wanted: Wanted,
+  state: State,
+  laptop: Laptop,
+  today: Date,
+) {
+  claim (due(state, "", laptop, wanted.day(today)) is none)
+    == (readiness.is_fresh(state, laptop, today)
+      and readiness.is_fresh(state, laptop, wanted.by else today))
+}
+
 data Due {
   tag: Text,
   model: Text,
@@ -26,7 +41,7 @@ data Due {
 data DuePage is Json { spares: List<Due>, next: Text? }
 
 fn list(_: Technician, request: Request, wanted: Wanted) -> DuePage {
-  day = wanted.by else time.date(Clock.now())
+  day = wanted.day(time.date(Clock.now()))
   database.read(request, state => due_page(state, wanted, day))
 }
 
