@@ -37,7 +37,7 @@
 - A summer's list includes what was due earlier and is still out. A laptop is overdue if its student
   has left or graduated, or its support doesn't cover this school year.
 - Only spares are marked stale. One that also has a worn battery or too little support is listed
-  with that `defect`.
+  with that `defect`. Both are judged on the `by` date, or today if that has passed.
 - An image's release date can be corrected, but not to more than a day after it was installed on a
   laptop that still has it. That gets 409 `installed_earlier`, since a new release needs a new name.
 - A withdrawal is final. Installing a stale image is recorded, and the reply says that it's stale.

@@ -129,7 +129,8 @@ pub fn PlainDistrict.hand_out(edit self, school: Str, year: Int) -> (List<Text>,
   (loans, waiting)
 }
 
-pub fn PlainDistrict.to_reinstall(self, day: Date) -> List<Text> {
+pub fn PlainDistrict.to_reinstall(self, by: Date) -> List<Text> {
+  day = if "{by}" < "{@today}" { @today } else { by }
   @machines
     .filter(machine => machine.status == "spare" and @software(machine, day) != "fresh")
     .map(machine => "{machine.tag} {@software(machine, day)}")

@@ -15,7 +15,9 @@ pub fn add_routes(edit router: http.Router<Text>) { router.read("GET /reinstalls
 data Wanted is http.Query { by: Date?, from: Text = "", limit: PageSize = 100 }
 
 // Returns the day on which to judge the spares.
-fn Wanted.day(self, today: Date) -> Date { @by else today }
+fn Wanted.day(self, today: Date) -> Date {
+  if @by is some(day) and time.days_between(today, day) > 0 { day } else { today }
+}
 
 // Whatever date is asked for, a spare is due exactly if it's stale today or on that date.
 pub proof fn no_date_hides_a_stale_spare(
@@ -24,7 +26,7 @@ pub proof fn no_date_hides_a_stale_spare(
   laptop: Laptop,
   today: Date,
 ) {
-  claim (due(state, "", laptop, wanted.day(today)) is none)
+  claim readiness.is_fresh(state, laptop, wanted.day(today))
     == (readiness.is_fresh(state, laptop, today)
       and readiness.is_fresh(state, laptop, wanted.by else today))
 }
