@@ -1,6 +1,7 @@
 import server/scenarios { TestClient, move_clock }
 import ./scenes {
-  add_school, assign, enroll, hand_in, logged_in, mark_left, put_model, set_year_end, with_district,
+  add_school, assign, enroll, hand_in, logged_in, mark_left, post_roll, put_model, RollEntry,
+  set_year_end, with_district,
 }
 
 // Student 1 graduates in 2027 with A. The others graduate in 2030: 2 has C, which lasts, and 3 has
@@ -104,5 +105,25 @@ test "a laptop moves to its student's new school, whose list only its office see
     expect pickups(south, "south", 2028) == "3 B support_ends"
     expect pickups(ada, "north", 2028) == "1 A graduation"
     expect south.get("/schools/north/collections/2028").status() == 403
+  })
+}
+
+test "a school that posts its leavers again doesn't take a laptop off another's list"
+    with scenarios {
+  with_three_loans(ada => {
+    (south, west) = (add_school(ada, "south"), add_school(ada, "west"))
+
+    // Student 3 goes on to south and then to west, and leaves that too with laptop B.
+    mark_left(ada, "north", "3")
+    for (office, school) in [(south, "south"), (west, "west")] {
+      expect enroll(office, school, [("3", 2030)]).status() == 204
+      mark_left(office, school, "3")
+    }
+
+    (graduation_year, has_left) = each((2030, true), (2026, false))
+    reply = post_roll(south, "south", [RollEntry { number: "3", graduation_year, has_left }])
+    expect pickups(west, "west", 2027) == "3 B left overdue"
+    expect pickups(south, "south", 2027) == ""
+    expect reply.status() == 409 and reply.text_at("error") == "has_laptop"
   })
 }
