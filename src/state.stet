@@ -209,6 +209,17 @@ pub State is saved_state.Stored {
       tx.keeps_rule("an office changes only its own students", only_own_students)
     proved require kept_only_own_students
 
+    moves_to_attend = students.all_changes(before.students, (number, old_student, new_student) => {
+      (some(earlier), some(later)) = (old_student, new_student) else return true
+      earlier.school == later.school
+        or later.attends(this_year)
+        or laptops.count_by(it => it.holder, number) == 0
+    })
+
+    kept_moves_to_attend =
+      tx.keeps_rule("a laptop moves only to a school that its holder attends", moves_to_attend)
+    proved require kept_moves_to_attend
+
     loan_is_supported = laptops.all_changes(before.laptops, (_, old_laptop, new_laptop) => {
       laptop = new_laptop else return true
       loan = laptop.loan else return true

@@ -61,6 +61,16 @@ test "an office changes only its own students" {
   expect broken_as(user_id, rank, state => state.students.put("9", at_north)) == rule
 }
 
+test "a laptop moves only to a school that its holder attends" {
+  rule = "a laptop moves only to a school that its holder attends"
+  attending = Student { school: "south", graduation_year: 2027 }
+  gone =
+    each(Student { ..attending, has_left: true }, Student { ..attending, graduation_year: 2026 })
+  expect broken_by(state => state.students.put("2", gone)) == rule
+  expect broken_by(state => state.students.put("2", attending)) is none
+  expect broken_by(state => state.students.put("1", gone)) is none
+}
+
 fn lend(edit state: State, tag: Str, student: Str, first_year: Year) {
   laptop = state.laptops.get(tag) else panic("the test's laptop is recorded")
   state.laptops.put(tag, Laptop { ..laptop, status: :issued, loan: Loan { student, first_year } })
