@@ -46,7 +46,8 @@
   counts a student from the day that they're on a roll, and looks at most 50 years ahead.
 - Posting to a roll replaces the listed students' details, `has_left` too, and leaves the others.
 - Student numbers are unique in the district. Another school can take a student over once they've
-  left or graduated, and any laptop goes with them.
+  left or graduated, and any laptop goes with them. If they hold one, an entry that lists them as
+  left or graduated there too gets 409 `has_laptop`.
 - A paged list goes by tag or student number, so an item that stays in it is on exactly one page.
 - If one item of a batch is refused, none is saved.
 - Tags and student numbers have up to 32 of A-Z, 0-9 and "-". Models, images and schools have names

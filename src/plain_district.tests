@@ -70,10 +70,9 @@ pub fn PlainDistrict.release_today(edit self, image: Str) -> Int {
 }
 
 pub fn PlainDistrict.enroll(edit self, pupil: Pupil) -> Int {
-  if @pupils.get(pupil.number) is some(known)
-      and known.school != pupil.school
-      and known.is_in_school(@this_year()) {
-    return 409
+  if @pupils.get(pupil.number) is some(known) and known.school != pupil.school {
+    if known.is_in_school(@this_year()) { return 409 }
+    if @held_by(pupil.number) is not none and not pupil.is_in_school(@this_year()) { return 409 }
   }
 
   @pupils[pupil.number] = pupil

@@ -47,6 +47,10 @@ data Entry { number: StudentNumber, graduation_year: Year, has_left: Bool = fals
 type Entries = List<Entry> where 1 <= it.size <= sizes.max_batch
 data RollForm is Json { students: Entries }
 
+fn Entry.at(self, school: Str) -> Student {
+  Student { school, graduation_year: @graduation_year, has_left: @has_left }
+}
+
 // Adds or corrects the students who are listed, and leaves the rest of the roll alone.
 fn save(caller: SignedIn<Text>, request: Request, school: Name, form: RollForm) -> Response {
   database.write(request, caller, (state, tx) => {
@@ -64,26 +68,37 @@ fn save_entries(edit state: State, school: Str, entries: [Entry], this_year: Int
   claim if fails {
     any i in 0..entries.size {
       attends_elsewhere(old state, entries[i].number, school, this_year)
+        or takes_laptop_away(old state, entries[i].number, entries[i].at(school), this_year)
         or any j in 0..i { entries[j].number == entries[i].number }
     }
   }
 
   var seen = Set<Text>()
   for at, entry in entries {
+    invariant changes_only_roll(old state, state, school, this_year)
     invariant every earlier: Text {
       if seen.has(earlier) {
         any j in 0..at { entries[j].number == earlier }
+      } else {
+        identical(state.students.row(earlier), (old state).students.row(earlier))
       }
     }
 
-    Entry { number, graduation_year, has_left } = entry
+    (number, student) = (entry.number, entry.at(school))
     if seen.has(number) {
       fail error.with_field(error.bad_request("that student is listed twice"), "students[{at}]")
     }
 
     check_not_elsewhere(state, number, school, this_year, at)
+    if not student.attends(this_year)
+        and state.students.get(number)?.school != school
+        and state.laptop_of(number) is not none {
+      refusal = error.conflict("that student owes another school a laptop", code: "has_laptop")
+      fail error.with_field(refusal, "students[{at}]")
+    }
+
     seen.add(number)
-    state.students.put(number, Student { school, graduation_year, has_left })
+    state.students.put(number, student)
   }
 }
 
@@ -118,13 +133,22 @@ pub proof fn refusal_tells_no_more(
   claim identical(refusal_of(a, number, school, year, at), refusal_of(b, number, school, year, at))
 }
 
-// Each student who has changed is now at this school, and wasn't attending another.
+// Each student who has changed is now at this school, and wasn't one that another has to keep.
 spec fn changes_only_roll(before: State, after: State, school: Str, this_year: Int) -> Bool {
   every number: Text {
     identical(after.students.row(number), before.students.row(number))
-      or (after.students.row(number)?.school == school
-        and not attends_elsewhere(before, number, school, this_year))
+      or (after.students.row(number) is some(student)
+        and student.school == school
+        and not attends_elsewhere(before, number, school, this_year)
+        and not takes_laptop_away(before, number, student, this_year))
   }
+}
+
+// Whether saving this would move a laptop to the list of a school that its holder doesn't attend.
+spec fn takes_laptop_away(state: State, number: Str, student: Student, this_year: Int) -> Bool {
+  state.has_laptop(number)
+    and state.students.row(number)?.school != student.school
+    and student.is_gone_by(this_year)
 }
 
 spec fn attends_elsewhere(state: State, number: Str, school: Str, this_year: Int) -> Bool {
