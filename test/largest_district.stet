@@ -10,6 +10,7 @@ import web
 const size = 200_000
 const batch = 1000
 const model_count = 20
+const max_roll = 50_000
 
 data Login is Json { name: Text, password: Text }
 data Session is Json { token: Text }
@@ -45,8 +46,53 @@ fn timed(api: web.Client, method: Str, path: Url) -> json.Doc {
   json.parse(response.body)
 }
 
+fn logged_in(name: Str) -> web.Client {
+  url = settings.url("URL") else panic("URL isn't set")
+  var api = web.Client { site: web.site(url) }
+  login = Login { name, password: "a long password" }
+  token = api.post_json<Session>("/login", json.encode(login)).token
+  api.auth = web.bearer_from_secret(copy token, url)
+  api
+}
+
+// Scattering the tags mixes the models, so that the spares aren't already in order of expiry.
+fn code(at: Int) -> Text { (at * 7919 % size).zero_pad(32) }
+
+fn roll(first: Int, count: Size, this_year: Int) -> Text {
+  students = List.filled_by(count, i => Student {
+    number: code(first + i),
+    graduation_year: this_year + i % 8,
+  })
+
+  json.object().put("students", students).finish()
+}
+
+fn enroll_at_north(api: web.Client, body: Str) -> Int {
+  send(api, "POST", "/schools/north/students", body) catch refusal { return refusal.status }
+  204
+}
+
+// North's office enrolls as many students as it can, which has to leave room for south's.
+fn flood(api: web.Client, office: web.Client, this_year: Int) {
+  var enrolled = 0
+  while enrolled < size and enroll_at_north(office, roll(enrolled, batch, this_year)) == 204 {
+    enrolled += batch
+  }
+
+  send(api, "PUT", "/schools/south", `{"title":"South"}`)
+  send(
+    api,
+    "POST",
+    "/schools/south/students",
+    `{"students":[{"number":"S","graduation_year":9999}]}`,
+  )
+  send(api, "DELETE", "/schools/south/students/S", "")
+  if enrolled != max_roll or enroll_at_north(office, roll(enrolled, 1, this_year)) != 409 {
+    panic("an office wasn't stopped exactly at its limit")
+  }
+}
+
 fn fill(api: web.Client, this_year: Int) {
-  send(api, "PUT", "/schools/north", `{"title":"North"}`)
   send(api, "PUT", "/images/fresh", json.object().put("released", time.date(Clock.now())).finish())
   for model in 0..model_count {
     support_ends = "{this_year + 1 + model % 7}-01-{10 + model}"
@@ -54,25 +100,27 @@ fn fill(api: web.Client, this_year: Int) {
   }
 
   for first in 0..size by batch {
-    // Scattering the tags mixes the models, so that the spares aren't already in order of expiry.
-    codes = List.filled_by(batch, i => ((first + i) * 7919 % size).zero_pad(32))
+    codes = List.filled_by(batch, i => code(first + i))
     model = "m{first / batch % model_count}"
     send(api, "POST", "/laptops", json.object().put("model", model).put("tags", codes).finish())
     send(api, "POST", "/images/fresh/installations", json.object().put("tags", codes).finish())
-    students =
-      List.filled_by(batch, i => Student { number: codes[i], graduation_year: this_year + i % 8 })
-    send(api, "POST", "/schools/north/students", json.object().put("students", students).finish())
+    send(api, "POST", "/schools/north/students", roll(first, batch, this_year))
   }
 }
 
 fn main() {
-  url = settings.url("URL") else panic("URL isn't set")
-  var api = web.Client { site: web.site(url) }, server = start()
-  login = Login { name: "ada", password: "a long password" }
-  token = api.post_json<Session>("/login", json.encode(login)).token
-  api.auth = web.bearer_from_secret(copy token, url)
+  var server = start()
+  api = logged_in("ada")
   this_year = timed(api, "GET", "/policy").at("school_year").int()
+  send(api, "PUT", "/schools/north", `{"title":"North"}`)
+  account = `{"name":"olga","password":"a long password","role":"office","school":"north"}`
+  send(api, "POST", "/staff", account)
+  office = logged_in("olga")
+  flood(api, office, this_year)
   fill(api, this_year)
+  if enroll_at_north(office, roll(0, batch, this_year)) != 204 {
+    panic("an office can't correct a roll that's over its limit")
+  }
 
   _ = timed(api, "POST", "/students/{0.zero_pad(32)}/assignment")
   handout = timed(api, "POST", "/schools/north/assignments")
