@@ -10,6 +10,9 @@ pub const office_rank = 0
 pub const technician_rank = 1
 pub const admin_rank = 2
 
+// The most students that an office can put on its roll, which is a quarter of the district's room.
+pub const max_roll = 50_000
+
 pub type Role = office | technician | admin
 
 pub fn role_of(rank: Int) -> Role {

@@ -116,6 +116,8 @@ pub fn State.image_on(self, laptop: Laptop) -> Image? {
   some(@images.get(installation.image) else panic("an installed image is recorded"))
 }
 
+pub fn State.roll_size(self, school: Str) -> Int { @students.count_by(it => it.school, school) }
+
 // Returns the laptop that a student holds, with its tag.
 pub fn State.laptop_of(self, number: Str) -> (Text, Laptop)? {
   claim (result is not none) == @has_laptop(number)
@@ -208,6 +210,15 @@ pub State is saved_state.Stored {
     kept_only_own_students =
       tx.keeps_rule("an office changes only its own students", only_own_students)
     proved require kept_only_own_students
+
+    leaves_room = if before.offices.get(tx.user_id) is some(own) {
+      after.roll_size(own) <= max(before.roll_size(own), access.max_roll)
+    } else {
+      true
+    }
+
+    kept_leaves_room = tx.keeps_rule("an office leaves room for other schools", leaves_room)
+    proved require kept_leaves_room
 
     moves_to_attend = students.all_changes(before.students, (number, old_student, new_student) => {
       (some(earlier), some(later)) = (old_student, new_student) else return true

@@ -61,6 +61,21 @@ test "an office changes only its own students" {
   expect broken_as(user_id, rank, state => state.students.put("9", at_north)) == rule
 }
 
+test "an office leaves room for other schools" {
+  (count, is_allowed) = each((50_000, true), (50_001, false))
+  broken = broken_as("olga", access.office_rank, state => {
+    for i in 0..count {
+      state.students.put("S{i}", Student { school: "south", graduation_year: 2030 })
+    }
+  })
+
+  expect if is_allowed {
+    broken is none
+  } else {
+    broken == "an office leaves room for other schools"
+  }
+}
+
 test "a laptop moves only to a school that its holder attends" {
   rule = "a laptop moves only to a school that its holder attends"
   attending = Student { school: "south", graduation_year: 2027 }
