@@ -26,6 +26,8 @@
 5. No student holds two laptops, and nobody is given one that another student still holds.
 6. A school's office sees and changes only its own students, apart from what README.md lists.
 7. The purchases are enough for every student each year, and no more than that.
+8. A laptop moves to another school's list only if its holder attends that school.
+9. No office can use up the district's room for students.
 
 ## Other rules
 - Today is the date in UTC. An image's release date may be at most a day after it.

@@ -69,7 +69,8 @@ An admin may use every route. Technicians may also read what an office can, at a
 A paged list takes `?limit=` (100 by default), and `?from=` with the previous page's `next`. An
 error is `{"error", "message"}`, with a `field` if one is at fault. Send an `Idempotency-Key` header
 to retry a write safely. A batch or a page has at most 1,000 items, and a district at most 200,000
-laptops and 200,000 students. NOTES.md has the finer rules.
+laptops and 200,000 students. An office gets 409 `roll_full` if it would grow its roll past 50,000,
+counting former students, though an admin may add more. NOTES.md has the finer rules.
 
 ## What an office can learn of other schools
 

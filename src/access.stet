@@ -52,3 +52,11 @@ pub fn permit(state: State, user_id: Str, rank: Int, school: Str, action: Action
   if not may(role, is_own_school, action) { fail error.forbidden() }
   if not state.schools.has(school) { fail error.not_found() }
 }
+
+// Fails if an office has grown its roll past the limit. It may still correct a larger one, which
+// only an admin can make.
+pub fn permit_growth(state: State, user_id: Str, size_before: Int, size_after: Int) {
+  if state.offices.has(user_id) and size_after > max(size_before, max_roll) {
+    fail error.conflict("an office may record at most {max_roll} students", code: "roll_full")
+  }
+}

@@ -56,7 +56,9 @@ fn save(caller: SignedIn<Text>, request: Request, school: Name, form: RollForm) 
   database.write(request, caller, (state, tx) => {
     access.permit(state, tx.user_id, tx.role, school, :change_roll)
     this_year = state.policy.year_end.year_of(time.date(tx.now))
+    size_before = state.roll_size(school)
     save_entries(edit state, school, form.students, this_year)
+    access.permit_growth(state, tx.user_id, size_before, state.roll_size(school))
     http.empty(204)
   })
 }

@@ -67,15 +67,16 @@ fn roll(first: Int, count: Size, this_year: Int) -> Text {
   json.object().put("students", students).finish()
 }
 
-fn enroll_at_north(api: web.Client, body: Str) -> Int {
-  send(api, "POST", "/schools/north/students", body) catch refusal { return refusal.status }
-  204
+// Returns the status of a refusal, or none if the students were saved.
+fn enroll_at_north(api: web.Client, body: Str) -> Text? {
+  send(api, "POST", "/schools/north/students", body) catch refusal { return "{refusal.code}" }
+  none
 }
 
 // North's office enrolls as many students as it can, which has to leave room for south's.
 fn flood(api: web.Client, office: web.Client, this_year: Int) {
   var enrolled = 0
-  while enrolled < size and enroll_at_north(office, roll(enrolled, batch, this_year)) == 204 {
+  while enrolled < size and enroll_at_north(office, roll(enrolled, batch, this_year)) is none {
     enrolled += batch
   }
 
@@ -87,7 +88,7 @@ fn flood(api: web.Client, office: web.Client, this_year: Int) {
     `{"students":[{"number":"S","graduation_year":9999}]}`,
   )
   send(api, "DELETE", "/schools/south/students/S", "")
-  if enrolled != max_roll or enroll_at_north(office, roll(enrolled, 1, this_year)) != 409 {
+  if enrolled != max_roll or enroll_at_north(office, roll(enrolled, 1, this_year)) != "409" {
     panic("an office wasn't stopped exactly at its limit")
   }
 }
@@ -118,7 +119,7 @@ fn main() {
   office = logged_in("olga")
   flood(api, office, this_year)
   fill(api, this_year)
-  if enroll_at_north(office, roll(0, batch, this_year)) != 204 {
+  if enroll_at_north(office, roll(0, batch, this_year)) is not none {
     panic("an office can't correct a roll that's over its limit")
   }
 
