@@ -159,6 +159,9 @@ fn hand_out(edit state: State, school: Str, year: Year, today: Date, limit: Int)
     every tag: Text { not matching.can_serve(state, tag, year, today) }
   }
 
+  // It asks only after a full batch, so a client that repeats while `has_more` gets to the end.
+  claim if result.has_more { result.assigned.size == limit and result.waiting > 0 }
+
   queue = queue_of(state, school, year)
   var shelf = matching.ready_shelf(state, today), assigned = List<Assignment>()
   for at, (number, _) in queue.first_items(limit) {
@@ -221,12 +224,23 @@ fn take_back(by: Technician, request: Request, tag: Tag, form: ReturnForm) -> Re
   }
 
   database.write(request, by.caller, (state, _) => {
-    laptop = error.found(state.laptops.get(tag))
-    if laptop.loan?.student != form.student {
-      fail error.conflict("that student doesn't hold this laptop", code: "not_holder")
-    }
-
-    state.laptops.put(tag, Laptop { ..laptop, status: form.status, loan: none })
+    end_loan(edit state, tag, form)
     http.empty(204)
   })
+}
+
+fn end_loan(edit state: State, tag: Str, form: ReturnForm) {
+  claim succeeds == (old state).holds(form.student, tag)
+  claim if succeeds {
+    state.laptops.row(tag)?.status == form.status and not state.holds(form.student, tag)
+  }
+
+  claim state.laptops.differs_only_at((old state).laptops, tag)
+
+  laptop = error.found(state.laptops.get(tag))
+  if laptop.loan?.student != form.student {
+    fail error.conflict("that student doesn't hold this laptop", code: "not_holder")
+  }
+
+  state.laptops.put(tag, Laptop { ..laptop, status: form.status, loan: none })
 }

@@ -32,6 +32,10 @@ data LaptopView is Json {
 }
 
 fn view(state: State, tag: Str, laptop: Laptop, today: Date) -> LaptopView {
+  claim result.is_ready == readiness.meets_standard(state, laptop, today)
+  claim (result.stale is not none)
+    == (laptop.status is :spare and not readiness.is_fresh(state, laptop, today))
+
   stale = readiness.staleness(state.policy, state.image_on(laptop), today)
   LaptopView {
     tag,

@@ -51,6 +51,13 @@ fn Entry.at(self, school: Str) -> Student {
   Student { school, graduation_year: @graduation_year, has_left: @has_left }
 }
 
+spec fn Entry.is_saved_in(self, state: State, school: Str) -> Bool {
+  state.students.row(@number) is some(student)
+    and student.school == school
+    and student.graduation_year == @graduation_year
+    and student.has_left == @has_left
+}
+
 // Adds or corrects the students who are listed, and leaves the rest of the roll alone.
 fn save(caller: SignedIn<Text>, request: Request, school: Name, form: RollForm) -> Response {
   database.write(request, caller, (state, tx) => {
@@ -66,6 +73,11 @@ fn save(caller: SignedIn<Text>, request: Request, school: Name, form: RollForm) 
 fn save_entries(edit state: State, school: Str, entries: [Entry], this_year: Int) {
   claim changes_only_roll(old state, state, school, this_year)
 
+  // Each student is saved as the office described them.
+  claim if succeeds {
+    every entry in entries { entry.is_saved_in(state, school) }
+  }
+
   // Nothing else about another school's students can get a batch refused.
   claim if fails {
     any i in 0..entries.size {
@@ -78,6 +90,10 @@ fn save_entries(edit state: State, school: Str, entries: [Entry], this_year: Int
   var seen = Set<Text>()
   for at, entry in entries {
     invariant changes_only_roll(old state, state, school, this_year)
+    invariant every i in 0..at {
+      seen.has(entries[i].number) and entries[i].is_saved_in(state, school)
+    }
+
     invariant every earlier: Text {
       if seen.has(earlier) {
         any j in 0..at { entries[j].number == earlier }
