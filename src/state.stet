@@ -146,7 +146,7 @@ pub State is saved_state.Stored {
 
   fn rules(before: State, after: State, edit tx: Tx) {
     // A new table won't compile until it's listed here.
-    State { policy: _, models, schools, offices, laptops, images, students } = after
+    State { policy, models, schools, offices, laptops, images, students } = after
     today = time.date(tx.now)
     this_year = before.policy.year_end.year_of(today)
 
@@ -196,6 +196,16 @@ pub State is saved_state.Stored {
     kept_student_has_school =
       tx.keeps_rule("a student belongs to a recorded school", student_has_school)
     proved require kept_student_has_school
+
+    // This is only checked, since a proof doesn't know which ranks a route lets in.
+    only_students = not before.offices.has(tx.user_id)
+      or (policy == before.policy
+        and models.all_changes(before.models, (_, earlier, later) => earlier == later)
+        and schools.all_changes(before.schools, (_, earlier, later) => earlier == later)
+        and offices.all_changes(before.offices, (_, earlier, later) => earlier == later)
+        and laptops.all_changes(before.laptops, (_, earlier, later) => earlier == later)
+        and images.all_changes(before.images, (_, earlier, later) => earlier == later))
+    tx.guard_rule("an office changes nothing but students", only_students)
 
     only_own_students = students.all_changes(before.students, (_, old_student, new_student) => {
       own = before.offices.get(tx.user_id) else return tx.role >= access.admin_rank

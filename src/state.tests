@@ -50,6 +50,20 @@ expect broken_by(state => state.students.put("9", Student {
   graduation_year: 2028,
 })) == "a student belongs to a recorded school"
 
+test "an office changes nothing but students" {
+  kind = each("policy", "model", "school", "office", "laptop", "image")
+  broken = broken_as("olga", access.office_rank, state => match kind {
+    "policy" => state.policy.max_battery_wear = 99
+    "model" => state.models.put("long", Model { support_ends: today })
+    "school" => state.schools.put("west", School { title: "West" })
+    "office" => state.offices.put("olga", "north")
+    "laptop" => state.laptops.put("B", Laptop { model: "long", battery_wear: 0 })
+    else => state.images.put("new", Image { released: today })
+  })
+
+  expect broken == "an office changes nothing but students"
+}
+
 test "an office changes only its own students" {
   rule = "an office changes only its own students"
   (user_id, rank) = each(("olga", access.office_rank), ("tess", access.technician_rank))
