@@ -57,7 +57,10 @@ fn list(_: Admin, request: Request) -> StaffList {
   database.read(request, state => StaffList { staff: everyone.map(member => view(state, member)) })
 }
 
-data StaffForm is Json { name: Text, password: Text, role: Role, school: Name? }
+// An admin is added only at startup.
+type NewRole = technician | office
+
+data StaffForm is Json { name: Text, password: Text, role: NewRole, school: Name? }
 
 fn add(admin: Admin, request: Request, form: StaffForm) -> Response {
   rank = match (form.role, form.school) {

@@ -32,12 +32,24 @@ test "whatever fails, an acknowledged loan is kept and a retry doesn't make anot
   })
 }
 
+// The accounts come before the set-up, so that they can be used to try POST /staff too.
+fn with_staff(scene: fn()) {
+  with_server(() => {
+    ada = logged_in("ada")
+    for name in access_test.names {
+      _ = add_school(ada, name)
+      _ = add_technician(ada, "{name}-technician")
+    }
+
+    scene()
+  })
+}
+
 // Here a customer is a school's office. The next two tests find each route by themselves. If one of
 // them can't make a request work, send that route one here.
 fn set_up_school(name: Str) -> Customer {
-  ada = logged_in("ada")
-  office = add_school(ada, name)
-  technician = add_technician(ada, "{name}-technician")
+  (ada, office, technician) = (logged_in("ada"), logged_in(name), logged_in("{name}-technician"))
+  _ = ada.put("/schools/{name}", `{"title":"A renamed school"}`)
 
   // Spares are the district's, so their tags don't have the school's name in them.
   owned = technician.get("/counts").int_at("total")
@@ -88,12 +100,12 @@ fn set_up_school(name: Str) -> Customer {
 
 test "each route keeps schools apart" with scenarios {
   set_time_limit(5m)
-  access_test.run(with_server, set_up_school, [:shared_reply("GET /schools")])
+  access_test.run(with_staff, set_up_school, [:shared_reply("GET /schools")])
 }
 
 // This fails if a generated request breaks a rule in state.stet, causes a panic or gets a 500.
 test "no sequence of requests breaks a rule" (seed: request_search.Seed) with scenarios {
-  request_search.run(with_server, seed, set_up_school)
+  request_search.run(with_staff, seed, set_up_school)
 }
 
 // The values are few, so that generated steps often meet, and lie on both sides of each limit.
