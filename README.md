@@ -53,7 +53,7 @@ An admin may use every route. Technicians may also read what an office can, at a
 | Office | `DELETE /schools/:school/students/:number` | |
 | Office | `GET /schools/:school/collections/:year` | What to collect that summer, with a `reason`: `graduation`, `support_ends` or `left` |
 | Technician | `PUT /models/:model`, `GET /models` | `support_ends`, the last day of updates |
-| Technician | `PUT /images/:image`, `GET /images` | `released` |
+| Technician | `PUT /images/:image`, `GET /images` | `released`. Give each release its own name |
 | Technician | `POST /images/:image/installations` | `tags` |
 | Technician | `POST /images/:image/withdrawal` | |
 | Technician | `POST /laptops` | `model`, `tags` and optionally `battery_wear` |
@@ -80,7 +80,9 @@ An office sees only its own roll and collection list, apart from these:
   number, and can try again to learn when that stops. It isn't told the school, the graduation year
   or the laptop.
 - It can take over any student who has left or graduated. It then sees the tag of any laptop that
-  they still hold, and when that's due. Their old school sees them go from its roll.
+  they still hold, and when that's due. Their old school sees them go from its roll, and the laptop
+  from its collection list.
+- If it lists such a student as left or graduated, `has_laptop` tells it that they still hold one.
 - Spares and the limit of 200,000 students are shared. So the laptops that its students get hint at
   what others have taken, and in a full district it can tell a former student's number from a new
   one.
@@ -96,11 +98,17 @@ The proofs trust the store, the clock and the sign-in, and don't rule out a pani
   lent, and it expires no later.
 - No student gets a second laptop, or one that another student holds.
 - No laptop is removed from the records, and nor is a student who holds one.
-- An office changes only its own roll, and takes no student who attends another school.
+- The only students that an office changes are its own, and former ones that it takes over. It can't
+  grow its roll past 50,000.
+- A student who holds a laptop moves only to a school that lists them as attending.
+- A new release date doesn't make aged software fresh on a laptop that has had it for longer than
+  the age limit and a day.
 
-All but the second are also checked on every change. A loan's support is judged when it's made. A
-later correction to a support date, a laptop's model or the year's end is accepted, and then it's
-the collection list that calls the laptop back.
+All but the second and the last are also checked on every change. That an office changes nothing but
+students is checked there too, and isn't proved.
+
+A loan's support is judged when it's made. A later correction to a support date, a laptop's model or
+the year's end is accepted, and then it's the collection list that calls the laptop back.
 
 **For the functions behind the replies.** That the routes pass them the right caller, school, year
 and date, and turn their answers into JSON and error codes, is only tested.
@@ -114,12 +122,18 @@ and date, and turn their answers into JSON and error codes, is only tested.
   full, and `lasts_until_graduation` says whether the support covers their final year.
 - A school's handout serves only its own students. If it passes over one who needs a laptop, it says
   that some are waiting, and has served nobody who graduates later. Unless it says `has_more`, no
-  laptop that's left would do. The exact number `waiting` is only tested.
+  laptop that's left would do, and it says that only after a full batch. The exact number `waiting`
+  is only tested.
+- A return succeeds exactly when it names the holder. It gives that laptop the status that was asked
+  for, and changes no other.
+- A roll that's accepted is saved with each student's graduation year and `has_left` as sent.
+- A laptop is shown as ready exactly when it is, and as stale exactly when it's a stale spare.
 - Each of the four counts is the number of laptops with that status, and they add up to all of them.
 - A summer's collection list has each laptop that one of the school's students can't keep for all of
   the next year, once, and no others. Its `reason` and `is_overdue` are right.
 - Everything on the reinstall list is a stale spare, and every stale spare is offered to the store's
-  paging, with a true reason. That the pages then miss none is only tested.
+  paging, with a true reason. No `by` date hides one that's stale today. That the pages of any list
+  then miss nothing is only tested.
 - For each year, the forecast counts the students who attend (this year's, if `steady`), and the
   laptops that last it and aren't retired. The purchases make up the difference, and none is bought
   that the year doesn't need.
