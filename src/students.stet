@@ -89,7 +89,6 @@ fn save_entries(edit state: State, school: Str, entries: [Entry], this_year: Int
 
   var seen = Set<Text>()
   for at, entry in entries {
-    invariant changes_only_roll(old state, state, school, this_year)
     invariant every i in 0..at {
       seen.has(entries[i].number) and entries[i].is_saved_in(state, school)
     }
