@@ -249,6 +249,7 @@ fn take_step(edit ada: TestClient, edit plain: PlainDistrict, step: Step) {
       plain.max_wear = wears[wear]
     }
     :pause(days) => {
+      if plain.today.year > 2260 { return }  // The simulated disk's dates overflow in April 2262.
       move_clock(24h * pauses[days])
       ada = logged_in("ada")  // The session may have run out.
       plain.today = plain.today.plus_days(pauses[days]) else panic("a test ends before 9999")
