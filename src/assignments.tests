@@ -47,6 +47,30 @@ test "nothing is issued to a student who has gone, or for a year that's over" wi
   })
 }
 
+test "a year that's misplaced, misspelt or empty is refused, and isn't taken for this one"
+    with scenarios {
+  with_district([("A", "2027-06-30")], ada => {
+    _ = enroll(ada, "north", [("1", 2028)])
+    for path in ["/students/1/assignment", "/schools/north/assignments"] {
+      for (query, body, field) in [
+        ("", `{"school_year":2028}`, "school_year"),
+        ("?year=2028", "", "year"),
+        ("?school_year=", "", "school_year"),
+      ] {
+        refusal = ada.post("{path}{query}", body)
+        expect refusal.status() == 400 and refusal.text_at("field") == field
+      }
+    }
+
+    expect ada.get("/laptops/A").text_at("status") == "spare"
+
+    next_year = ada.post("/students/1/assignment?school_year=2028", "")
+    expect next_year.status() == 409 and next_year.text_at("error") == "none_ready"
+    loan = ada.post("/students/1/assignment", `{}`)
+    expect loan.status() == 201 and loan.text_at("tag") == "A" and loan.int_at("first_year") == 2027
+  })
+}
+
 test "in July, a laptop that expires in the winter is no longer issued" with scenarios {
   with_district([("A", "2028-01-31")], ada => {
     _ = enroll(ada, "north", [("1", 2028)])

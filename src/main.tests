@@ -32,6 +32,29 @@ test "whatever fails, an acknowledged loan is kept and a retry doesn't make anot
   })
 }
 
+test "a misspelt name in a report's query is refused" with scenarios {
+  with_district([("A", "2027-06-30")], ada => {
+    for (path, field) in [
+      ("/purchases?enrolment=steady", "enrolment"),
+      ("/reinstalls?date=2028-01-01", "date"),
+      ("/laptops?state=spare", "state"),
+      ("/schools/north/students?limt=5", "limt"),
+    ] {
+      refusal = ada.get(path)
+      expect refusal.status() == 400 and refusal.text_at("field") == field
+    }
+  })
+}
+
+test "an empty cursor, status or date in a query is as if it were left out" with scenarios {
+  with_district([("A", "2027-06-30")], ada => {
+    _ = add_laptops(ada, "2027-06-30", ["B"])
+    expect lines_at(ada.get("/laptops?from="), "laptops", ["tag"]) == ["A", "B"]
+    expect lines_at(ada.get("/laptops?status="), "laptops", ["tag"]) == ["A", "B"]
+    expect lines_at(ada.get("/reinstalls?by=&from="), "spares", ["tag"]) == ["B"]
+  })
+}
+
 // The accounts come before the set-up, so that they can be used to try POST /staff too.
 fn with_staff(scene: fn()) {
   with_server(() => {
