@@ -1,6 +1,9 @@
 # Notes
 
 ## Open questions
+- **Should a route that takes no query refuse one?** It ignores it, and the routes that take no
+  body, apart from assignments, ignore that too. So `?status=in_repair` on a return shelves the
+  laptop as a spare.
 - **Should purchases replace laptops that can't be handed out?** They don't. The forecast counts
   every laptop that isn't retired, even one that needs a repair or a battery, or that a former
   student never returned. So it can say to buy none while students wait.
@@ -15,6 +18,7 @@
 7. The purchases are enough for every student each year, and no more than that.
 8. A laptop moves to another school's list only if its holder attends that school.
 9. No one office can use up the district's room for students.
+10. No laptop is issued on a request of which some part of the query or body was ignored.
 
 ## Other rules
 - Today is the date in UTC. An image's release date may be at most a day after it.
@@ -43,7 +47,8 @@
 - The forecast counts a student from the day that they're on a roll, and looks at most 50 years
   ahead. Students who aren't on a roll are forecast only by `enrollment=steady`, which has a
   newcomer replace each graduate.
-- An assignment reads `school_year` only from its query, and ignores any body.
+- An unknown name in a query gets 400 `unknown_name`. An empty `from`, `status` or `by` is as if it
+  were left out, and any other empty value gets 400.
 - Posting to a roll replaces the listed students' details, `has_left` too, and leaves the others.
 - Student numbers are unique in the district, and an office may learn that one attends another
   school, from `enrolled_elsewhere`.

@@ -59,15 +59,16 @@ An admin may use every route. Technicians may also read what an office can, at a
 | Technician | `POST /laptops` | `model`, `tags` and optionally `battery_wear` |
 | Technician | `GET /laptops`, `GET /laptops/:tag` | Paged, with an optional `?status=` |
 | Technician | `PATCH /laptops/:tag` | Any of `model`, `battery_wear`, and `status`: `spare`, `in_repair` or `retired` |
-| Technician | `POST /students/:number/assignment` | `?school_year=` may name next year. A 409 is `not_attending`, `has_laptop` or `none_ready` |
-| Technician | `POST /schools/:school/assignments` | Serves everyone who has no laptop, with the same query. Repeat while `has_more` |
+| Technician | `POST /students/:number/assignment` | `?school_year=` may name next year. It takes no body, or `{}`. A 409 is `not_attending`, `has_laptop` or `none_ready` |
+| Technician | `POST /schools/:school/assignments` | Serves everyone who has no laptop, with the same query and body. Repeat while `has_more` |
 | Technician | `POST /laptops/:tag/return` | `student`, and a `status` if it isn't to be a spare |
 | Technician | `GET /counts` | Issued, spare, in repair, retired and the total |
 | Technician | `GET /reinstalls` | The stale spares, paged. `?by=DATE` looks ahead |
 | Technician | `GET /purchases` | `?years=5` to plan for, `&life=5` years for a new laptop, `&enrollment=recorded` or `steady` |
 
 A paged list takes `?limit=` (100 by default), and `?from=` with the previous page's `next`. An
-error is `{"error", "message"}`, with a `field` if one is at fault. Send an `Idempotency-Key` header
+error is `{"error", "message"}`, with a `field` if one is at fault. A route that takes a query gives
+400 for a name that it doesn't know, with that name as the `field`. Send an `Idempotency-Key` header
 to retry a write safely. A batch or a page has at most 1,000 items, and a district at most 200,000
 laptops and 200,000 students. An office gets 409 `roll_full` if it would grow its roll past 50,000,
 counting former students, though an admin may add more. NOTES.md has the finer rules.
@@ -142,7 +143,8 @@ and date, and turn their answers into JSON and error codes, is only tested.
 - `enrolled_elsewhere` depends on nothing stored but whether the number attends another school.
 
 **Only tested:** who may use each route, ties between laptops, and that loans survive crashes and
-requests at the same time. That an office learns no more than is listed above is tested by comparing
-its replies in districts that differ only in other schools' students. The server is also run with
-the largest district, and compared with a plain model of its rules as years pass, the policy
-changes, and students leave or move between two schools.
+requests at the same time. That no route ignores part of a query that it takes, and no assignment
+part of its body, is tested with generated requests. That an office learns no more than is listed
+above is tested by comparing its replies in districts that differ only in other schools' students.
+The server is also run with the largest district, and compared with a plain model of its rules as
+years pass, the policy changes, and students leave or move between two schools.

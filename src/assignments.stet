@@ -7,6 +7,7 @@ import server/verbs { Verbs }
 import ./access { Technician }
 import ./calendar { Year }
 import ./ids { Name, StudentNumber, Tag }
+import ./inputs { NoFields, OnlyNamesOf }
 import ./matching
 import ./sizes
 import ./state { database, Laptop, State, Status, Student }
@@ -21,7 +22,8 @@ pub fn add_routes(edit router: http.Router<Text>) {
   })
 }
 
-data Term is http.Query { school_year: Year? }
+data Term { school_year: Year? }
+Term is http.Query { null_is_none = false }
 
 // Returns the school year to assign for. It's this one, unless the caller asks for the next.
 fn Term.year(self, state: State, today: Date) -> Year {
@@ -85,7 +87,16 @@ fn assignment(state: State, number: Str, tag: Str, first_year: Int) -> Assignmen
   }
 }
 
-fn assign_student(by: Technician, request: Request, number: StudentNumber, term: Term) -> Response {
+fn assign_student(
+  by: Technician,
+  request: Request,
+  number: StudentNumber,
+  _names: OnlyNamesOf<Term>,
+  term: Term,
+  body: http.Body,
+  fields: http.Later<NoFields>,
+) -> Response {
+  inputs.require_no_fields(body, fields)
   database.write(request, by.caller, (state, tx) => {
     http.json_of(201, serve(edit state, number, term, time.date(tx.now)))
   })
@@ -123,7 +134,16 @@ fn serve(edit state: State, number: Str, term: Term, today: Date) -> Assignment 
 // so another request may serve some of them.
 data Handout is Json { assigned: List<Assignment>, waiting: Int, has_more: Bool }
 
-fn assign_school(by: Technician, request: Request, school: Name, term: Term) -> Response {
+fn assign_school(
+  by: Technician,
+  request: Request,
+  school: Name,
+  _names: OnlyNamesOf<Term>,
+  term: Term,
+  body: http.Body,
+  fields: http.Later<NoFields>,
+) -> Response {
+  inputs.require_no_fields(body, fields)
   database.write(request, by.caller, (state, tx) => {
     if not state.schools.has(school) { fail error.not_found() }
     today = time.date(tx.now)

@@ -71,6 +71,23 @@ test "a year that's misplaced, misspelt or empty is refused, and isn't taken for
   })
 }
 
+test "an assignment's body can only be empty, or an object with no fields" with scenarios {
+  with_district([("A", "2030-06-30"), ("B", "2030-06-30")], ada => {
+    _ = enroll(ada, "north", [("1", 2030), ("2", 2030)])
+    for path in ["/students/1/assignment", "/schools/north/assignments"] {
+      for body in [" ", "null", "[]", "2028", `""`, `{"school_year":null}`, `{}{}`, `{`] {
+        expect ada.post(path, body).status() == 400
+      }
+
+      expect ada.post(path, "school_year=2028", :form).status() == 400
+    }
+
+    expect ada.get("/counts").int_at("issued") == 0
+    expect ada.post("/students/1/assignment", "\{ }\n").status() == 201
+    expect ada.post("/schools/north/assignments", `{}`).int_at("assigned.size") == 1
+  })
+}
+
 test "in July, a laptop that expires in the winter is no longer issued" with scenarios {
   with_district([("A", "2028-01-31")], ada => {
     _ = enroll(ada, "north", [("1", 2028)])

@@ -6,6 +6,7 @@ import server/http { Request, Response }
 import server/verbs { Verbs }
 import ./access { Technician }
 import ./ids { Name, Tag }
+import ./inputs { OnlyNamesOf }
 import ./readiness { Defect, Staleness }
 import ./sizes { PageSize, Tags }
 import ./state { database, Laptop, State, Status, Wear }
@@ -55,7 +56,12 @@ fn view(state: State, tag: Str, laptop: Laptop, today: Date) -> LaptopView {
 data Wanted is http.Query { status: Status?, from: Text = "", limit: PageSize = 100 }
 data LaptopPage is Json { laptops: List<LaptopView>, next: Text? }
 
-fn list(_: Technician, request: Request, wanted: Wanted) -> LaptopPage {
+fn list(
+  _: Technician,
+  request: Request,
+  _names: OnlyNamesOf<Wanted>,
+  wanted: Wanted,
+) -> LaptopPage {
   today = time.date(Clock.now())
   database.read(request, state => {
     // This goes by tag, since a change of status mustn't move a laptop to another page.

@@ -5,6 +5,7 @@ import time
 import server/http { Request }
 import server/verbs { Verbs }
 import ./access { Technician }
+import ./inputs { OnlyNamesOf }
 import ./state { Laptop, database, State }
 
 pub fn add_routes(edit router: http.Router<Text>) { router.read("GET /purchases", show) }
@@ -24,7 +25,12 @@ data Assumptions is http.Query {
 data YearPlan { school_year: Int, students: Int, laptops: Int, purchases: Int }
 data Forecast is Json { years: List<YearPlan> }
 
-fn show(_: Technician, request: Request, assumptions: Assumptions) -> Forecast {
+fn show(
+  _: Technician,
+  request: Request,
+  _names: OnlyNamesOf<Assumptions>,
+  assumptions: Assumptions,
+) -> Forecast {
   today = time.date(Clock.now())
   database.read(
     request,

@@ -5,6 +5,7 @@ import server/http { Request }
 import server/store
 import server/verbs { Verbs }
 import ./access { Technician }
+import ./inputs { OnlyNamesOf }
 import ./readiness { Defect, Staleness }
 import ./sizes { PageSize }
 import ./state { database, Laptop, State, Status }
@@ -42,7 +43,7 @@ data Due {
 
 data DuePage is Json { spares: List<Due>, next: Text? }
 
-fn list(_: Technician, request: Request, wanted: Wanted) -> DuePage {
+fn list(_: Technician, request: Request, _names: OnlyNamesOf<Wanted>, wanted: Wanted) -> DuePage {
   day = wanted.day(time.date(Clock.now()))
   database.read(request, state => due_page(state, wanted, day))
 }

@@ -7,6 +7,7 @@ import server/verbs { Verbs }
 import ./access
 import ./calendar { Year }
 import ./ids { Name, StudentNumber }
+import ./inputs { OnlyNamesOf }
 import ./sizes { PageSize }
 import ./state { State, database, Student }
 
@@ -22,7 +23,13 @@ data Wanted is http.Query { from: Text = "", limit: PageSize = 100 }
 data StudentView { number: Text, graduation_year: Int, has_left: Bool, laptop: Text? }
 data StudentPage is Json { students: List<StudentView>, next: Text? }
 
-fn list(caller: SignedIn<Text>, request: Request, school: Name, wanted: Wanted) -> StudentPage {
+fn list(
+  caller: SignedIn<Text>,
+  request: Request,
+  school: Name,
+  _names: OnlyNamesOf<Wanted>,
+  wanted: Wanted,
+) -> StudentPage {
   database.read(request, state => {
     access.permit(state, caller.id, caller.role, school, :see_roll)
     roll_page(state, school, wanted)
