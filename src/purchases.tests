@@ -1,5 +1,5 @@
-import server/scenarios { TestClient }
-import ./scenes { enroll, mark_left, with_district }
+import server/scenarios { TestClient, move_clock }
+import ./scenes { assign, enroll, hand_in, logged_in, mark_left, shelve, with_district }
 
 expect cover([], 5) == []
 expect cover([-3, 2, 2, 5, 1], 5) == [0, 2, 0, 3, 0]
@@ -23,5 +23,82 @@ test "purchases replace laptops in the year that their support would run out" wi
     expect to_buy(ada, "?enrollment=steady") == [1, 1, 1, 0, 0]
     expect to_buy(ada, "?years=3&life=1") == [1, 1, 2]
     expect ada.get("/purchases?life=0").status() == 400
+  })
+}
+
+// Returns each year's students, laptops, doubtful laptops and purchases.
+fn figures(client: TestClient, query: Str) -> List<(Int, Int, Int, Int)> {
+  reply = client.get("/purchases{query}")
+  List.filled_by(
+    reply.int_at("years.size"),
+    i => (
+      reply.int_at("years.{i}.students"),
+      reply.int_at("years.{i}.laptops"),
+      reply.int_at("years.{i}.doubtful"),
+      reply.int_at("years.{i}.purchases"),
+    ),
+  )
+}
+
+// Runs a scene with four students and four laptops. A leaver has kept A, B is worn, C is in repair
+// and worn, and D is just within the limit and held by student 1.
+fn with_three_waiting(scene: fn(TestClient)) {
+  with_district(["A", "B", "C", "D"].map(tag => (tag, "2031-06-30")), ada => {
+    _ = enroll(ada, "north", [("1", 2027), ("2", 2030), ("3", 2030), ("4", 2030), ("5", 2030)])
+    expect assign(ada, "5").text_at("tag") == "A"
+    mark_left(ada, "north", "5")
+    _ = ada.patch("/laptops/B", `{"battery_wear":31}`)
+    _ = ada.patch("/laptops/C", `{"battery_wear":90,"status":"in_repair"}`)
+    _ = ada.patch("/laptops/D", `{"battery_wear":30}`)
+    expect assign(ada, "1").text_at("tag") == "D"
+    expect ada.post("/schools/north/assignments", "").int_at("waiting") == 3
+    scene(ada)
+  })
+}
+
+test "the forecast shows the laptops that can't be handed out, and can plan without them"
+    with scenarios {
+  with_three_waiting(ada => {
+    expect figures(ada, "?years=2") == [(4, 4, 3, 0), (3, 4, 3, 0)]
+    expect figures(ada, "?years=2&doubtful=counted") == [(4, 4, 3, 0), (3, 4, 3, 0)]
+
+    left_out = "?years=2&doubtful=left_out"
+    expect figures(ada, left_out) == [(4, 1, 3, 3), (3, 1, 3, 0)]
+    expect figures(ada, "{left_out}&life=1") == [(4, 1, 3, 3), (3, 1, 3, 2)]
+    expect figures(ada, "{left_out}&life=1&enrollment=steady") == [(4, 1, 3, 3), (4, 1, 3, 3)]
+
+    for value in ["no", ""] {
+      expect ada.get("/purchases?doubtful={value}").status() == 400
+    }
+  })
+}
+
+test "what's doubtful follows returns, retirements, wear and the policy, but not software"
+    with scenarios {
+  with_three_waiting(ada => {
+    _ = hand_in(ada, "A", "5", "spare")
+    _ = ada.post("/images/fresh/withdrawal", "")
+    _ = ada.patch("/laptops/C", `{"status":"retired"}`)
+    expect figures(ada, "?years=1") == [(4, 3, 1, 1)]
+    expect figures(ada, "?years=1&doubtful=left_out") == [(4, 2, 1, 2)]
+
+    _ = ada.patch("/laptops/D", `{"battery_wear":31}`)
+    shelve(ada, "E", "2027-06-30")
+    _ = ada.patch("/laptops/E", `{"status":"in_repair"}`)
+    expect figures(ada, "?years=2") == [(4, 4, 3, 0), (3, 3, 2, 0)]
+
+    _ = ada.patch("/policy", `{"max_battery_wear":31}`)
+    expect figures(ada, "?years=2") == [(4, 4, 1, 0), (3, 3, 0, 0)]
+  })
+}
+
+test "a laptop is doubtful from the day after its holder's last school year" with scenarios {
+  with_district([("A", "2031-06-30")], ada => {
+    _ = enroll(ada, "north", [("1", 2027), ("2", 2030)])
+    expect assign(ada, "1").status() == 201
+    move_clock(24h * 121)
+    expect figures(logged_in("ada"), "?years=1&doubtful=left_out") == [(2, 1, 0, 1)]
+    move_clock(24h)
+    expect figures(logged_in("ada"), "?years=1&doubtful=left_out") == [(1, 0, 1, 1)]
   })
 }
