@@ -303,9 +303,12 @@ fn expect_same_reports(ada: TestClient, plain: PlainDistrict) {
   }
 
   for enrollment in ["recorded", "steady"] {
-    forecast = ada.get("/purchases?life=2&enrollment={enrollment}")
-    expect lines_at(forecast, "years", ["school_year", "students", "laptops", "purchases"])
-      == plain.to_buy(enrollment)
+    for doubtful in ["counted", "left_out"] {
+      forecast = ada.get("/purchases?life=2&enrollment={enrollment}&doubtful={doubtful}")
+      expect lines_at(forecast, "years", [
+        "school_year", "students", "laptops", "doubtful", "purchases",
+      ]) == plain.to_buy(enrollment, doubtful)
+    }
   }
 }
 
@@ -355,6 +358,25 @@ type LongRun = List<Step> where 60 <= it.size <= 80
 test "the server agrees with a plain model over many steps" (steps: LongRun) with scenarios {
   set_time_limit(5m)
   expect_agreement(steps)
+}
+
+// This goes by what the handouts do, and doesn't look at what makes a laptop doubtful.
+test "no more students are left waiting than the cautious forecast says to buy for" (
+  steps: List<Step>,
+) with scenarios {
+  set_time_limit(5m)
+  with_plain_district((ada, plain) => {
+    for step in steps { take_step(edit ada, edit plain, step) }
+    to_buy = ada.get("/purchases?doubtful=left_out").int_at("years.0.purchases")
+
+    _ = put_image(ada, "newest", "{plain.today}")
+    for tag in lines_at(ada.get("/reinstalls"), "spares", ["tag"]) {
+      _ = install(ada, "newest", [tag])
+    }
+
+    handouts = ["north", "south"].map(school => ada.post("/schools/{school}/assignments", ""))
+    expect handouts.sum(handout => handout.int_at("waiting")) <= to_buy
+  })
 }
 
 // The path of each paged list, and the fields that hold its items and their names.

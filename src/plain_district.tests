@@ -150,15 +150,25 @@ pub fn PlainDistrict.to_collect(self, school: Str, summer: Int) -> List<Text> {
   lines
 }
 
+fn PlainDistrict.is_doubtful(self, machine: Machine) -> Bool {
+  holder_has_gone = @pupils.any((number, pupil) => {
+    number == machine.holder and not pupil.is_in_school(@this_year())
+  })
+
+  machine.status == "in_repair" or machine.wear > @max_wear or holder_has_gone
+}
+
 // Buys laptops that last two years, one at a time, until each of five years has enough.
-pub fn PlainDistrict.to_buy(self, enrollment: Str) -> List<Text> {
+pub fn PlainDistrict.to_buy(self, enrollment: Str, treatment: Str) -> List<Text> {
   var bought_in = List<Int>(), lines = List<Text>()
   for year in @this_year()..@this_year() + 5 {
     counted_in = if enrollment == "steady" { @this_year() } else { year }
     students = @pupils.count((_, pupil) => pupil.is_in_school(counted_in))
-    owned = @machines.count(machine => machine.status != "retired" and @lasts(machine, year))
+    lasting = @machines.filter(machine => machine.status != "retired" and @lasts(machine, year))
+    doubtful = lasting.count(machine => @is_doubtful(machine))
+    owned = if treatment == "left_out" { lasting.size - doubtful } else { lasting.size }
     while owned + bought_in.count(then => year - then < 2) < students { bought_in.push(year) }
-    lines.push("{year} {students} {owned} {bought_in.count(then => then == year)}")
+    lines.push("{year} {students} {owned} {doubtful} {bought_in.count(then => then == year)}")
   }
 
   lines
