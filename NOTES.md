@@ -4,9 +4,6 @@
 - **Should a route that takes no query refuse one?** It ignores it, and the routes that take no
   body, apart from assignments, ignore that too. So `?status=in_repair` on a return shelves the
   laptop as a spare.
-- **Should purchases replace laptops that can't be handed out?** They don't. The forecast counts
-  every laptop that isn't retired, even one that needs a repair or a battery, or that a former
-  student never returned. So it can say to buy none while students wait.
 
 ## Rules that must always hold
 1. No laptop is assigned for a school year that outlasts its support.
@@ -15,10 +12,13 @@
 4. No student is handed a laptop with old or withdrawn software, or a worn-out battery.
 5. No student holds two laptops, and nobody is given one that another student still holds.
 6. A school's office sees and changes only its own students, apart from what README.md lists.
-7. The purchases are enough for every student each year, and no more than that.
+7. The purchases are enough for every student each year, and no more than that, whichever way
+   doubtful laptops are treated.
 8. A laptop moves to another school's list only if its holder attends that school.
 9. No one office can use up the district's room for students.
 10. No laptop is issued on a request of which some part of the query or body was ignored.
+11. If the forecast with `doubtful=left_out` says to buy none this year, every attending student who
+    has no laptop can be given one, once the stale spares are reinstalled.
 
 ## Other rules
 - Today is the date in UTC. An image's release date may be at most a day after it.
@@ -47,6 +47,8 @@
 - The forecast counts a student from the day that they're on a roll, and looks at most 50 years
   ahead. Students who aren't on a roll are forecast only by `enrollment=steady`, which has a
   newcomer replace each graduate.
+- Whether a laptop is doubtful is judged today, for all the years of a forecast. So one whose holder
+  graduates this summer isn't doubtful in any of them.
 - An unknown name in a query gets 400 `unknown_name`. An empty `from`, `status` or `by` is as if it
   were left out, and any other empty value gets 400.
 - Posting to a roll replaces the listed students' details, `has_left` too, and leaves the others.

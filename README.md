@@ -33,6 +33,8 @@ In another shell:
 - A spare is **stale** if it has no software, or its image is withdrawn or over 180 days old.
 - A spare is **ready** if it isn't stale, its battery wear is at most 30%, and its support lasts
   through the last day of this school year.
+- A laptop that isn't retired is **doubtful** if it's in repair, its battery wear is over that limit
+  (even if it's issued), or its holder has left or graduated. Stale software doesn't make it so.
 
 An admin can change that date and both numbers.
 
@@ -64,7 +66,11 @@ An admin may use every route. Technicians may also read what an office can, at a
 | Technician | `POST /laptops/:tag/return` | `student`, and a `status` if it isn't to be a spare |
 | Technician | `GET /counts` | Issued, spare, in repair, retired and the total |
 | Technician | `GET /reinstalls` | The stale spares, paged. `?by=DATE` looks ahead |
-| Technician | `GET /purchases` | `?years=5` to plan for, `&life=5` years for a new laptop, `&enrollment=recorded` or `steady` |
+| Technician | `GET /purchases` | `?years=5` to plan for, `&life=5` years for a new laptop, `&enrollment=recorded` or `steady`, `&doubtful=counted` or `left_out` |
+
+Each year of the forecast has its `students`, the `laptops` whose support lasts it, how many of
+those are `doubtful`, and the `purchases`. With `doubtful=left_out`, the doubtful ones are taken
+out of `laptops`, and the purchases are planned on the rest.
 
 A paged list takes `?limit=` (100 by default), and `?from=` with the previous page's `next`. An
 error is `{"error", "message"}`, with a `field` if one is at fault. A route that takes a query gives
@@ -135,9 +141,9 @@ and date, and turn their answers into JSON and error codes, is only tested.
 - Everything on the reinstall list is a stale spare, and every stale spare is offered to the store's
   paging, with a true reason. No `by` date hides one that's stale today. That the pages of any list
   then miss nothing is only tested.
-- For each year, the forecast counts the students who attend (this year's, if `steady`), and the
-  laptops that last it and aren't retired. The purchases make up the difference, and none is bought
-  that the year doesn't need.
+- For each year, the forecast counts the students who attend (this year's, if `steady`), the laptops
+  that last it and aren't retired, and the doubtful ones among them, which `left_out` takes away.
+  Either way, the purchases make up the difference, and none is bought that the year doesn't need.
 - The permission check lets an office in at its own school and no other, and a page of a roll has
   only that school's students.
 - `enrolled_elsewhere` depends on nothing stored but whether the number attends another school.

@@ -1,5 +1,5 @@
 // How many laptops the district has to buy for each school year. Any laptop that lasts a year can
-// serve any student in it, so only the totals matter, and not who holds what today.
+// serve any student in it, so only the totals matter, and not which student has which.
 import json { Json }
 import time
 import server/http { Request }
@@ -15,14 +15,18 @@ type Span = Int where 1 <= it <= 50
 // `recorded` counts only the students on the rolls. `steady` has a newcomer replace each graduate.
 type Enrollment = recorded | steady
 
+// Whether to rely on the laptops that are in repair, worn, or held by a student who has gone.
+type Doubtful = counted | left_out
+
 // `life` is how many school years a newly bought laptop will last.
 data Assumptions is http.Query {
   years: Span = 5,
   life: Span = 5,
   enrollment: Enrollment = :recorded,
+  doubtful: Doubtful = :counted,
 }
 
-data YearPlan { school_year: Int, students: Int, laptops: Int, purchases: Int }
+data YearPlan { school_year: Int, students: Int, laptops: Int, doubtful: Int, purchases: Int }
 data Forecast is Json { years: List<YearPlan> }
 
 fn show(
@@ -41,7 +45,15 @@ fn show(
 fn forecast(state: State, this_year: Int, assumptions: Assumptions) -> Forecast {
   claim result.years.size == assumptions.years
   claim every ahead, plan in result.years {
-    plan.school_year == this_year + ahead and plan.laptops == laptops_in(state, plan.school_year)
+    plan.school_year == this_year + ahead
+      and plan.doubtful == doubtful_in(state, plan.school_year, this_year)
+  }
+
+  claim every plan in result.years {
+    plan.laptops == match assumptions.doubtful {
+      :counted => laptops_in(state, plan.school_year)
+      :left_out => laptops_in(state, plan.school_year) - plan.doubtful
+    }
   }
 
   claim every plan in result.years {
@@ -65,39 +77,76 @@ fn forecast(state: State, this_year: Int, assumptions: Assumptions) -> Forecast 
     roll.count(student => student.attends(year))
   })
 
-  last_years = last_full_years(state)
-  laptops =
-    List.filled_by(assumptions.years, ahead => last_years.count(last => last >= this_year + ahead))
+  last_years = last_full_years(state, this_year)
+  doubtful = List.filled_by(assumptions.years, ahead => {
+    last_years.doubtful.count(last => last >= this_year + ahead)
+  })
+
+  laptops = List.filled_by(assumptions.years, ahead => {
+    owned = last_years.all.count(last => last >= this_year + ahead)
+    if assumptions.doubtful is :left_out { owned - doubtful[ahead] } else { owned }
+  })
+
   shortfalls = List.filled_by(assumptions.years, ahead => students[ahead] - laptops[ahead])
   purchases = cover(shortfalls, assumptions.life)
   years = List.filled_by(assumptions.years, ahead => YearPlan {
     school_year: this_year + ahead,
     students: students[ahead],
     laptops: laptops[ahead],
+    doubtful: doubtful[ahead],
     purchases: purchases[ahead],
   })
 
   Forecast { years }
 }
 
-// A laptop that needs a repair, a battery or software still counts, until it's retired.
-fn last_full_years(state: State) -> List<Int> {
+// The last full school year of each laptop that isn't retired, and of the doubtful ones among them.
+data LastYears { all: List<Int> = [], doubtful: List<Int> = [] }
+
+fn last_full_years(state: State, this_year: Int) -> LastYears {
   claim every year: Int {
-    result.count(last => last >= year) == laptops_in(state, year)
+    result.all.count(last => last >= year) == laptops_in(state, year)
+  }
+
+  claim every year: Int {
+    result.doubtful.count(last => last >= year) == doubtful_in(state, year, this_year)
   }
 
   rows = state.laptops.all().to_list()
-  var last_years = List<Int>()
+  var last_years = LastYears {}
   for at, (_, laptop) in rows {
     invariant every year: Int {
-      last_years.count(last => last >= year)
+      last_years.all.count(last => last >= year)
         == rows[..at].count(((_, seen)) => is_usable(state, seen, year))
     }
 
-    if laptop.status is not :retired { last_years.push(state.last_full_year(laptop)) }
+    invariant every year: Int {
+      last_years.doubtful.count(last => last >= year) == rows[..at].count(
+        ((_, seen)) => is_usable(state, seen, year) and is_in_doubt(state, seen, this_year)
+      )
+    }
+
+    if laptop.status is :retired { continue }
+    last_year = state.last_full_year(laptop)
+    last_years.all.push(last_year)
+    if is_doubtful(state, laptop, this_year) { last_years.doubtful.push(last_year) }
   }
 
   last_years
+}
+
+// Whether the laptop may never serve a student again. Stale software doesn't count, since a
+// reinstall is sure to cure it.
+fn is_doubtful(state: State, laptop: Laptop, this_year: Int) -> Bool {
+  claim result == is_in_doubt(state, laptop, this_year)
+
+  if laptop.status is :in_repair or laptop.battery_wear > state.policy.max_battery_wear {
+    return true
+  }
+
+  loan = laptop.loan else return false
+  holder = state.students.get(loan.student) else panic("a laptop's holder is recorded")
+  not holder.attends(this_year)
 }
 
 spec fn students_in(state: State, year: Int) -> Int {
@@ -106,6 +155,18 @@ spec fn students_in(state: State, year: Int) -> Int {
 
 spec fn laptops_in(state: State, year: Int) -> Int {
   state.laptops.entries().count(((_, laptop)) => is_usable(state, laptop, year))
+}
+
+spec fn doubtful_in(state: State, year: Int, this_year: Int) -> Int {
+  state.laptops.entries().count(
+    ((_, laptop)) => is_usable(state, laptop, year) and is_in_doubt(state, laptop, this_year)
+  )
+}
+
+spec fn is_in_doubt(state: State, laptop: Laptop, this_year: Int) -> Bool {
+  laptop.status is :in_repair
+    or laptop.battery_wear > state.policy.max_battery_wear
+    or (laptop.loan is some(loan) and not state.is_enrolled(loan.student, this_year))
 }
 
 spec fn is_usable(state: State, laptop: Laptop, year: Int) -> Bool {

@@ -18,7 +18,7 @@ test "purchases replace laptops in the year that their support would run out" wi
     mark_left(ada, "north", "5")
 
     expect ada.get("/purchases").json_at("years.1")
-      == `{"school_year":2028,"students":2,"laptops":1,"purchases":0}`
+      == `{"school_year":2028,"students":2,"laptops":1,"doubtful":1,"purchases":0}`
     expect to_buy(ada, "") == [1, 0, 1, 0, 0]
     expect to_buy(ada, "?enrollment=steady") == [1, 1, 1, 0, 0]
     expect to_buy(ada, "?years=3&life=1") == [1, 1, 2]

@@ -147,6 +147,11 @@ fn main() {
     panic("this year needs no purchases")
   }
 
+  cautious = timed(api, "GET", "/purchases?years=50&doubtful=left_out").at("years").item(0)
+  if cautious.at("laptops").int() != size or cautious.at("doubtful").int() != 0 {
+    panic("a sound laptop is left out as doubtful")
+  }
+
   // On Windows, :term is a kill.
   stopped = exec.stop(server, :term, 30s)
   if stopped is not :exited(0) and Process.system() is not :windows {
