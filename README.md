@@ -144,6 +144,10 @@ and date, and turn their answers into JSON and error codes, is only tested.
 - For each year, the forecast counts the students who attend (this year's, if `steady`), the laptops
   that last it and aren't retired, and the doubtful ones among them, which `left_out` takes away.
   Either way, the purchases make up the difference, and none is bought that the year doesn't need.
+- With `left_out`, this year's purchases and the spares that need at most a reinstall are enough for
+  every attending student who has no laptop. So if it says to buy none, each can be given one. This
+  takes as given that no student holds two, as above. That reinstalling the listed spares and
+  running the handouts then serves them all is only tested.
 - The permission check lets an office in at its own school and no other, and a page of a roll has
   only that school's students.
 - `enrolled_elsewhere` depends on nothing stored but whether the number attends another school.

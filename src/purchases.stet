@@ -1,11 +1,12 @@
 // How many laptops the district has to buy for each school year. Any laptop that lasts a year can
 // serve any student in it, so only the totals matter, and not which student has which.
 import json { Json }
-import time
+import time { Date }
 import server/http { Request }
 import server/verbs { Verbs }
 import ./access { Technician }
 import ./inputs { OnlyNamesOf }
+import ./readiness
 import ./state { Laptop, database, State }
 
 pub fn add_routes(edit router: http.Router<Text>) { router.read("GET /purchases", show) }
@@ -36,13 +37,11 @@ fn show(
   assumptions: Assumptions,
 ) -> Forecast {
   today = time.date(Clock.now())
-  database.read(
-    request,
-    state => forecast(state, state.policy.year_end.year_of(today), assumptions),
-  )
+  database.read(request, state => forecast(state, today, assumptions))
 }
 
-fn forecast(state: State, this_year: Int, assumptions: Assumptions) -> Forecast {
+fn forecast(state: State, today: Date, assumptions: Assumptions) -> Forecast {
+  spec this_year = state.policy.year_end.year_of(today)
   claim result.years.size == assumptions.years
   claim every ahead, plan in result.years {
     plan.school_year == this_year + ahead
@@ -71,6 +70,15 @@ fn forecast(state: State, this_year: Int, assumptions: Assumptions) -> Forecast 
       and (plan.purchases == 0 or (plan.purchases > 0 and available == plan.students))
   }
 
+  // With the doubtful left out, this year's purchases and the spares that need at most a reinstall
+  // are enough for all who attend and have no laptop.
+  claim if assumptions.doubtful is :left_out and nobody_holds_two(state) {
+    result.years[0].purchases + spares_to_give(state, today) >= waiting_in(state, this_year)
+  } by {
+    sound_laptops_can_serve(state, today, this_year)
+  }
+
+  this_year = state.policy.year_end.year_of(today)
   roll = state.students.all().values()
   students = List.filled_by(assumptions.years, ahead => {
     year = if assumptions.enrollment is :steady { this_year } else { this_year + ahead }
@@ -171,6 +179,48 @@ spec fn is_in_doubt(state: State, laptop: Laptop, this_year: Int) -> Bool {
 
 spec fn is_usable(state: State, laptop: Laptop, year: Int) -> Bool {
   laptop.status is :issued | :spare | :in_repair and state.supports(laptop, year)
+}
+
+// The shelf falls short of those who wait by no more than the sound laptops do of all the students.
+proof fn sound_laptops_can_serve(state: State, today: Date, this_year: Int) {
+  require this_year == state.policy.year_end.year_of(today)
+  require nobody_holds_two(state)
+
+  claim waiting_in(state, this_year) - spares_to_give(state, today)
+    <= students_in(state, this_year)
+      - (laptops_in(state, this_year) - doubtful_in(state, this_year, this_year))
+
+  // Each laptop that's relied on is such a spare, or is out with a student who attends.
+  lent = state.laptops.entries().filter(
+    ((_, laptop)) => laptop.loan is some(loan) and state.is_enrolled(loan.student, this_year)
+  )
+  prove laptops_in(state, this_year) - doubtful_in(state, this_year, this_year)
+    <= spares_to_give(state, today) + lent.size
+
+  // Each of those has its own student, who isn't waiting.
+  served = state.students.entries()
+    .filter(((number, student)) => not student.is_gone_by(this_year) and state.has_laptop(number))
+  pigeonhole(lent, ((_, laptop)) => laptop.loan?.student, served.map(((number, _)) => some(number)))
+  prove students_in(state, this_year) == served.size + waiting_in(state, this_year)
+}
+
+spec fn waiting_in(state: State, year: Int) -> Int {
+  state.students.entries()
+    .count(((number, student)) => not student.is_gone_by(year) and not state.has_laptop(number))
+}
+
+spec fn spares_to_give(state: State, today: Date) -> Int {
+  state.laptops.entries().count(((_, laptop)) => readiness.is_ready_if_fresh(state, laptop, today))
+}
+
+spec fn nobody_holds_two(state: State) -> Bool {
+  every number: Text {
+    every tag: Text {
+      every other: Text {
+        if state.holds(number, tag) and state.holds(number, other) { tag == other }
+      }
+    }
+  }
 }
 
 // Returns how many to buy in each year, given how far the laptops owned today fall short in it.

@@ -43,11 +43,14 @@ pub fn is_ready(state: State, laptop: Laptop, today: Date) -> Bool {
 
 // What "ready" means in the claims. It reads the rows itself, so keep it apart from the code.
 pub spec fn meets_standard(state: State, laptop: Laptop, today: Date) -> Bool {
+  is_ready_if_fresh(state, laptop, today) and is_fresh(state, laptop, today)
+}
+
+pub spec fn is_ready_if_fresh(state: State, laptop: Laptop, today: Date) -> Bool {
   laptop.status is :spare
     and laptop.battery_wear <= state.policy.max_battery_wear
     and state.models.row(laptop.model) is some(model)
     and state.policy.year_end.current_year_ends_by(today, model.support_ends)
-    and is_fresh(state, laptop, today)
 }
 
 pub spec fn is_fresh(state: State, laptop: Laptop, day: Date) -> Bool {
