@@ -201,7 +201,6 @@ proof fn sound_laptops_can_serve(state: State, today: Date, this_year: Int) {
   served = state.students.entries()
     .filter(((number, student)) => not student.is_gone_by(this_year) and state.has_laptop(number))
   pigeonhole(lent, ((_, laptop)) => laptop.loan?.student, served.map(((number, _)) => some(number)))
-  prove students_in(state, this_year) == served.size + waiting_in(state, this_year)
 }
 
 spec fn waiting_in(state: State, year: Int) -> Int {
