@@ -47,8 +47,8 @@
 - The forecast counts a student from the day that they're on a roll, and looks at most 50 years
   ahead. Students who aren't on a roll are forecast only by `enrollment=steady`, which has a
   newcomer replace each graduate.
-- Whether a laptop is doubtful is judged today, for all the years of a forecast. So one whose holder
-  graduates this summer isn't doubtful in any of them.
+- Whether a laptop is doubtful is judged today, for all the years of a forecast. So a holder who
+  graduates this summer doesn't make it doubtful in any of them.
 - An unknown name in a query gets 400 `unknown_name`. An empty `from`, `status` or `by` is as if it
   were left out, and any other empty value gets 400.
 - Posting to a roll replaces the listed students' details, `has_left` too, and leaves the others.
