@@ -1,9 +1,11 @@
 # Notes
 
 ## Open questions
-- **Should a route that takes no query refuse one?** It ignores it, and the routes that take no
-  body, apart from assignments, ignore that too. So `?status=in_repair` on a return shelves the
-  laptop as a spare.
+- **May a school list as a newcomer a student who still holds another school's laptop?** Rule 8
+  says no, since they don't attend yet, and an overdue laptop would drop off every list. So it gets
+  409 `has_laptop` until the laptop is returned or their entry year begins.
+- **Which list is "this summer's" in July?** It's taken to be the one that ends the current school
+  year. So from July 1, 2027, a laptop that's only worn is on the list for 2028, and not for 2027.
 
 ## Rules that must always hold
 1. No laptop is assigned for a school year that outlasts its support.
@@ -16,9 +18,15 @@
    doubtful laptops are treated.
 8. A laptop moves to another school's list only if its holder attends that school.
 9. No one office can use up the district's room for students.
-10. No laptop is issued on a request of which some part of the query or body was ignored.
+10. No write is made on a request of which some part of the query or body was ignored, apart from
+    the routes for signing in and out, passwords and staff.
 11. If the forecast with `doubtful=left_out` says to buy none this year, every attending student who
     has no laptop can be given one, once the stale spares are reinstalled.
+12. No laptop is assigned for a year before its student's entry year.
+13. Once the laptops that a plan names are returned as spares and reinstalled as it says, and nothing
+    else has changed, the district handout for that year gives each student the planned laptop.
+14. The district's plan has as many `waiting` as that year's `students` exceed its `laptops`, or else
+    none, in the forecast with `doubtful=left_out`.
 
 ## Other rules
 - Today is the date in UTC. An image's release date may be at most a day after it.
@@ -29,12 +37,14 @@
   last the school year, and swaps it in a later summer.
 - Spares are one pool for the whole district. Among those that expire on the same day, the least
   worn is chosen, and then the first by tag.
-- A school's handout serves those who graduate soonest first, so the youngest wait in a shortage.
+- A handout serves those who graduate soonest first, so the youngest wait in a shortage. Ties go by
+  student number, as text, so "10" is before "9".
 - Nothing frees an issued laptop but its return, which has to name its holder. Until then the
   student can't be deleted or get another, even for next year.
 - Support that's cut short under a loan is accepted, as is a change to an issued laptop's model or
   to the year's end. The loan shrinks to the school years that are still covered, and the collection
   list calls the laptop back.
+- A student who holds a laptop may be given a later `entry_year`, and keeps the laptop.
 - A summer's list includes what was due earlier and is still out. A laptop is overdue if its student
   has left or graduated, or its support doesn't cover this school year.
 - Only spares are marked stale. One that also has a worn battery or too little support is listed
@@ -44,20 +54,23 @@
 - A withdrawal is final. Installing a stale image is recorded, and the reply says that it's stale.
 - A laptop is never deleted, so a mistyped tag is retired, and stays in the counts. A retired laptop
   can be put back into service, as when it's found again.
-- The forecast counts a student from the day that they're on a roll, and looks at most 50 years
-  ahead. Students who aren't on a roll are forecast only by `enrollment=steady`, which has a
-  newcomer replace each graduate.
+- The forecast counts a student from their entry year, or at once if they have none, and looks at
+  most 50 years ahead. Students who aren't on a roll are forecast only by `enrollment=steady`.
+- A student who leaves before their entry year is no newcomer, so a laptop that they hold is overdue,
+  and counts as doubtful in every year that it lasts.
 - Whether a laptop is doubtful is judged today, for all the years of a forecast. So a holder who
   graduates this summer doesn't make it doubtful in any of them.
 - An unknown name in a query gets 400 `unknown_name`. An empty `from`, `status` or `by` is as if it
   were left out, and any other empty value gets 400.
 - Posting to a roll replaces the listed students' details, `has_left` too, and leaves the others.
-- Student numbers are unique in the district, and an office may learn that one attends another
-  school, from `enrolled_elsewhere`.
+- Student numbers are unique in the district, and an office may learn that one attends or will enter
+  another school, from `enrolled_elsewhere`.
 - An office may enroll a student who has left another school or graduated, without that school's
-  consent, and any laptop goes with them. If they hold one, an entry that lists them as left or
-  graduated there too gets 409 `has_laptop`.
+  consent, and any laptop goes with them. If they hold one, an entry that lists them as left,
+  graduated or a newcomer gets 409 `has_laptop`.
 - A paged list goes by tag or student number, so an item that stays in it is on exactly one page.
+- Each page of the plan is worked out afresh, so pages from before and after a change may name the
+  same laptop.
 - If one item of a batch is refused, none is saved.
 - Tags and student numbers have up to 32 of A-Z, 0-9 and "-". Models, images and schools have names
   of up to 64 of a-z, 0-9, "-" and ".", and there are at most 10,000 of each.
