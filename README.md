@@ -73,11 +73,15 @@ those are `doubtful`, and the `purchases`. With `doubtful=left_out`, the doubtfu
 out of `laptops`, and the purchases are planned on the rest.
 
 A paged list takes `?limit=` (100 by default), and `?from=` with the previous page's `next`. An
-error is `{"error", "message"}`, with a `field` if one is at fault. A route that takes a query gives
-400 for a name that it doesn't know, with that name as the `field`. Send an `Idempotency-Key` header
-to retry a write safely. A batch or a page has at most 1,000 items, and a district at most 200,000
-laptops and 200,000 students. An office gets 409 `roll_full` if it would grow its roll past 50,000,
-counting former students, though an admin may add more. NOTES.md has the finer rules.
+error is `{"error", "message"}`, with a `field` if one is at fault. A write, or a read that takes a
+query, gives 400 for a query's name that it doesn't know, with that name as the `field`. A write that
+takes no body gives 400 for any but `{}`. The routes for signing in and out, passwords and staff make
+neither check.
+
+Send an `Idempotency-Key` header to retry a write safely. A batch or a page has at most 1,000 items,
+and a district at most 200,000 laptops and 200,000 students. An office gets 409 `roll_full` if it
+would grow its roll past 50,000, counting former students, though an admin may add more. NOTES.md
+has the finer rules.
 
 ## What an office can learn of other schools
 

@@ -7,7 +7,7 @@ import server/verbs { Verbs }
 import ./access { Technician }
 import ./calendar { Year }
 import ./ids { Name, StudentNumber, Tag }
-import ./inputs { NoFields, OnlyNamesOf }
+import ./inputs { NoFields, NoQuery, OnlyNamesOf }
 import ./matching
 import ./sizes
 import ./state { database, Laptop, State, Status, Student }
@@ -238,7 +238,13 @@ spec fn graduates_no_later(state: State, number: Str, other: Str) -> Bool {
 // It names the student, so that a late repeat can't take the laptop from its next holder.
 data ReturnForm is Json { student: StudentNumber, status: Status = :spare }
 
-fn take_back(by: Technician, request: Request, tag: Tag, form: ReturnForm) -> Response {
+fn take_back(
+  by: Technician,
+  request: Request,
+  tag: Tag,
+  _query: NoQuery,
+  form: ReturnForm,
+) -> Response {
   if form.status is :issued {
     fail error.with_field(error.bad_request("must be spare, in_repair or retired"), "status")
   }

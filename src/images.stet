@@ -6,6 +6,7 @@ import server/http { Request, Response }
 import server/verbs { Verbs }
 import ./access { Technician }
 import ./ids { Name }
+import ./inputs { NoFields, NoQuery }
 import ./readiness { Staleness }
 import ./sizes { Tags }
 import ./state { database, Image, Installation, Policy, State }
@@ -38,7 +39,13 @@ fn list(_: Technician, request: Request) -> ImageList {
 
 data ImageForm is Json { released: Date }
 
-fn save(by: Technician, request: Request, image: Name, form: ImageForm) -> Response {
+fn save(
+  by: Technician,
+  request: Request,
+  image: Name,
+  _query: NoQuery,
+  form: ImageForm,
+) -> Response {
   database.write(request, by.caller, (state, tx) => {
     // A mistyped year would keep the image fresh for years.
     today = time.date(tx.now)
@@ -82,7 +89,15 @@ fn was_installed_before(state: State, image: Str, released: Date) -> Bool {
   false
 }
 
-fn withdraw(by: Technician, request: Request, image: Name) -> Response {
+fn withdraw(
+  by: Technician,
+  request: Request,
+  image: Name,
+  _query: NoQuery,
+  body: http.Body,
+  fields: http.Later<NoFields>,
+) -> Response {
+  inputs.require_no_fields(body, fields)
   database.write(request, by.caller, (state, tx) => {
     tx.allow_when_full()
     if not state.images.update(image, row => { row.is_withdrawn = true }) { fail error.not_found() }
@@ -95,7 +110,13 @@ data Installed is Json { tags: Tags, stale: Staleness? }
 
 // A stale image is recorded too. If it were refused, a laptop that now has it would still be listed
 // with the fresh one that it replaced.
-fn install(by: Technician, request: Request, image: Name, form: InstallationForm) -> Response {
+fn install(
+  by: Technician,
+  request: Request,
+  image: Name,
+  _query: NoQuery,
+  form: InstallationForm,
+) -> Response {
   database.write(request, by.caller, (state, tx) => {
     today = time.date(tx.now)
     stale = readiness.staleness(state.policy, error.found(state.images.get(image)), today)

@@ -26,6 +26,11 @@ pub OnlyNamesOf<Q: http.Query> is http.Input {
 
 const names_in<Q: http.Query>: List<Str> = format.names_of<Q, http.InQuery>()
 
+pub data NoNames is http.Query {}
+
+// Refuses every name, for a write that takes no query.
+pub type NoQuery = OnlyNamesOf<NoNames>
+
 pub data NoFields is Json {}
 
 // Refuses any body but an empty one or `{}`. The two arguments are the same body, which is only

@@ -1,7 +1,7 @@
 // Tests that no route acts on a request while ignoring a part of it.
 import json
-import server/scenarios { fill_in_path, served_routes }
-import ./scenes { enroll, with_district }
+import server/scenarios { TestClient, fill_in_path, served_routes }
+import ./scenes { assign, enroll, with_district }
 
 type Name = school_year | other(Text)
 type Value = this_year | next_year | empty | other(Text)
@@ -88,7 +88,7 @@ table names_known_to(route: Str) -> Str {
   else                                => ""
 }
 
-const takes_no_query: List<Text> = [
+const ignores_its_query: List<Text> = [
   "GET /healthz",
   "POST /login",
   "POST /logout",
@@ -97,22 +97,11 @@ const takes_no_query: List<Text> = [
   "POST /staff",
   "DELETE /staff/:id",
   "GET /policy",
-  "PATCH /policy",
   "GET /schools",
-  "PUT /schools/:school",
-  "POST /schools/:school/students",
-  "DELETE /schools/:school/students/:number",
   "GET /schools/:school/collections/:year",
   "GET /models",
-  "PUT /models/:model",
   "GET /images",
-  "PUT /images/:image",
-  "POST /images/:image/installations",
-  "POST /images/:image/withdrawal",
-  "POST /laptops",
   "GET /laptops/:tag",
-  "PATCH /laptops/:tag",
-  "POST /laptops/:tag/return",
   "GET /counts",
 ]
 
@@ -124,7 +113,7 @@ test "a route that takes a query refuses each name that it doesn't know" (drawn:
     names = routes.flat_map(route => names_known_to(route).words().map(name => copy name)) + [drawn]
     for (method, pattern) in served_routes() {
       route = "{method} {pattern}"
-      if takes_no_query.has(route) { continue }
+      if ignores_its_query.has(route) { continue }
 
       for name in Set.of(names) {
         if names_known_to(route).words().has(name) { continue }
@@ -133,5 +122,80 @@ test "a route that takes a query refuses each name that it doesn't know" (drawn:
         expect (json.parse(reply.body).at("field").opt_text() else "") == name
       }
     }
+  })
+}
+
+test "a return's status in the query is refused, and so is a withdrawal that names tags"
+    with scenarios {
+  with_district([("A", "2031-06-30"), ("J", "2032-06-30")], ada => {
+    _ = enroll(ada, "north", [("1", 2027)])
+    expect assign(ada, "1").text_at("tag") == "A"
+    refusal = ada.post("/laptops/A/return?status=in_repair", `{"student":"1"}`)
+    expect refusal.status() == 400 and refusal.text_at("field") == "status"
+    expect ada.get("/laptops/A").text_at("status") == "issued"
+
+    expect ada.post("/images/fresh/withdrawal", `{"tags":["A"]}`).status() == 400
+    expect ada.get("/laptops/J").json_at("is_ready") == "true"
+  })
+}
+
+// A request that works for each write that takes no query, apart from those for accounts.
+const writes: List<(Text, Text, Text)> = [
+  ("PUT", "/schools/north", `{"title":"Renamed"}`),
+  ("PATCH", "/policy", `{"year_end":{"month":7,"day":1}}`),
+  ("POST", "/schools/north/students", `{"students":[{"number":"3","graduation_year":2030}]}`),
+  ("DELETE", "/schools/north/students/2", `{}`),
+  ("PUT", "/models/new", `{"support_ends":"2035-06-30"}`),
+  ("PUT", "/images/new", `{"released":"2027-03-01"}`),
+  ("POST", "/images/new/installations", `{"tags":["A"]}`),
+  ("POST", "/images/new/withdrawal", `{}`),
+  ("POST", "/laptops", `{"model":"new","tags":["B"]}`),
+  ("PATCH", "/laptops/B", `{"battery_wear":5}`),
+  ("POST", "/laptops/A/return", `{"student":"1"}`),
+]
+
+fn records(ada: TestClient) -> List<Text> {
+  ["/schools", "/policy", "/schools/north/students", "/models", "/images", "/laptops"].map(
+    path => ada.get(path).body
+  )
+}
+
+// Returns a copy of the body for each object in it, with an unknown field added to that object.
+fn with_stray_field(body: Str, value: Str) -> List<Text> {
+  var bodies = List<Text>()
+  for at, byte in body.bytes {
+    if byte != '}' { continue }
+    comma = if body[at - 1] == '{' { "" } else { "," }
+    bodies.push("{body[..at]}{comma}\"stray\":{value}{body[at..]}")
+  }
+
+  bodies
+}
+
+test "a write with a name or a body that it would ignore changes nothing" with scenarios {
+  with_district([("A", "2031-06-30")], ada => {
+    _ = enroll(ada, "north", [("1", 2030), ("2", 2030)])
+    expect assign(ada, "1").status() == 201
+    for (method, path, body) in writes {
+      before = records(ada)
+      refusal = ada.call(method, "{path}?stray", body)
+      expect refusal.status() == 400 and refusal.text_at("field") == "stray"
+      for other in with_stray_field(body, "1")
+          + with_stray_field(body, "null")
+          + ["[]", "null", "x", "{body}{body}"] {
+        expect ada.call(method, path, other).status() == 400
+      }
+
+      expect records(ada) == before
+      expect ada.call(method, path, body).status() is 200 | 201 | 204
+      expect records(ada) != before
+    }
+  })
+}
+
+test "a read that takes no query still ignores one, and so does signing out" with scenarios {
+  with_district([], ada => {
+    expect ada.get("/counts?school=north").status() == 200
+    expect ada.post("/logout?everywhere=1", `{"everywhere":true}`).status() == 204
   })
 }

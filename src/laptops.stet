@@ -6,7 +6,7 @@ import server/http { Request, Response }
 import server/verbs { Verbs }
 import ./access { Technician }
 import ./ids { Name, Tag }
-import ./inputs { OnlyNamesOf }
+import ./inputs { NoQuery, OnlyNamesOf }
 import ./readiness { Defect, Staleness }
 import ./sizes { PageSize, Tags }
 import ./state { database, Laptop, State, Status, Wear }
@@ -82,7 +82,7 @@ fn show(_: Technician, request: Request, tag: Tag) -> LaptopView {
 data Delivery is Json { model: Name, tags: Tags, battery_wear: Wear = 0 }
 data Added is Json { tags: Tags }
 
-fn add(by: Technician, request: Request, delivery: Delivery) -> Response {
+fn add(by: Technician, request: Request, _query: NoQuery, delivery: Delivery) -> Response {
   database.write(request, by.caller, (state, _) => {
     check_model(state, delivery.model)
     for at, tag in delivery.tags {
@@ -103,7 +103,13 @@ fn add(by: Technician, request: Request, delivery: Delivery) -> Response {
 data Changes { model: Name?, battery_wear: Wear?, status: Status? }
 Changes is Json { null_is_none = false }
 
-fn change(by: Technician, request: Request, tag: Tag, changes: Changes) -> Response {
+fn change(
+  by: Technician,
+  request: Request,
+  tag: Tag,
+  _query: NoQuery,
+  changes: Changes,
+) -> Response {
   database.write(request, by.caller, (state, tx) => {
     var laptop = error.found(state.laptops.get(tag))
     if changes.battery_wear is some(wear) { laptop.battery_wear = wear }

@@ -5,6 +5,7 @@ import server/http { Request, Response }
 import server/verbs { Verbs }
 import ./access { Technician }
 import ./ids { Name }
+import ./inputs { NoQuery }
 import ./state { database, Model }
 
 pub fn add_routes(edit router: http.Router<Text>) {
@@ -25,7 +26,13 @@ fn list(_: Technician, request: Request) -> ModelList {
   })
 }
 
-fn save(by: Technician, request: Request, model: Name, form: ModelForm) -> Response {
+fn save(
+  by: Technician,
+  request: Request,
+  model: Name,
+  _query: NoQuery,
+  form: ModelForm,
+) -> Response {
   database.write(request, by.caller, (state, _) => {
     status: u16 = if state.models.has(model) { 200 } else { 201 }
     state.models.put(model, Model { support_ends: form.support_ends })

@@ -4,6 +4,7 @@ import time { Date }
 import server/http { Request, Response, SignedIn }
 import server/verbs { Verbs }
 import ./access { Admin }
+import ./inputs { NoQuery }
 import ./state { database, Policy }
 
 pub fn add_routes(edit router: http.Router<Text>) {
@@ -19,7 +20,7 @@ fn view(policy: Policy, today: Date) -> PolicyView {
 
 fn show(_: SignedIn<Text>) -> PolicyView { view(database.state().policy, time.date(Clock.now())) }
 
-fn change(admin: Admin, request: Request, patch: http.Patch<Policy>) -> Response {
+fn change(admin: Admin, request: Request, _query: NoQuery, patch: http.Patch<Policy>) -> Response {
   database.write(request, admin, (state, tx) => {
     // allow(mass-assignment): all of the policy is an admin's to set.
     state.policy = patch.applied_to(state.policy)

@@ -4,6 +4,7 @@ import server/http { Request, Response, SignedIn }
 import server/verbs { Verbs }
 import ./access { Admin }
 import ./ids { Name }
+import ./inputs { NoQuery }
 import ./state { database, School, Title }
 
 pub fn add_routes(edit router: http.Router<Text>) {
@@ -22,7 +23,13 @@ fn list(_: SignedIn<Text>, request: Request) -> SchoolList {
   })
 }
 
-fn save(admin: Admin, request: Request, school: Name, form: SchoolForm) -> Response {
+fn save(
+  admin: Admin,
+  request: Request,
+  school: Name,
+  _query: NoQuery,
+  form: SchoolForm,
+) -> Response {
   database.write(request, admin, (state, _) => {
     status: u16 = if state.schools.has(school) { 200 } else { 201 }
     state.schools.put(school, School { title: form.title })

@@ -7,7 +7,7 @@ import server/verbs { Verbs }
 import ./access
 import ./calendar { Year }
 import ./ids { Name, StudentNumber }
-import ./inputs { OnlyNamesOf }
+import ./inputs { NoFields, NoQuery, OnlyNamesOf }
 import ./sizes { PageSize }
 import ./state { State, database, Student }
 
@@ -66,7 +66,13 @@ spec fn Entry.is_saved_in(self, state: State, school: Str) -> Bool {
 }
 
 // Adds or corrects the students who are listed, and leaves the rest of the roll alone.
-fn save(caller: SignedIn<Text>, request: Request, school: Name, form: RollForm) -> Response {
+fn save(
+  caller: SignedIn<Text>,
+  request: Request,
+  school: Name,
+  _query: NoQuery,
+  form: RollForm,
+) -> Response {
   database.write(request, caller, (state, tx) => {
     access.permit(state, tx.user_id, tx.role, school, :change_roll)
     this_year = state.policy.year_end.year_of(time.date(tx.now))
@@ -184,7 +190,11 @@ fn remove(
   request: Request,
   school: Name,
   number: StudentNumber,
+  _query: NoQuery,
+  body: http.Body,
+  fields: http.Later<NoFields>,
 ) -> Response {
+  inputs.require_no_fields(body, fields)
   database.write(request, caller, (state, tx) => {
     access.permit(state, tx.user_id, tx.role, school, :change_roll)
     student = error.found(state.students.get(number))
