@@ -35,6 +35,9 @@ In another shell:
   through the last day of this school year.
 - A laptop that isn't retired is **doubtful** if it's in repair, its battery wear is over that limit
   (even if it's issued), or its holder has left or graduated. Stale software doesn't make it so.
+- A student who hasn't left is a **newcomer** before their `entry_year`, which can't be after their
+  `graduation_year`. They attend no earlier year, and the forecast leaves out any laptop that they
+  hold until then.
 
 An admin can change that date and both numbers.
 
@@ -50,7 +53,7 @@ An admin may use every route. Technicians may also read what an office can, at a
 | Admin | `POST /staff`, `GET /staff`, `DELETE /staff/:id` | `name`, `password`, and `role`: `technician`, or `office` with a `school` |
 | Admin | `PUT /schools/:school` | `title` |
 | Admin | `PATCH /policy` | Any of `year_end` (`month`, `day`), `max_software_age_days`, `max_battery_wear` |
-| Office | `POST /schools/:school/students` | `students`, each with `number`, `graduation_year` and optionally `has_left` |
+| Office | `POST /schools/:school/students` | `students`, each with `number`, `graduation_year` and optionally `entry_year` and `has_left` |
 | Office | `GET /schools/:school/students` | Paged |
 | Office | `DELETE /schools/:school/students/:number` | |
 | Office | `GET /schools/:school/collections/:year` | What to collect that summer, with a `reason`: `graduation`, `support_ends` or `left` |
@@ -87,13 +90,14 @@ has the finer rules.
 
 An office sees only its own roll and collection list, apart from these:
 
-- `enrolled_elsewhere` tells it that a number attends some other school this year. It can try any
-  number, and can try again to learn when that stops. It isn't told the school, the graduation year
-  or the laptop.
+- `enrolled_elsewhere` tells it that a number attends some other school this year, or is a newcomer
+  there. It can try any number, and can try again to learn when that stops. It isn't told the school,
+  the years of entry and graduation, or the laptop.
 - It can take over any student who has left or graduated. It then sees the tag of any laptop that
   they still hold, and when that's due. Their old school sees them go from its roll, and the laptop
   from its collection list.
-- If it lists such a student as left or graduated, `has_laptop` tells it that they still hold one.
+- If it lists such a student as left, graduated or a newcomer, `has_laptop` tells it that they still
+  hold one.
 - Spares and the limit of 200,000 students are shared. So the laptops that its students get hint at
   what others have taken, and in a full district it can tell a former student's number from a new
   one.

@@ -112,7 +112,7 @@ fn serve(edit state: State, number: Str, term: Term, today: Date) -> Assignment 
   // A student who needs a laptop gets one, if any would do.
   claim succeeds
     == (term.is_open(old state, today)
-      and (old state).is_enrolled(number, term.asked_for(old state, today))
+      and (old state).is_attending(number, term.asked_for(old state, today))
       and not (old state).has_laptop(number)
       and any tag: Text {
         matching.can_serve(old state, tag, term.asked_for(old state, today), today)
@@ -225,7 +225,7 @@ fn queue_of(state: State, school: Str, year: Year) -> List<(Text, Student)> {
 
 spec fn needs_laptop(state: State, number: Str, school: Str, year: Int) -> Bool {
   state.students.row(number)?.school == school
-    and state.is_enrolled(number, year)
+    and state.is_attending(number, year)
     and not state.has_laptop(number)
 }
 

@@ -83,7 +83,7 @@ fn to_collect(state: State, school: Str, year: Year, today: Date) -> List<Pickup
     (number, student) = (row.key(), row.value())
     (tag, laptop) = state.laptop_of(number) else continue
     reason = reason_to_collect(state, student, laptop, year) else continue
-    is_overdue = not student.attends(this_year) or state.last_full_year(laptop) < this_year
+    is_overdue = not student.stays_for(this_year) or state.last_full_year(laptop) < this_year
     laptops.push(Pickup { student: number, tag, reason, is_overdue })
   }
 

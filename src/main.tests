@@ -7,8 +7,9 @@ import server/scenarios { Reply, TestClient, move_clock }
 import ./plain_district { Machine, PlainDistrict, Pupil }
 import ./samples
 import ./scenes {
-  add_laptops, install, put_image, put_model, add_school, add_technician, assign, enroll, hand_in,
-  logged_in, post_roll, RollEntry, set_year_end, shelve, staff_form, with_district, with_server,
+  add_laptops, install, put_image, put_model, add_school, add_technician, assign, enroll,
+  enroll_from, hand_in, logged_in, post_roll, RollEntry, set_year_end, shelve, staff_form,
+  with_district, with_server,
 }
 
 fn assign_with_key(client: TestClient, number: Int) -> Reply {
@@ -80,6 +81,7 @@ fn set_up_school(name: Str) -> Customer {
 
   code = name.upper_ascii()
   _ = enroll(office, name, [("{code}-S1", 2027), ("{code}-S2", 2031)])
+  _ = enroll_from(office, name, "{code}-S3", 2028, 2031)
   tag = assign(technician, "{code}-S1").text_at("tag")
   _ = technician.post("/schools/{name}/assignments", "")
   _ = hand_in(technician, tag, "{code}-S1", "spare")
@@ -138,6 +140,7 @@ const wears: [Int; 5] = [0, 10, 30, 31, 100]
 const image_names: [Str; 5] = ["old", "a", "a", "b", "b"]
 const schools_named: [Str; 5] = ["north", "north", "south", "north", "south"]
 const year_ends: [(Int, Int); 5] = [(1, 31), (3, 1), (6, 29), (7, 1), (12, 31)]
+const entries: [Int; 5] = [-1, 0, 1, 1, 2]
 const ages: [Int; 5] = [0, 179, 181, 302, 2000]
 
 // From the first day, 121 days lead to the last day of the school year.
@@ -147,6 +150,7 @@ type Step =
   | assign(student: Slot, is_for_next_year: Bool)
   | hand_out(school: Slot, is_for_next_year: Bool)
   | enroll(student: Slot, school: Slot, years: Slot)
+  | enroll_from(student: Slot, school: Slot, entry: Slot, years: Slot)
   | leave(student: Slot)
   | remove(student: Slot, school: Slot)
   | shelve(laptop: Slot, status: Shelved)
@@ -183,8 +187,8 @@ fn term(plain: PlainDistrict, is_next_year: Bool) -> (Int, Text) {
 }
 
 fn save_pupil(ada: TestClient, edit plain: PlainDistrict, pupil: Pupil) {
-  Pupil { number, school, graduation_year, has_left } = pupil
-  reply = post_roll(ada, school, [RollEntry { number, graduation_year, has_left }])
+  Pupil { number, school, graduation_year, has_left, entry_year } = pupil
+  reply = post_roll(ada, school, [RollEntry { number, graduation_year, has_left, entry_year }])
   expect reply.status() == plain.enroll(pupil)
 }
 
@@ -217,6 +221,13 @@ fn take_step(edit ada: TestClient, edit plain: PlainDistrict, step: Step) {
       number: "{student}",
       school: schools_named[school],
       graduation_year: plain.this_year() - 1 + years,
+      has_left: false,
+    })
+    :enroll_from(student, school, entry, years) => save_pupil(ada, edit plain, Pupil {
+      number: "{student}",
+      school: schools_named[school],
+      entry_year: plain.this_year() + entries[entry],
+      graduation_year: plain.this_year() + years,
       has_left: false,
     })
     :leave(student) => if plain.pupils.get("{student}") is some(pupil) {

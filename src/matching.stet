@@ -93,9 +93,9 @@ pub fn issue(
   }
 
   // Each refusal is true, so a student who needs a laptop gets one if any would do.
-  claim (result is :not_attending) == not (old state).is_enrolled(number, year)
+  claim (result is :not_attending) == not (old state).is_attending(number, year)
   claim (result is :has_laptop)
-    == ((old state).is_enrolled(number, year) and (old state).has_laptop(number))
+    == ((old state).is_attending(number, year) and (old state).has_laptop(number))
   claim if result is :none_ready {
     every tag: Text { not can_serve(old state, tag, year, today) }
   }
@@ -187,7 +187,7 @@ spec fn is_lent(before: State, after: State, tag: Str, year: Int) -> Bool {
     and after.laptops.row(tag) is some(lent)
     and lent.loan is some(loan)
     and loan.first_year == year
-    and before.is_enrolled(loan.student, year)
+    and before.is_attending(loan.student, year)
     and lent == Laptop { ..spare, status: :issued, loan }
 }
 

@@ -13,7 +13,13 @@ pub data Machine {
   holder: Text = "",
 }
 
-pub data Pupil { number: Text, school: Text, graduation_year: Int, has_left: Bool }
+pub data Pupil {
+  number: Text,
+  school: Text,
+  graduation_year: Int,
+  has_left: Bool,
+  entry_year: Int? = none,
+}
 
 pub data PlainDistrict {
   today: Date,
@@ -33,7 +39,9 @@ pub fn PlainDistrict.this_year(self) -> Int {
   year
 }
 
-fn Pupil.is_in_school(self, year: Int) -> Bool { not @has_left and @graduation_year >= year }
+fn Pupil.has_gone(self, year: Int) -> Bool { @has_left or @graduation_year < year }
+fn Pupil.is_newcomer(self, year: Int) -> Bool { not @has_left and (@entry_year else 0) > year }
+fn Pupil.is_in_school(self, year: Int) -> Bool { not @has_gone(year) and not @is_newcomer(year) }
 
 fn PlainDistrict.expiry(self, machine: Machine) -> Text {
   @support_ends.get(machine.model) else panic("the test recorded every model")
@@ -70,8 +78,9 @@ pub fn PlainDistrict.release_today(edit self, image: Str) -> Int {
 }
 
 pub fn PlainDistrict.enroll(edit self, pupil: Pupil) -> Int {
+  if (pupil.entry_year else 0) > pupil.graduation_year { return 400 }
   if @pupils.get(pupil.number) is some(known) and known.school != pupil.school {
-    if known.is_in_school(@this_year()) { return 409 }
+    if not known.has_gone(@this_year()) { return 409 }
     if @held_by(pupil.number) is not none and not pupil.is_in_school(@this_year()) { return 409 }
   }
 
@@ -139,11 +148,11 @@ pub fn PlainDistrict.to_collect(self, school: Str, summer: Int) -> List<Text> {
   var lines = List<Text>()
   for pupil in @roll(school) {
     machine = @held_by(pupil.number) else continue
-    if pupil.is_in_school(summer + 1) and @lasts(machine, summer + 1) { continue }
+    if not pupil.has_gone(summer + 1) and @lasts(machine, summer + 1) { continue }
     var reason: Text = "support_ends"
     if @lasts(machine, pupil.graduation_year) { reason = "graduation" }
     if pupil.has_left { reason = "left" }
-    may_be_out = pupil.is_in_school(@this_year()) and @lasts(machine, @this_year())
+    may_be_out = not pupil.has_gone(@this_year()) and @lasts(machine, @this_year())
     lines.push("{pupil.number} {machine.tag} {reason} {not may_be_out}")
   }
 
@@ -151,9 +160,8 @@ pub fn PlainDistrict.to_collect(self, school: Str, summer: Int) -> List<Text> {
 }
 
 fn PlainDistrict.is_doubtful(self, machine: Machine) -> Bool {
-  holder_has_gone = @pupils.any((number, pupil) => {
-    number == machine.holder and not pupil.is_in_school(@this_year())
-  })
+  holder_has_gone =
+    @pupils.any((number, pupil) => { number == machine.holder and pupil.has_gone(@this_year()) })
 
   machine.status == "in_repair" or machine.wear > @max_wear or holder_has_gone
 }
@@ -164,7 +172,11 @@ pub fn PlainDistrict.to_buy(self, enrollment: Str, treatment: Str) -> List<Text>
   for year in @this_year()..@this_year() + 5 {
     counted_in = if enrollment == "steady" { @this_year() } else { year }
     students = @pupils.count((_, pupil) => pupil.is_in_school(counted_in))
-    lasting = @machines.filter(machine => machine.status != "retired" and @lasts(machine, year))
+    lasting = @machines.filter(machine => {
+      is_held_early = @pupils.get(machine.holder) is some(pupil) and pupil.is_newcomer(year)
+      machine.status != "retired" and @lasts(machine, year) and not is_held_early
+    })
+
     doubtful = lasting.count(machine => @is_doubtful(machine))
     owned = if treatment == "left_out" { lasting.size - doubtful } else { lasting.size }
     while owned + bought_in.count(then => year - then < 2) < students { bought_in.push(year) }

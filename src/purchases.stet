@@ -5,9 +5,10 @@ import time { Date }
 import server/http { Request }
 import server/verbs { Verbs }
 import ./access { Technician }
+import ./calendar { Year }
 import ./inputs { OnlyNamesOf }
 import ./readiness
-import ./state { Laptop, database, State }
+import ./state { Laptop, database, State, Student }
 
 pub fn add_routes(edit router: http.Router<Text>) { router.read("GET /purchases", show) }
 
@@ -85,13 +86,13 @@ fn forecast(state: State, today: Date, assumptions: Assumptions) -> Forecast {
     roll.count(student => student.attends(year))
   })
 
-  last_years = last_full_years(state, this_year)
+  stock = stock_of(state, this_year)
   doubtful = List.filled_by(assumptions.years, ahead => {
-    last_years.doubtful.count(last => last >= this_year + ahead)
+    stock.doubtful.count(service => service.covers(this_year + ahead))
   })
 
   laptops = List.filled_by(assumptions.years, ahead => {
-    owned = last_years.all.count(last => last >= this_year + ahead)
+    owned = stock.all.count(service => service.covers(this_year + ahead))
     if assumptions.doubtful is :left_out { owned - doubtful[ahead] } else { owned }
   })
 
@@ -108,57 +109,68 @@ fn forecast(state: State, today: Date, assumptions: Assumptions) -> Forecast {
   Forecast { years }
 }
 
-// The last full school year of each laptop that isn't retired, and of the doubtful ones among them.
-data LastYears { all: List<Int> = [], doubtful: List<Int> = [] }
+// The school years in which a laptop counts, from its holder's entry to the end of its support.
+data Service { first_year: Year?, last_year: Int }
 
-fn last_full_years(state: State, this_year: Int) -> LastYears {
+fn Service.covers(self, year: Int) -> Bool { (@first_year else year) <= year <= @last_year }
+
+// The laptops that aren't retired, and the doubtful ones among them.
+data Stock { all: List<Service> = [], doubtful: List<Service> = [] }
+
+fn stock_of(state: State, this_year: Int) -> Stock {
   claim every year: Int {
-    result.all.count(last => last >= year) == laptops_in(state, year)
+    result.all.count(service => service.covers(year)) == laptops_in(state, year)
   }
 
   claim every year: Int {
-    result.doubtful.count(last => last >= year) == doubtful_in(state, year, this_year)
+    result.doubtful.count(service => service.covers(year)) == doubtful_in(state, year, this_year)
   }
 
   rows = state.laptops.all().to_list()
-  var last_years = LastYears {}
+  var stock = Stock {}
   for at, (_, laptop) in rows {
     invariant every year: Int {
-      last_years.all.count(last => last >= year)
+      stock.all.count(earlier => earlier.covers(year))
         == rows[..at].count(((_, seen)) => is_usable(state, seen, year))
     }
 
     invariant every year: Int {
-      last_years.doubtful.count(last => last >= year) == rows[..at].count(
+      stock.doubtful.count(earlier => earlier.covers(year)) == rows[..at].count(
         ((_, seen)) => is_usable(state, seen, year) and is_in_doubt(state, seen, this_year)
       )
     }
 
     if laptop.status is :retired { continue }
-    last_year = state.last_full_year(laptop)
-    last_years.all.push(last_year)
-    if is_doubtful(state, laptop, this_year) { last_years.doubtful.push(last_year) }
+    holder = state.holder_of(laptop)
+    service = Service {
+      first_year: if holder is some(student) and not student.has_left {
+        student.entry_year
+      } else {
+        none
+      },
+      last_year: state.last_full_year(laptop),
+    }
+
+    stock.all.push(service)
+    if is_doubtful(state, laptop, holder, this_year) { stock.doubtful.push(service) }
   }
 
-  last_years
+  stock
 }
 
 // Whether the laptop may never serve a student again. Stale software doesn't count, since a
 // reinstall is sure to cure it.
-fn is_doubtful(state: State, laptop: Laptop, this_year: Int) -> Bool {
+fn is_doubtful(state: State, laptop: Laptop, holder: Student?, this_year: Int) -> Bool {
+  proved require state.is_holder_of(holder, laptop)
   claim result == is_in_doubt(state, laptop, this_year)
 
-  if laptop.status is :in_repair or laptop.battery_wear > state.policy.max_battery_wear {
-    return true
-  }
-
-  loan = laptop.loan else return false
-  holder = state.students.get(loan.student) else panic("a laptop's holder is recorded")
-  not holder.attends(this_year)
+  laptop.status is :in_repair
+    or laptop.battery_wear > state.policy.max_battery_wear
+    or (holder is some(student) and not student.stays_for(this_year))
 }
 
 spec fn students_in(state: State, year: Int) -> Int {
-  state.students.entries().count(((_, student)) => not student.is_gone_by(year))
+  state.students.entries().count(((_, student)) => student.is_present_in(year))
 }
 
 spec fn laptops_in(state: State, year: Int) -> Int {
@@ -178,7 +190,11 @@ spec fn is_in_doubt(state: State, laptop: Laptop, this_year: Int) -> Bool {
 }
 
 spec fn is_usable(state: State, laptop: Laptop, year: Int) -> Bool {
-  laptop.status is :issued | :spare | :in_repair and state.supports(laptop, year)
+  laptop.status is :issued | :spare | :in_repair
+    and state.supports(laptop, year)
+    and not (laptop.loan is some(loan)
+      and state.students.row(loan.student) is some(holder)
+      and holder.is_newcomer_in(year))
 }
 
 // The shelf falls short of those who wait by no more than the sound laptops do of all the students.
@@ -192,20 +208,20 @@ proof fn sound_laptops_can_serve(state: State, today: Date, this_year: Int) {
 
   // Each laptop that's relied on is such a spare, or is out with a student who attends.
   lent = state.laptops.entries().filter(
-    ((_, laptop)) => laptop.loan is some(loan) and state.is_enrolled(loan.student, this_year)
+    ((_, laptop)) => laptop.loan is some(loan) and state.is_attending(loan.student, this_year)
   )
   prove laptops_in(state, this_year) - doubtful_in(state, this_year, this_year)
     <= spares_to_give(state, today) + lent.size
 
   // Each of those has its own student, who isn't waiting.
   served = state.students.entries()
-    .filter(((number, student)) => not student.is_gone_by(this_year) and state.has_laptop(number))
+    .filter(((number, student)) => student.is_present_in(this_year) and state.has_laptop(number))
   pigeonhole(lent, ((_, laptop)) => laptop.loan?.student, served.map(((number, _)) => some(number)))
 }
 
 spec fn waiting_in(state: State, year: Int) -> Int {
   state.students.entries()
-    .count(((number, student)) => not student.is_gone_by(year) and not state.has_laptop(number))
+    .count(((number, student)) => student.is_present_in(year) and not state.has_laptop(number))
 }
 
 spec fn spares_to_give(state: State, today: Date) -> Int {

@@ -1,5 +1,8 @@
 import server/scenarios { TestClient, move_clock }
-import ./scenes { assign, enroll, hand_in, logged_in, mark_left, shelve, with_district }
+import ./scenes {
+  assign, enroll, hand_in, logged_in, mark_left, post_roll, RollEntry, shelve, with_district,
+  with_two_newcomers,
+}
 
 expect cover([], 5) == []
 expect cover([-3, 2, 2, 5, 1], 5) == [0, 2, 0, 3, 0]
@@ -100,5 +103,40 @@ test "a laptop is doubtful from the day after its holder's last school year" wit
     expect figures(logged_in("ada"), "?years=1&doubtful=left_out") == [(2, 1, 0, 1)]
     move_clock(24h)
     expect figures(logged_in("ada"), "?years=1&doubtful=left_out") == [(1, 0, 1, 1)]
+  })
+}
+
+test "a newcomer is counted from their entry year" with scenarios {
+  with_two_newcomers(ada => {
+    expect figures(ada, "?years=3") == [(2, 2, 0, 0), (3, 2, 0, 1), (2, 2, 0, 0)]
+  })
+}
+
+test "a newcomer's laptop is for their entry year, and isn't due or counted before it"
+    with scenarios {
+  with_two_newcomers(ada => {
+    too_early = assign(ada, "3")
+    expect too_early.status() == 409 and too_early.text_at("error") == "not_attending"
+    expect ada.post("/students/3/assignment?school_year=2028", "").text_at("tag") == "A"
+    expect ada.get("/schools/north/collections/2027").int_at("laptops.size") == 0
+    expect figures(ada, "?years=2") == [(2, 1, 0, 1), (3, 2, 0, 0)]
+
+    _ = enroll(ada, "north", [("3", 2031)])
+    expect figures(ada, "?years=1") == [(3, 2, 0, 1)]
+  })
+}
+
+test "a newcomer's worn laptop is doubtful once they start, and a leaver's at once" with scenarios {
+  with_two_newcomers(ada => {
+    for number in ["3", "4"] {
+      _ = ada.post("/students/{number}/assignment?school_year=2028", "")
+    }
+
+    _ = ada.patch("/laptops/A", `{"battery_wear":31}`)
+    expect figures(ada, "?years=2") == [(2, 0, 0, 2), (3, 2, 1, 0)]
+
+    leaver = RollEntry { number: "4", entry_year: 2028, graduation_year: 2031, has_left: true }
+    _ = post_roll(ada, "north", [leaver])
+    expect figures(ada, "?years=2") == [(2, 1, 1, 1), (2, 2, 2, 0)]
   })
 }

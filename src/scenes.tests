@@ -50,7 +50,12 @@ pub fn install(client: TestClient, image: Str, tags: List<Text>) -> Reply {
   client.post("/images/{image}/installations", json.object().put("tags", tags).finish())
 }
 
-pub data RollEntry is json.Json { number: Text, graduation_year: Int, has_left: Bool = false }
+pub data RollEntry is json.Json {
+  number: Text,
+  graduation_year: Int,
+  has_left: Bool = false,
+  entry_year: Int? = none,
+}
 
 pub fn post_roll(client: TestClient, school: Str, entries: List<RollEntry>) -> Reply {
   client.post("/schools/{school}/students", json.object().put("students", entries).finish())
@@ -59,6 +64,16 @@ pub fn post_roll(client: TestClient, school: Str, entries: List<RollEntry>) -> R
 pub fn enroll(client: TestClient, school: Str, students: [(Str, Int)]) -> Reply {
   entries = students.map(((number, graduation_year)) => RollEntry { number, graduation_year })
   post_roll(client, school, entries)
+}
+
+pub fn enroll_from(
+  client: TestClient,
+  school: Str,
+  number: Str,
+  entry_year: Int,
+  graduation_year: Int,
+) -> Reply {
+  post_roll(client, school, [RollEntry { number, entry_year, graduation_year }])
 }
 
 pub fn mark_left(client: TestClient, school: Str, number: Str) {
@@ -80,6 +95,18 @@ pub fn with_district(spares: [(Str, Str)], scene: fn(TestClient)) {
     ada = logged_in("ada")
     expect ada.put("/schools/north", `{"title":"North"}`).status() == 201
     for (tag, support_ends) in spares { shelve(ada, tag, support_ends) }
+    scene(ada)
+  })
+}
+
+// Students 1 and 2 graduate in 2027 and 2028, and 3 and 4 enter in 2028. A and B are spares.
+pub fn with_two_newcomers(scene: fn(TestClient)) {
+  with_district([("A", "2031-06-30"), ("B", "2031-06-30")], ada => {
+    _ = enroll(ada, "north", [("1", 2027), ("2", 2028)])
+    for number in ["3", "4"] {
+      expect enroll_from(ada, "north", number, 2028, 2031).status() == 204
+    }
+
     scene(ada)
   })
 }

@@ -54,13 +54,34 @@ pub LaptopIndexes is store.Indexes<Text, Laptop> {
 pub type Title = Text where 1 <= it.char_count() <= 200
 pub data School { title: Title }
 
-// `has_left` is for a student who goes before graduating.
-pub data Student { school: Text, graduation_year: Year, has_left: Bool = false }
+// `has_left` is for a student who goes before graduating. One who hasn't left is a newcomer until
+// their `entry_year` begins.
+pub data Student {
+  school: Text,
+  graduation_year: Year,
+  has_left: Bool = false,
+  entry_year: Year? = none,
+} where (entry_year else graduation_year) <= graduation_year
 
 pub fn Student.attends(self, school_year: Int) -> Bool {
+  claim result == @is_present_in(school_year)
+
+  @stays_for(school_year) and (@entry_year else school_year) <= school_year
+}
+
+// Whether the student attends this school year, or is still to come.
+pub fn Student.stays_for(self, school_year: Int) -> Bool {
   claim result == not @is_gone_by(school_year)
 
   not @has_left and school_year <= @graduation_year
+}
+
+pub spec fn Student.is_present_in(self, school_year: Int) -> Bool {
+  not @is_gone_by(school_year) and not @is_newcomer_in(school_year)
+}
+
+pub spec fn Student.is_newcomer_in(self, school_year: Int) -> Bool {
+  not @has_left and @entry_year is some(first_year) and school_year < first_year
 }
 
 // Whether the student has left, or graduates before this school year begins.
@@ -129,6 +150,18 @@ pub fn State.laptop_of(self, number: Str) -> (Text, Laptop)? {
   @laptops.find(it => it.holder, number)
 }
 
+pub fn State.holder_of(self, laptop: Laptop) -> Student? {
+  claim @is_holder_of(result, laptop)
+
+  loan = try laptop.loan
+  some(@students.get(loan.student) else panic("a laptop's holder is recorded"))
+}
+
+pub spec fn State.is_holder_of(self, holder: Student?, laptop: Laptop) -> Bool {
+  loan = laptop.loan else return holder is none
+  holder is not none and holder == @students.row(loan.student)
+}
+
 pub spec fn State.holds(self, number: Str, tag: Str) -> Bool {
   @laptops.row(tag)?.loan is some(loan) and loan.student == number
 }
@@ -137,8 +170,13 @@ pub spec fn State.has_laptop(self, number: Str) -> Bool {
   any tag: Text { @holds(number, tag) }
 }
 
+// A newcomer is enrolled, but isn't attending.
 pub spec fn State.is_enrolled(self, number: Str, school_year: Int) -> Bool {
   @students.row(number) is some(student) and not student.is_gone_by(school_year)
+}
+
+pub spec fn State.is_attending(self, number: Str, school_year: Int) -> Bool {
+  @students.row(number) is some(student) and student.is_present_in(school_year)
 }
 
 pub State is saved_state.Stored {
@@ -211,7 +249,7 @@ pub State is saved_state.Stored {
       own = before.offices.get(tx.user_id) else return tx.role >= access.admin_rank
       match (old_student, new_student) {
         (some(earlier), some(later)) =>
-          later.school == own and (earlier.school == own or not earlier.attends(this_year))
+          later.school == own and (earlier.school == own or not earlier.stays_for(this_year))
         (some(student), none) | (none, some(student)) => student.school == own
         (none, none) => true
       }
@@ -274,6 +312,16 @@ pub State is saved_state.Stored {
     kept_holders =
       tx.keeps_rule("a laptop's holder is on a roll", holder_is_recorded and holders_stay)
     proved require kept_holders
+
+    holder_attends = laptops.all_changes(before.laptops, (_, old_laptop, new_laptop) => {
+      loan = new_laptop?.loan else return true
+      old_laptop?.loan == loan
+        or (students.get(loan.student) is some(student) and student.attends(loan.first_year))
+    })
+
+    kept_holder_attends =
+      tx.keeps_rule("a laptop is issued only for a year that its student attends", holder_attends)
+    proved require kept_holder_attends
 
     // These never run. The first two would read every laptop in each change, and the holders'
     // unique index checks the third. The `if` leaves out the tests that break a rule on purpose.

@@ -14,6 +14,7 @@ fn broken_as(user_id: Str, rank: Int, make_edit: fn(edit State)) -> Text? {
   before.offices.put("olga", "south")
   before.students.put("1", Student { school: "north", graduation_year: 2028 })
   before.students.put("2", Student { school: "north", graduation_year: 2028 })
+  before.students.put("NEW", Student { school: "north", entry_year: 2028, graduation_year: 2030 })
   lend(edit before, "HELD", "2", 2027)
   var after = copy before
   var tx = saved_state.fake_tx(user_id, today.start_of_day(), rank)
@@ -73,6 +74,7 @@ test "an office changes only its own students" {
   expect broken_as(user_id, rank, state => state.students.put("1", at_north)) == rule
   expect broken_as(user_id, rank, state => state.students.put("1", at_south)) == rule
   expect broken_as(user_id, rank, state => state.students.put("9", at_north)) == rule
+  expect broken_as(user_id, rank, state => state.students.put("NEW", at_south)) == rule
 }
 
 test "an office leaves room for other schools" {
@@ -93,11 +95,14 @@ test "an office leaves room for other schools" {
 test "a laptop moves only to a school that its holder attends" {
   rule = "a laptop moves only to a school that its holder attends"
   attending = Student { school: "south", graduation_year: 2027 }
-  gone =
-    each(Student { ..attending, has_left: true }, Student { ..attending, graduation_year: 2026 })
-  expect broken_by(state => state.students.put("2", gone)) == rule
+  absent = each(
+    Student { ..attending, has_left: true },
+    Student { ..attending, graduation_year: 2026 },
+    Student { ..attending, entry_year: 2028, graduation_year: 2028 },
+  )
+  expect broken_by(state => state.students.put("2", absent)) == rule
   expect broken_by(state => state.students.put("2", attending)) is none
-  expect broken_by(state => state.students.put("1", gone)) is none
+  expect broken_by(state => state.students.put("1", absent)) is none
 }
 
 fn lend(edit state: State, tag: Str, student: Str, first_year: Year) {
@@ -110,6 +115,12 @@ test "a laptop is issued only for a school year that it lasts" {
   expect broken_by(state => lend(edit state, "READY", "1", 2028)) is none
   expect broken_by(state => lend(edit state, "READY", "1", 2029)) == rule
   expect broken_by(state => lend(edit state, "READY", "1", 2026)) == rule
+}
+
+test "a laptop is issued only for a year that its student attends" {
+  rule = "a laptop is issued only for a year that its student attends"
+  expect broken_by(state => lend(edit state, "READY", "NEW", 2028)) is none
+  expect broken_by(state => lend(edit state, "READY", "NEW", 2027)) == rule
 }
 
 test "only a ready spare is issued" {

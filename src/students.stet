@@ -20,7 +20,15 @@ pub fn add_routes(edit router: http.Router<Text>) {
 }
 
 data Wanted is http.Query { from: Text = "", limit: PageSize = 100 }
-data StudentView { number: Text, graduation_year: Int, has_left: Bool, laptop: Text? }
+
+data StudentView {
+  number: Text,
+  entry_year: Year?,
+  graduation_year: Int,
+  has_left: Bool,
+  laptop: Text?,
+}
+
 data StudentPage is Json { students: List<StudentView>, next: Text? }
 
 fn list(
@@ -42,6 +50,7 @@ fn roll_page(state: State, school: Str, wanted: Wanted) -> StudentPage {
   roll = state.students.all_with_key(it => it.school, school)
   page = roll.page(wanted.from, wanted.limit, (number, student) => StudentView {
     number,
+    entry_year: student.entry_year,
     graduation_year: student.graduation_year,
     has_left: student.has_left,
     laptop: state.laptop_of(number).map(((tag, _)) => tag),
@@ -50,17 +59,33 @@ fn roll_page(state: State, school: Str, wanted: Wanted) -> StudentPage {
   StudentPage { students: page.items, next: page.next }
 }
 
-data Entry { number: StudentNumber, graduation_year: Year, has_left: Bool = false }
+data Entry {
+  number: StudentNumber,
+  entry_year: Year?,
+  graduation_year: Year,
+  has_left: Bool = false,
+}
+
 type Entries = List<Entry> where 1 <= it.size <= sizes.max_batch
 data RollForm is Json { students: Entries }
 
+fn Entry.enters_after_graduating(self) -> Bool {
+  @entry_year is some(year) and year > @graduation_year
+}
+
 fn Entry.at(self, school: Str) -> Student {
-  Student { school, graduation_year: @graduation_year, has_left: @has_left }
+  Student {
+    school,
+    entry_year: @entry_year,
+    graduation_year: @graduation_year,
+    has_left: @has_left,
+  }
 }
 
 spec fn Entry.is_saved_in(self, state: State, school: Str) -> Bool {
   state.students.row(@number) is some(student)
     and student.school == school
+    and student.entry_year == @entry_year
     and student.graduation_year == @graduation_year
     and student.has_left == @has_left
 }
@@ -94,7 +119,8 @@ fn save_entries(edit state: State, school: Str, entries: [Entry], this_year: Int
   // Nothing else about another school's students can get a batch refused.
   claim if fails {
     any i in 0..entries.size {
-      attends_elsewhere(old state, entries[i].number, school, this_year)
+      entries[i].enters_after_graduating()
+        or is_elsewhere(old state, entries[i].number, school, this_year)
         or takes_laptop_away(old state, entries[i].number, entries[i].at(school), this_year)
         or any j in 0..i { entries[j].number == entries[i].number }
     }
@@ -112,6 +138,11 @@ fn save_entries(edit state: State, school: Str, entries: [Entry], this_year: Int
       } else {
         identical(state.students.row(earlier), (old state).students.row(earlier))
       }
+    }
+
+    if entry.enters_after_graduating() {
+      refusal = error.bad_request("can't be after graduation_year")
+      fail error.with_field(refusal, "students[{at}].entry_year")
     }
 
     (number, student) = (entry.number, entry.at(school))
@@ -134,11 +165,11 @@ fn save_entries(edit state: State, school: Str, entries: [Entry], this_year: Int
 
 // Refuses the entry at position `at` of a batch, if another school still has its student.
 fn check_not_elsewhere(state: State, number: Str, school: Str, this_year: Int, at: Int) {
-  claim fails == attends_elsewhere(state, number, school, this_year)
+  claim fails == is_elsewhere(state, number, school, this_year)
 
   if state.students.get(number) is some(known)
       and known.school != school
-      and known.attends(this_year) {
+      and known.stays_for(this_year) {
     refusal = error.conflict("that student attends another school", code: "enrolled_elsewhere")
     fail error.with_field(refusal, "students[{at}]")
   }
@@ -149,7 +180,7 @@ fn refusal_of(state: State, number: Str, school: Str, this_year: Int, at: Int) -
   none
 }
 
-// The refusal is the same in any two districts where the number attends some other school.
+// The refusal is the same in any two districts where the number is enrolled at some other school.
 pub proof fn refusal_tells_no_more(
   a: State,
   b: State,
@@ -158,7 +189,7 @@ pub proof fn refusal_tells_no_more(
   year: Int,
   at: Int,
 ) {
-  require attends_elsewhere(a, number, school, year) == attends_elsewhere(b, number, school, year)
+  require is_elsewhere(a, number, school, year) == is_elsewhere(b, number, school, year)
 
   claim identical(refusal_of(a, number, school, year, at), refusal_of(b, number, school, year, at))
 }
@@ -169,7 +200,7 @@ spec fn changes_only_roll(before: State, after: State, school: Str, this_year: I
     identical(after.students.row(number), before.students.row(number))
       or (after.students.row(number) is some(student)
         and student.school == school
-        and not attends_elsewhere(before, number, school, this_year)
+        and not is_elsewhere(before, number, school, this_year)
         and not takes_laptop_away(before, number, student, this_year))
   }
 }
@@ -181,7 +212,7 @@ spec fn takes_laptop_away(state: State, number: Str, student: Student, this_year
     and student.is_gone_by(this_year)
 }
 
-spec fn attends_elsewhere(state: State, number: Str, school: Str, this_year: Int) -> Bool {
+spec fn is_elsewhere(state: State, number: Str, school: Str, this_year: Int) -> Bool {
   state.is_enrolled(number, this_year) and state.students.row(number)?.school != school
 }
 

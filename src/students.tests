@@ -1,7 +1,8 @@
 import server/scenarios { Reply, TestClient, anonymous }
 import server/two_worlds
 import ./scenes {
-  add_school, add_technician, assign, enroll, logged_in, mark_left, shelve, with_server,
+  add_school, add_technician, assign, enroll, enroll_from, hand_in, logged_in, mark_left, shelve,
+  with_server, with_two_newcomers,
 }
 
 test "an office adds, corrects and removes its students" with scenarios {
@@ -51,6 +52,40 @@ test "a student can move to another school once they've left or graduated" with 
   })
 }
 
+test "a roll shows an entry year until it's posted without one" with scenarios {
+  with_two_newcomers(ada => {
+    too_late = enroll_from(ada, "north", "4", 2032, 2031)
+    expect too_late.status() == 400 and too_late.text_at("field") == "students[0].entry_year"
+    expect entry_years(ada) == [none, none, 2028, 2028]
+
+    _ = enroll(ada, "north", [("3", 2031)])
+    _ = enroll_from(ada, "north", "4", 2031, 2031)
+    expect entry_years(ada) == [none, none, none, 2031]
+  })
+}
+
+fn entry_years(client: TestClient) -> List<Year?> {
+  page = json.decode<StudentPage>(client.get("/schools/north/students").body)
+  page.students.map(student => student.entry_year)
+}
+
+test "another school can't take a newcomer, or list as one a student who owes a laptop"
+    with scenarios {
+  with_two_newcomers(ada => {
+    south = add_school(ada, "south")
+    for client in [south, ada] {
+      refusal = enroll(client, "south", [("3", 2031)])
+      expect refusal.status() == 409 and refusal.text_at("error") == "enrolled_elsewhere"
+    }
+
+    expect assign(ada, "2").text_at("tag") == "A"
+    mark_left(ada, "north", "2")
+    expect enroll_from(south, "south", "2", 2028, 2030).text_at("error") == "has_laptop"
+    _ = hand_in(ada, "A", "2", "spare")
+    expect enroll_from(south, "south", "2", 2028, 2030).status() == 204
+  })
+}
+
 // Returns the admin and the offices of north and south. South has students on both sides of "2",
 // which is the secret in the tests below, and one of them holds a laptop.
 fn neighbors() -> (TestClient, TestClient, TestClient) {
@@ -91,6 +126,7 @@ test "only enrolling a number tells an office that another school has it" with s
 
 test "that refusal hides the student's school, graduation year and laptop" with scenarios {
   set_time_limit(2m)
+  is_newcomer = each(false, true)
   two_worlds.run(with_server, worlds => {
     (ada, north, south) = neighbors()
     west = add_school(ada, "west")
@@ -101,7 +137,11 @@ test "that refusal hides the student's school, graduation year and laptop" with 
         _ = enroll(north, "north", [("2", 2027)])
         assign(ada, "2")
       },
-      () => enroll(west, "west", [("2", 2033)]),
+      () => if is_newcomer {
+        enroll_from(west, "west", "2", 2029, 2033)
+      } else {
+        enroll(west, "west", [("2", 2033)])
+      },
     )
 
     for year in [2026, 2027, 2030, 2033] {
