@@ -73,7 +73,8 @@ An admin may use every route. Technicians may also read what an office can, at a
 
 Each year of the forecast has its `students`, the `laptops` whose support lasts it, how many of
 those are `doubtful`, and the `purchases`. With `doubtful=left_out`, the doubtful ones are taken
-out of `laptops`, and the purchases are planned on the rest.
+out of `laptops`, and the purchases are planned on the rest. With `enrollment=steady`, `students` is
+the highest recorded count from this year through that one.
 
 A paged list takes `?limit=` (100 by default), and `?from=` with the previous page's `next`. An
 error is `{"error", "message"}`, with a `field` if one is at fault. A write, or a read that takes a

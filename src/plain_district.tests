@@ -168,10 +168,10 @@ fn PlainDistrict.is_doubtful(self, machine: Machine) -> Bool {
 
 // Buys laptops that last two years, one at a time, until each of five years has enough.
 pub fn PlainDistrict.to_buy(self, enrollment: Str, treatment: Str) -> List<Text> {
-  var bought_in = List<Int>(), lines = List<Text>()
+  var bought_in = List<Int>(), lines = List<Text>(), students = 0
   for year in @this_year()..@this_year() + 5 {
-    counted_in = if enrollment == "steady" { @this_year() } else { year }
-    students = @pupils.count((_, pupil) => pupil.is_in_school(counted_in))
+    recorded = @pupils.count((_, pupil) => pupil.is_in_school(year))
+    if enrollment == "recorded" or recorded > students { students = recorded }
     lasting = @machines.filter(machine => {
       is_held_early = @pupils.get(machine.holder) is some(pupil) and pupil.is_newcomer(year)
       machine.status != "retired" and @lasts(machine, year) and not is_held_early

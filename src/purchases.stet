@@ -14,7 +14,7 @@ pub fn add_routes(edit router: http.Router<Text>) { router.read("GET /purchases"
 
 type Span = Int where 1 <= it <= 50
 
-// `recorded` counts only the students on the rolls. `steady` has a newcomer replace each graduate.
+// `recorded` counts only the students on the rolls. `steady` never lets that count fall.
 type Enrollment = recorded | steady
 
 // Whether to rely on the laptops that are in repair, worn, or held by a student who has gone.
@@ -56,10 +56,10 @@ fn forecast(state: State, today: Date, assumptions: Assumptions) -> Forecast {
     }
   }
 
-  claim every plan in result.years {
-    plan.students == match assumptions.enrollment {
-      :recorded => students_in(state, plan.school_year)
-      :steady => students_in(state, this_year)
+  claim every ahead, plan in result.years {
+    match assumptions.enrollment {
+      :recorded => plan.students == students_in(state, plan.school_year)
+      :steady => is_highest_count(plan.students, state, this_year, ahead)
     }
   }
 
@@ -81,11 +81,11 @@ fn forecast(state: State, today: Date, assumptions: Assumptions) -> Forecast {
 
   this_year = state.policy.year_end.year_of(today)
   roll = state.students.all().values()
-  students = List.filled_by(assumptions.years, ahead => {
-    year = if assumptions.enrollment is :steady { this_year } else { this_year + ahead }
-    roll.count(student => student.attends(year))
+  recorded = List.filled_by(assumptions.years, ahead => {
+    roll.count(student => student.attends(this_year + ahead))
   })
 
+  students = if assumptions.enrollment is :steady { highest_so_far(recorded) } else { recorded }
   stock = stock_of(state, this_year)
   doubtful = List.filled_by(assumptions.years, ahead => {
     stock.doubtful.count(service => service.covers(this_year + ahead))
@@ -107,6 +107,17 @@ fn forecast(state: State, today: Date, assumptions: Assumptions) -> Forecast {
   })
 
   Forecast { years }
+}
+
+fn highest_so_far(counts: [Int]) -> List<Int> {
+  claim result.size == counts.size
+  claim every i, highest in result {
+    every j in 0..=i { counts[j] <= highest } and any j in 0..=i { counts[j] == highest }
+  }
+
+  var highs = List<Int>()
+  for count in counts { highs.push(max(count, highs.last() else count)) }
+  highs
 }
 
 // The school years in which a laptop counts, from its holder's entry to the end of its support.
@@ -171,6 +182,11 @@ fn is_doubtful(state: State, laptop: Laptop, holder: Student?, this_year: Int) -
 
 spec fn students_in(state: State, year: Int) -> Int {
   state.students.entries().count(((_, student)) => student.is_present_in(year))
+}
+
+spec fn is_highest_count(count: Int, state: State, this_year: Int, ahead: Int) -> Bool {
+  every i in 0..=ahead { students_in(state, this_year + i) <= count }
+    and any i in 0..=ahead { students_in(state, this_year + i) == count }
 }
 
 spec fn laptops_in(state: State, year: Int) -> Int {

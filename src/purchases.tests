@@ -109,6 +109,7 @@ test "a laptop is doubtful from the day after its holder's last school year" wit
 test "a newcomer is counted from their entry year" with scenarios {
   with_two_newcomers(ada => {
     expect figures(ada, "?years=3") == [(2, 2, 0, 0), (3, 2, 0, 1), (2, 2, 0, 0)]
+    expect figures(ada, "?years=3&enrollment=steady") == [(2, 2, 0, 0), (3, 2, 0, 1), (3, 2, 0, 0)]
   })
 }
 
