@@ -56,7 +56,7 @@ An admin may use every route. Technicians may also read what an office can, at a
 | Office | `POST /schools/:school/students` | `students`, each with `number`, `graduation_year` and optionally `entry_year` and `has_left` |
 | Office | `GET /schools/:school/students` | Paged |
 | Office | `DELETE /schools/:school/students/:number` | |
-| Office | `GET /schools/:school/collections/:year` | What to collect that summer, with a `reason`: `graduation`, `support_ends` or `left` |
+| Office | `GET /schools/:school/collections/:year` | What to collect that summer, with a `reason`: `graduation`, `support_ends`, `left`, or else from this summer on, `battery_worn` |
 | Technician | `PUT /models/:model`, `GET /models` | `support_ends`, the last day of updates |
 | Technician | `PUT /images/:image`, `GET /images` | `released`. Give each release its own name |
 | Technician | `POST /images/:image/installations` | `tags` |

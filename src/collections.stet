@@ -1,6 +1,6 @@
 // Each school's list of the laptops to collect in a summer.
 import json { Json }
-import time { Date }
+import time
 import server/http { Request, SignedIn }
 import server/verbs { Verbs }
 import ./access
@@ -13,26 +13,47 @@ pub fn add_routes(edit router: http.Router<Text>) {
   router.read("GET /schools/:school/collections/:year", list)
 }
 
-type Reason = left | graduation | support_ends
+type Reason = left | graduation | support_ends | battery_worn
 
-spec fn Reason.is_true_of(self, state: State, student: Student, laptop: Laptop) -> Bool {
-  match self {
+spec fn Reason.is_true_of(self, state: State, student: Student, laptop: Laptop, year: Int) -> Bool {
+  // The battery is the reason only when there's no other.
+  (self is :battery_worn) == state.may_keep(student, laptop, year + 1) and match self {
     :left => student.has_left
     :graduation => not student.has_left and state.supports(laptop, student.graduation_year)
     :support_ends => not student.has_left and not state.supports(laptop, student.graduation_year)
+    :battery_worn => laptop.battery_wear > state.policy.max_battery_wear
   }
 }
 
+// A laptop stays out only if both its student and its support last the whole of the next year. From
+// this summer on, its battery also has to be within the limit.
+spec fn must_come_back(
+  state: State,
+  student: Student,
+  laptop: Laptop,
+  year: Int,
+  this_year: Int,
+) -> Bool {
+  not state.may_keep(student, laptop, year + 1)
+    or (year >= this_year and laptop.battery_wear > state.policy.max_battery_wear)
+}
+
 // Returns why the laptop has to come back by the end of school year `year`, or none if it may stay.
-fn reason_to_collect(state: State, student: Student, laptop: Laptop, year: Year) -> Reason? {
-  // It stays out only if both its student and its support last the whole of the next year.
-  claim (result is none) == state.may_keep(student, laptop, year + 1)
-  claim if result is some(reason) { reason.is_true_of(state, student, laptop) }
+fn reason_to_collect(
+  state: State,
+  student: Student,
+  laptop: Laptop,
+  year: Year,
+  this_year: Int,
+) -> Reason? {
+  claim (result is not none) == must_come_back(state, student, laptop, year, this_year)
+  claim if result is some(reason) { reason.is_true_of(state, student, laptop, year) }
 
   supported_through = state.last_full_year(laptop)
   if student.has_left { return :left }
-  if min(student.graduation_year, supported_through) > year { return none }
-  if student.graduation_year <= supported_through { :graduation } else { :support_ends }
+  if student.graduation_year <= min(year, supported_through) { return :graduation }
+  if supported_through <= year { return :support_ends }
+  if year >= this_year and state.is_worn(laptop) { :battery_worn } else { none }
 }
 
 // An overdue laptop shouldn't be out today, so it can't wait for the summer.
@@ -43,29 +64,30 @@ fn list(caller: SignedIn<Text>, request: Request, school: Name, year: Year) -> C
   today = time.date(Clock.now())
   database.read(request, state => {
     access.permit(state, caller.id, caller.role, school, :see_roll)
-    Collection { laptops: to_collect(state, school, year, today) }
+    this_year = state.policy.year_end.year_of(today)
+    Collection { laptops: to_collect(state, school, year, this_year) }
   })
 }
 
-fn to_collect(state: State, school: Str, year: Year, today: Date) -> List<Pickup> {
+fn to_collect(state: State, school: Str, year: Year, this_year: Int) -> List<Pickup> {
   // No laptop is missed that one of the school's students can't keep for the whole of next year.
   claim every number: Text {
     every tag: Text {
-      if is_due(state, school, year, number, tag) {
+      if is_due(state, school, year, this_year, number, tag) {
         any pickup in result { pickup.student == number and pickup.tag == tag }
       }
     }
   }
 
   claim every pickup in result {
-    is_due(state, school, year, pickup.student, pickup.tag) and pickup.is_true_of(state, today)
+    is_due(state, school, year, this_year, pickup.student, pickup.tag)
+      and pickup.is_true_of(state, year, this_year)
   }
 
   claim every i in 0..result.size {
     every j in 0..i { result[j].tag != result[i].tag }
   }
 
-  this_year = state.policy.year_end.year_of(today)
   var laptops = List<Pickup>()
   for row in state.students.all_with_key(it => it.school, school) {
     invariant every pickup in laptops {
@@ -74,7 +96,8 @@ fn to_collect(state: State, school: Str, year: Year, today: Date) -> List<Pickup
 
     invariant every holder: Text {
       every held: Text {
-        if is_due(state, school, year, holder, held) and not _rest.rows_left().has(holder) {
+        if is_due(state, school, year, this_year, holder, held)
+            and not _rest.rows_left().has(holder) {
           any pickup in laptops { pickup.student == holder and pickup.tag == held }
         }
       }
@@ -82,7 +105,7 @@ fn to_collect(state: State, school: Str, year: Year, today: Date) -> List<Pickup
 
     (number, student) = (row.key(), row.value())
     (tag, laptop) = state.laptop_of(number) else continue
-    reason = reason_to_collect(state, student, laptop, year) else continue
+    reason = reason_to_collect(state, student, laptop, year, this_year) else continue
     is_overdue = not student.stays_for(this_year) or state.last_full_year(laptop) < this_year
     laptops.push(Pickup { student: number, tag, reason, is_overdue })
   }
@@ -90,17 +113,24 @@ fn to_collect(state: State, school: Str, year: Year, today: Date) -> List<Pickup
   laptops
 }
 
-spec fn is_due(state: State, school: Str, year: Int, number: Str, tag: Str) -> Bool {
+spec fn is_due(
+  state: State,
+  school: Str,
+  year: Int,
+  this_year: Int,
+  number: Str,
+  tag: Str,
+) -> Bool {
   state.holds(number, tag)
     and state.laptops.row(tag) is some(laptop)
     and state.students.row(number) is some(student)
     and student.school == school
-    and not state.may_keep(student, laptop, year + 1)
+    and must_come_back(state, student, laptop, year, this_year)
 }
 
-spec fn Pickup.is_true_of(self, state: State, today: Date) -> Bool {
+spec fn Pickup.is_true_of(self, state: State, year: Int, this_year: Int) -> Bool {
   state.laptops.row(@tag) is some(laptop)
     and state.students.row(@student) is some(student)
-    and @reason.is_true_of(state, student, laptop)
-    and @is_overdue == not state.may_keep(student, laptop, state.policy.year_end.year_of(today))
+    and @reason.is_true_of(state, student, laptop, year)
+    and @is_overdue == not state.may_keep(student, laptop, this_year)
 }

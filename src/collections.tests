@@ -1,7 +1,7 @@
 import server/scenarios { TestClient, move_clock }
 import ./scenes {
   add_school, assign, enroll, hand_in, logged_in, mark_left, post_roll, put_model, RollEntry,
-  set_year_end, with_district,
+  set_year_end, with_changeover, with_district,
 }
 
 // Student 1 graduates in 2027 with A. The others graduate in 2030: 2 has C, which lasts, and 3 has
@@ -125,5 +125,20 @@ test "a school that posts its leavers again doesn't take a laptop off another's 
     expect pickups(west, "west", 2027) == "3 B left overdue"
     expect pickups(south, "south", 2027) == ""
     expect reply.status() == 409 and reply.text_at("error") == "has_laptop"
+  })
+}
+
+test "a worn laptop is collected from this summer on, and any other reason comes first"
+    with scenarios {
+  with_changeover((ada, north) => {
+    expect pickups(north, "north", 2026) == "4 D left overdue"
+    for summer in [2027, 2029] {
+      expect pickups(north, "north", summer)
+        == "1 A graduation, 2 B support_ends, 3 C battery_worn, 4 D left overdue"
+    }
+
+    expect pickups(north, "north", 2030)
+      == "1 A graduation, 2 B support_ends, 3 C graduation, 4 D left overdue"
+    expect pickups(ada, "south", 2027) == ""
   })
 }

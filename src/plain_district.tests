@@ -148,7 +148,14 @@ pub fn PlainDistrict.to_collect(self, school: Str, summer: Int) -> List<Text> {
   var lines = List<Text>()
   for pupil in @roll(school) {
     machine = @held_by(pupil.number) else continue
-    if not pupil.has_gone(summer + 1) and @lasts(machine, summer + 1) { continue }
+    if not pupil.has_gone(summer + 1) and @lasts(machine, summer + 1) {
+      if machine.wear > @max_wear and summer >= @this_year() {
+        lines.push("{pupil.number} {machine.tag} battery_worn false")
+      }
+
+      continue
+    }
+
     var reason: Text = "support_ends"
     if @lasts(machine, pupil.graduation_year) { reason = "graduation" }
     if pupil.has_left { reason = "left" }

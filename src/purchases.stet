@@ -176,7 +176,7 @@ fn is_doubtful(state: State, laptop: Laptop, holder: Student?, this_year: Int) -
   claim result == is_in_doubt(state, laptop, this_year)
 
   laptop.status is :in_repair
-    or laptop.battery_wear > state.policy.max_battery_wear
+    or state.is_worn(laptop)
     or (holder is some(student) and not student.stays_for(this_year))
 }
 

@@ -25,7 +25,7 @@ pub fn defect(state: State, laptop: Laptop, today: Date) -> Defect? {
     return :support_too_short
   }
 
-  if laptop.battery_wear > state.policy.max_battery_wear { :battery_worn } else { none }
+  if state.is_worn(laptop) { :battery_worn } else { none }
 }
 
 pub fn is_ready(state: State, laptop: Laptop, today: Date) -> Bool {

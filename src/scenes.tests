@@ -111,6 +111,40 @@ pub fn with_two_newcomers(scene: fn(TestClient)) {
   })
 }
 
+// Runs a scene as the admin and north's office, in a district that has each kind of change to make
+// in the summer. Student 4 has left, 6 enters in 2028, E has no software and H is in repair.
+pub fn with_changeover(scene: fn(TestClient, TestClient)) {
+  with_server(() => {
+    ada = logged_in("ada")
+    north = add_school(ada, "north")
+    _ = add_school(ada, "south")
+    _ = enroll(ada, "north", [("1", 2027), ("2", 2029), ("3", 2030), ("4", 2030)])
+    _ = enroll(ada, "south", [("5", 2028), ("7", 2029)])
+    _ = enroll_from(ada, "south", "6", 2028, 2033)
+    for (number, tag, last_year) in [
+      ("1", "A", 2031),
+      ("2", "B", 2027),
+      ("3", "C", 2032),
+      ("4", "D", 2032),
+      ("7", "G", 2029),
+    ] {
+      shelve(ada, tag, "{last_year}-06-30")
+      expect assign(ada, number).text_at("tag") == tag
+    }
+
+    mark_left(ada, "north", "4")
+    _ = ada.patch("/laptops/C", `{"battery_wear":31}`)
+    _ = ada.patch("/laptops/G", `{"battery_wear":30}`)
+
+    _ = add_laptops(ada, "2029-06-30", ["E"])
+    shelve(ada, "F", "2028-06-29")
+    shelve(ada, "J", "2029-06-30")
+    shelve(ada, "H", "2030-06-30")
+    _ = ada.patch("/laptops/H", `{"status":"in_repair"}`)
+    scene(ada, north)
+  })
+}
+
 pub fn assign(client: TestClient, number: Str) -> Reply {
   client.post("/students/{number}/assignment", "")
 }

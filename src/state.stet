@@ -132,6 +132,10 @@ pub spec fn State.may_keep(self, student: Student, laptop: Laptop, school_year: 
   not student.is_gone_by(school_year) and @supports(laptop, school_year)
 }
 
+pub fn State.is_worn(self, laptop: Laptop) -> Bool {
+  laptop.battery_wear > @policy.max_battery_wear
+}
+
 pub fn State.image_on(self, laptop: Laptop) -> Image? {
   installation = try laptop.software
   some(@images.get(installation.image) else panic("an installed image is recorded"))
