@@ -66,6 +66,7 @@ An admin may use every route. Technicians may also read what an office can, at a
 | Technician | `PATCH /laptops/:tag` | Any of `model`, `battery_wear`, and `status`: `spare`, `in_repair` or `retired` |
 | Technician | `POST /students/:number/assignment` | `?school_year=` may name next year. It takes no body, or `{}`. A 409 is `not_attending`, `has_laptop` or `none_ready` |
 | Technician | `POST /schools/:school/assignments` | Serves everyone who has no laptop, with the same query and body. Repeat while `has_more` |
+| Technician | `POST /assignments` | The same for all schools, in one queue. Each assignment also has its `school` |
 | Technician | `POST /laptops/:tag/return` | `student`, and a `status` if it isn't to be a spare |
 | Technician | `GET /counts` | Issued, spare, in repair, retired and the total |
 | Technician | `GET /reinstalls` | The stale spares, paged. `?by=DATE` looks ahead |

@@ -19,6 +19,7 @@ pub fn add_routes(edit router: http.Router<Text>) {
   router.with(http.Options { cpu: 3s }, group => {
     group.write("POST /students/:number/assignment", assign_student)
     group.write("POST /schools/:school/assignments", assign_school)
+    group.write("POST /assignments", assign_district)
   })
 }
 
@@ -52,8 +53,10 @@ spec fn Term.is_open(self, state: State, today: Date) -> Bool {
   year_end.ends_before(year - 2, today) and not year_end.ends_before(year, today)
 }
 
+// Only the district's handout gives `school`.
 data Assignment is Json {
   student: Text,
+  school: Text? = none,
   tag: Text,
   first_year: Int,
   last_year: Int,
@@ -152,13 +155,30 @@ fn assign_school(
   })
 }
 
-// Serves those who graduate soonest first. A younger student who can't get a laptop that lasts then
-// never takes one that would have lasted for an older one.
-fn hand_out(edit state: State, school: Str, year: Year, today: Date, limit: Int) -> Handout {
+fn assign_district(
+  by: Technician,
+  request: Request,
+  _names: OnlyNamesOf<Term>,
+  term: Term,
+  body: http.Body,
+  fields: http.Later<NoFields>,
+) -> Response {
+  inputs.require_no_fields(body, fields)
+  database.write(request, by.caller, (state, tx) => {
+    today = time.date(tx.now)
+    year = term.year(state, today)
+    http.json_of(200, hand_out(edit state, none, year, today, sizes.max_batch))
+  })
+}
+
+// Serves one school, or the whole district if there's none, and those who graduate soonest first. A
+// younger student who can't get a laptop that lasts then never takes one that would have lasted for
+// an older one.
+fn hand_out(edit state: State, school: Text?, year: Year, today: Date, limit: Int) -> Handout {
   claim every item in result.assigned {
     item.is_true_of(state)
       and item.first_year == year
-      and state.students.row(item.student)?.school == school
+      and state.students.row(item.student)?.school == (school else item.school)
   }
 
   claim matching.only_lends(old state, state, year, today)
@@ -184,13 +204,16 @@ fn hand_out(edit state: State, school: Str, year: Year, today: Date, limit: Int)
 
   queue = queue_of(state, school, year)
   var shelf = matching.ready_shelf(state, today), assigned = List<Assignment>()
-  for at, (number, _) in queue.first_items(limit) {
+  for at, (number, student) in queue.first_items(limit) {
     invariant matching.only_lends(old state, state, year, today)
     invariant matching.new_loans_are_best(old state, state, today)
     invariant assigned.size == at and every i in 0..at { assigned[i].student == queue[i].0 }
 
     match matching.issue(edit state, edit shelf, number, year, today) {
-      :issued(tag) => assigned.push(assignment(state, number, tag, year))
+      :issued(tag) => assigned.push(Assignment {
+        ..assignment(state, number, tag, year),
+        school: if school is none { student.school } else { none },
+      })
       :none_ready => break
       :not_attending | :has_laptop => panic("everyone in the queue needs a laptop")
     }
@@ -201,7 +224,7 @@ fn hand_out(edit state: State, school: Str, year: Year, today: Date, limit: Int)
   Handout { assigned, waiting, has_more }
 }
 
-fn queue_of(state: State, school: Str, year: Year) -> List<(Text, Student)> {
+fn queue_of(state: State, school: Text?, year: Year) -> List<(Text, Student)> {
   claim every (number, student) in result { state.students.row(number) == some(student) }
   claim every number: Text {
     needs_laptop(state, number, school, year) == any row in result { row.0 == number }
@@ -211,7 +234,11 @@ fn queue_of(state: State, school: Str, year: Year) -> List<(Text, Student)> {
     every j in 0..i { result[j].1.graduation_year <= result[i].1.graduation_year }
   }
 
-  var queue = state.students.all_with_key(it => it.school, school).to_list()
+  var queue = match school {
+    some(name) => state.students.all_with_key(it => it.school, name).to_list()
+    none => state.students.all().to_list()
+  }
+
   prove every number: Text {
     if needs_laptop(state, number, school, year) {
       any row in queue { row.0 == number }
@@ -223,8 +250,8 @@ fn queue_of(state: State, school: Str, year: Year) -> List<(Text, Student)> {
   queue
 }
 
-spec fn needs_laptop(state: State, number: Str, school: Str, year: Int) -> Bool {
-  state.students.row(number)?.school == school
+spec fn needs_laptop(state: State, number: Str, school: Text?, year: Int) -> Bool {
+  (school is none or state.students.row(number)?.school == school)
     and state.is_attending(number, year)
     and not state.has_laptop(number)
 }

@@ -1,7 +1,9 @@
 import tasks
 import server/scenarios { move_clock }
 import ./samples
-import ./scenes { add_school, assign, enroll, logged_in, mark_left, hand_in, with_district }
+import ./scenes {
+  add_school, assign, enroll, enroll_from, logged_in, mark_left, hand_in, with_district,
+}
 
 test "a laptop is issued, stays its student's, and is returned" with scenarios {
   with_district([("A", "2033-06-30"), ("B", "2030-01-31")], ada => {
@@ -51,7 +53,7 @@ test "a year that's misplaced, misspelt or empty is refused, and isn't taken for
     with scenarios {
   with_district([("A", "2027-06-30")], ada => {
     _ = enroll(ada, "north", [("1", 2028)])
-    for path in ["/students/1/assignment", "/schools/north/assignments"] {
+    for path in ["/students/1/assignment", "/schools/north/assignments", "/assignments"] {
       for (query, body, field) in [
         ("", `{"school_year":2028}`, "school_year"),
         ("?year=2028", "", "year"),
@@ -74,7 +76,7 @@ test "a year that's misplaced, misspelt or empty is refused, and isn't taken for
 test "an assignment's body can only be empty, or an object with no fields" with scenarios {
   with_district([("A", "2030-06-30"), ("B", "2030-06-30")], ada => {
     _ = enroll(ada, "north", [("1", 2030), ("2", 2030)])
-    for path in ["/students/1/assignment", "/schools/north/assignments"] {
+    for path in ["/students/1/assignment", "/schools/north/assignments", "/assignments"] {
       for body in [" ", "null", "[]", "2028", `""`, `{"school_year":null}`, `{}{}`, `{`] {
         expect ada.post(path, body).status() == 400
       }
@@ -120,14 +122,44 @@ test "a whole school is served, oldest students first" with scenarios {
   })
 }
 
+test "the district's handout has one queue, by graduation and then by number" with scenarios {
+  with_district([("A", "2028-06-30"), ("B", "2029-06-30")], ada => {
+    south = add_school(ada, "south")
+    _ = enroll(ada, "north", [("1", 2031), ("9", 2030), ("91", 2028)])
+    _ = enroll(south, "south", [("10", 2030)])
+    _ = enroll_from(south, "south", "0", 2028, 2028)
+    expect south.post("/assignments", "").status() == 403
+
+    handout = ada.post("/assignments", "")
+    expect handout.json_at("assigned.0")
+      == `{"student":"91","school":"north","tag":"A","first_year":2027,"last_year":2028,"lasts_until_graduation":true}`
+    expect handout.json_at("assigned.1")
+      == `{"student":"10","school":"south","tag":"B","first_year":2027,"last_year":2029,"lasts_until_graduation":false}`
+    expect ada.post("/assignments", `{}`).body == `{"assigned":[],"waiting":2,"has_more":false}`
+  })
+}
+
+test "handouts at the same time serve each student once" with scenarios {
+  with_district(["A", "B", "C"].map(tag => (tag, "2033-06-30")), ada => {
+    _ = enroll(ada, "north", [("1", 2030)])
+    _ = enroll(add_school(ada, "south"), "south", [("2", 2030)])
+    paths = ["/assignments", "/schools/south/assignments", "/assignments"]
+    replies = simulate(only: [], () => tasks.map(paths, path => ada.post(path, "")))
+    assigned = replies.flat_map(reply => json.decode<Handout>(reply.body).assigned)
+    expect assigned.map(item => item.student).sorted() == ["1", "2"]
+    expect assigned.map(item => item.tag).sorted() == ["A", "B"]
+  })
+}
+
 test "a full batch says that there's more to do" {
+  school: Text? = if each(true, false) { "north" } else { none }
   var state = samples.district([("A", "2030-06-30"), ("B", "2030-06-30")])
   for number in ["1", "2"] {
     state.students.put(number, Student { school: "north", graduation_year: 2030 })
   }
 
-  expect hand_out(edit state, "north", 2027, samples.today, 1)
+  expect hand_out(edit state, school, 2027, samples.today, 1)
     is Handout { waiting: 1, has_more: true, .. }
-  expect hand_out(edit state, "north", 2027, samples.today, 1)
+  expect hand_out(edit state, school, 2027, samples.today, 1)
     is Handout { waiting: 0, has_more: false, .. }
 }

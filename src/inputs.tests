@@ -3,6 +3,7 @@ import json
 import server/scenarios { TestClient, fill_in_path, served_routes }
 import ./scenes { assign, enroll, with_district }
 
+type Scope = student | school | district
 type Name = school_year | other(Text)
 type Value = this_year | next_year | empty | other(Text)
 type Body = absent | no_fields | field(Name, Value) | other(Text)
@@ -52,15 +53,15 @@ type Query = List<(Name, Value)> where it.size <= 2
 test "a laptop is issued exactly when all of the request is understood, and for the year in it" (
   query: Query,
   body: Body,
-  is_handout: Bool,
+  scope: Scope,
 ) with scenarios {
   set_time_limit(5m)
   with_district([("A", "2030-06-30")], ada => {
     _ = enroll(ada, "north", [("1", 2030)])
-    (path, loan) = if is_handout {
-      ("/schools/north/assignments", "assigned.0.")
-    } else {
-      ("/students/1/assignment", "")
+    (path, loan) = match scope {
+      :student => ("/students/1/assignment", "")
+      :school => ("/schools/north/assignments", "assigned.0.")
+      :district => ("/assignments", "assigned.0.")
     }
 
     pairs = query.map(((name, value)) => {
@@ -83,6 +84,7 @@ table names_known_to(route: Str) -> Str {
   "GET /purchases"                    => "years life enrollment doubtful"
   "GET /reinstalls"                   => "by from limit"
   "GET /schools/:school/students"     => "from limit"
+  "POST /assignments"                 => "school_year"
   "POST /schools/:school/assignments" => "school_year"
   "POST /students/:number/assignment" => "school_year"
   else                                => ""

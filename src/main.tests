@@ -82,7 +82,7 @@ fn set_up_school(name: Str) -> Customer {
   code = name.upper_ascii()
   _ = enroll(office, name, [("{code}-S1", 2027), ("{code}-S2", 2031)])
   _ = enroll_from(office, name, "{code}-S3", 2028, 2031)
-  tag = assign(technician, "{code}-S1").text_at("tag")
+  tag = technician.post("/students/{code}-S1/assignment?school_year=2027", "").text_at("tag")
   _ = technician.post("/schools/{name}/assignments", "")
   _ = hand_in(technician, tag, "{code}-S1", "spare")
   _ = technician.patch("/laptops/{tag}", `{"model":"2030-01-31","battery_wear":5}`)
@@ -109,6 +109,7 @@ fn set_up_school(name: Str) -> Customer {
       "/laptops/*",
       "/students/*",
       "/schools/:school/assignments",
+      "/assignments",
       "/counts",
       "/reinstalls",
       "/purchases",
@@ -149,6 +150,7 @@ const pauses: [Int; 5] = [1, 121, 122, 306, 366]
 type Step =
   | assign(student: Slot, is_for_next_year: Bool)
   | hand_out(school: Slot, is_for_next_year: Bool)
+  | hand_out_to_all(is_for_next_year: Bool)
   | enroll(student: Slot, school: Slot, years: Slot)
   | enroll_from(student: Slot, school: Slot, entry: Slot, years: Slot)
   | leave(student: Slot)
@@ -216,6 +218,12 @@ fn take_step(edit ada: TestClient, edit plain: PlainDistrict, step: Step) {
       reply = ada.post("/schools/{schools_named[school]}/assignments{query}", "")
       expect (lines_at(reply, "assigned", loan_fields), reply.int_at("waiting"))
         == plain.hand_out(schools_named[school], year)
+    }
+    :hand_out_to_all(is_for_next_year) => {
+      (year, query) = term(plain, is_for_next_year)
+      reply = ada.post("/assignments{query}", "")
+      expect (lines_at(reply, "assigned", loan_fields + ["school"]), reply.int_at("waiting"))
+        == plain.hand_out(none, year)
     }
     :enroll(student, school, years) => save_pupil(ada, edit plain, Pupil {
       number: "{student}",

@@ -122,15 +122,20 @@ pub fn PlainDistrict.assign(edit self, number: Str, year: Int) -> Text {
   "{number} {chosen.tag} {year} {last_year} {lasts_until_graduation}"
 }
 
-// Returns the loans, and how many students are left waiting.
-pub fn PlainDistrict.hand_out(edit self, school: Str, year: Int) -> (List<Text>, Int) {
+fn PlainDistrict.queue(self) -> List<Pupil> {
+  @pupils.values().sorted_by(pupil => (pupil.graduation_year, pupil.number))
+}
+
+// Returns the loans, and how many students are left waiting. With no school, it serves them all.
+pub fn PlainDistrict.hand_out(edit self, school: Text?, year: Int) -> (List<Text>, Int) {
   var loans = List<Text>(), waiting = 0
-  for pupil in @roll(school).sorted_by(pupil => pupil.graduation_year) {
+  for pupil in @queue() {
+    if school is some(only) and pupil.school != only { continue }
     answer = @assign(pupil.number, year)
     match answer {
       "not_attending" | "has_laptop" => {}
       "none_ready" => waiting += 1
-      else => loans.push(answer)
+      else => loans.push(if school is none { "{answer} {pupil.school}" } else { answer })
     }
   }
 
