@@ -4,7 +4,7 @@ import ./calendar { Year, YearEnd }
 import ./readiness
 import ./state { Laptop, Loan, State, Status }
 
-pub type SpareDetails { tag: Text, support_ends: Date, battery_wear: Int }
+pub data SpareDetails { tag: Text, support_ends: Date, battery_wear: Int }
 
 // Taking a spare off the shelf shifts all the later ones, so each is only a pointer.
 pub type Spare = Frozen<SpareDetails>
@@ -15,8 +15,21 @@ pub fn ready_shelf(state: State, today: Date) -> List<Spare> {
   claim is_shelf_of(result, state, today)
 
   var shelf = ready_spares(state, today)
-  shelf.sort_by(spare => (spare.support_ends, spare.battery_wear))
+  sort_shelf(edit shelf)
   shelf
+}
+
+// The spares have to be in the order of their tags, which then settles any tie.
+pub inline fn sort_shelf(edit shelf: List<Spare>) {
+  shelf.sort_by(spare => (spare.support_ends, spare.battery_wear))
+}
+
+pub fn as_spare(state: State, tag: Str, laptop: Laptop) -> Spare {
+  Frozen.of(SpareDetails {
+    tag,
+    support_ends: state.support_ends(laptop),
+    battery_wear: laptop.battery_wear,
+  })
 }
 
 fn ready_spares(state: State, today: Date) -> List<Spare> {
@@ -41,13 +54,7 @@ fn ready_spares(state: State, today: Date) -> List<Spare> {
 
     invariant has_no_repeats(spares)
 
-    if readiness.is_ready(state, laptop, today) {
-      spares.push(Frozen.of(SpareDetails {
-        tag,
-        support_ends: state.support_ends(laptop),
-        battery_wear: laptop.battery_wear,
-      }))
-    }
+    if readiness.is_ready(state, laptop, today) { spares.push(as_spare(state, tag, laptop)) }
   }
 
   spares

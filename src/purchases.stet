@@ -147,7 +147,8 @@ fn stock_of(state: State, this_year: Int) -> Stock {
 
     invariant every year: Int {
       stock.doubtful.count(earlier => earlier.covers(year)) == rows[..at].count(
-        ((_, seen)) => is_usable(state, seen, year) and is_in_doubt(state, seen, this_year)
+        ((_, seen)) => is_usable(state, seen, year)
+          and readiness.is_in_doubt(state, seen, this_year)
       )
     }
 
@@ -163,21 +164,10 @@ fn stock_of(state: State, this_year: Int) -> Stock {
     }
 
     stock.all.push(service)
-    if is_doubtful(state, laptop, holder, this_year) { stock.doubtful.push(service) }
+    if readiness.is_doubtful(state, laptop, holder, this_year) { stock.doubtful.push(service) }
   }
 
   stock
-}
-
-// Whether the laptop may never serve a student again. Stale software doesn't count, since a
-// reinstall is sure to cure it.
-fn is_doubtful(state: State, laptop: Laptop, holder: Student?, this_year: Int) -> Bool {
-  proved require state.is_holder_of(holder, laptop)
-  claim result == is_in_doubt(state, laptop, this_year)
-
-  laptop.status is :in_repair
-    or state.is_worn(laptop)
-    or (holder is some(student) and not student.stays_for(this_year))
 }
 
 spec fn students_in(state: State, year: Int) -> Int {
@@ -195,14 +185,9 @@ spec fn laptops_in(state: State, year: Int) -> Int {
 
 spec fn doubtful_in(state: State, year: Int, this_year: Int) -> Int {
   state.laptops.entries().count(
-    ((_, laptop)) => is_usable(state, laptop, year) and is_in_doubt(state, laptop, this_year)
+    ((_, laptop)) => is_usable(state, laptop, year)
+      and readiness.is_in_doubt(state, laptop, this_year)
   )
-}
-
-spec fn is_in_doubt(state: State, laptop: Laptop, this_year: Int) -> Bool {
-  laptop.status is :in_repair
-    or laptop.battery_wear > state.policy.max_battery_wear
-    or (laptop.loan is some(loan) and not state.is_enrolled(loan.student, this_year))
 }
 
 spec fn is_usable(state: State, laptop: Laptop, year: Int) -> Bool {

@@ -85,3 +85,20 @@ pub spec fn aged_software_stays_stale(before: State, after: State) -> Bool {
     }
   }
 }
+
+// Whether the laptop may never serve a student again. Stale software doesn't count, since a
+// reinstall is sure to cure it.
+pub fn is_doubtful(state: State, laptop: Laptop, holder: state.Student?, this_year: Int) -> Bool {
+  proved require state.is_holder_of(holder, laptop)
+  claim result == is_in_doubt(state, laptop, this_year)
+
+  laptop.status is :in_repair
+    or state.is_worn(laptop)
+    or (holder is some(student) and not student.stays_for(this_year))
+}
+
+pub spec fn is_in_doubt(state: State, laptop: Laptop, this_year: Int) -> Bool {
+  laptop.status is :in_repair
+    or laptop.battery_wear > state.policy.max_battery_wear
+    or (laptop.loan is some(loan) and not state.is_enrolled(loan.student, this_year))
+}
