@@ -70,12 +70,29 @@ An admin may use every route. Technicians may also read what an office can, at a
 | Technician | `POST /laptops/:tag/return` | `student`, and a `status` if it isn't to be a spare |
 | Technician | `GET /counts` | Issued, spare, in repair, retired and the total |
 | Technician | `GET /reinstalls` | The stale spares, paged. `?by=DATE` looks ahead |
+| Technician | `GET /plan` | Who will get which laptop, paged. It takes `?school_year=`, `&school=` and `&by=DATE` |
 | Technician | `GET /purchases` | `?years=5` to plan for, `&life=5` years for a new laptop, `&enrollment=recorded` or `steady`, `&doubtful=counted` or `left_out` |
 
 Each year of the forecast has its `students`, the `laptops` whose support lasts it, how many of
 those are `doubtful`, and the `purchases`. With `doubtful=left_out`, the doubtful ones are taken
 out of `laptops`, and the purchases are planned on the rest. With `enrollment=steady`, `students` is
 the highest recorded count from this year through that one.
+
+The plan changes and reserves nothing. Its `students` are all who attend the year and hold no laptop,
+or one that's worn or won't last it. It shares out the laptops that last the year and aren't
+doubtful: spares, even stale ones, and those whose holders graduate before it. Return and reinstall
+them as it says, and `POST /assignments` gives each student the planned one.
+
+| Field | What it says |
+|-|-|
+| `student`, `school` | Who needs a laptop |
+| `returns` | The laptop that they hold, if any |
+| `tag`, `lasts_until_graduation` | The laptop that they'll get, if one is found |
+| `reinstall` | Whether it would be stale as a spare, today or on the `by` date |
+| `collect_from` | The student who holds it, if it's issued |
+
+Every page has the totals `needed` (all who are listed) and `waiting` (those with no `tag`).
+`?school=` narrows the list and the totals, and never changes who gets what.
 
 A paged list takes `?limit=` (100 by default), and `?from=` with the previous page's `next`. An
 error is `{"error", "message"}`, with a `field` if one is at fault. A write, or a read that takes a

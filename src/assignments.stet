@@ -23,11 +23,11 @@ pub fn add_routes(edit router: http.Router<Text>) {
   })
 }
 
-data Term { school_year: Year? }
+pub data Term { school_year: Year? }
 Term is http.Query { null_is_none = false }
 
 // Returns the school year to assign for. It's this one, unless the caller asks for the next.
-fn Term.year(self, state: State, today: Date) -> Year {
+pub fn Term.year(self, state: State, today: Date) -> Year {
   claim succeeds == @is_open(state, today)
   claim if succeeds { result == @asked_for(state, today) }
 

@@ -81,6 +81,7 @@ test "a laptop is issued exactly when all of the request is understood, and for 
 // to refuse every name, so a new one can't ignore its query unnoticed.
 table names_known_to(route: Str) -> Str {
   "GET /laptops"                      => "status from limit"
+  "GET /plan"                         => "school_year school by from limit"
   "GET /purchases"                    => "years life enrollment doubtful"
   "GET /reinstalls"                   => "by from limit"
   "GET /schools/:school/students"     => "from limit"

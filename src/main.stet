@@ -21,6 +21,7 @@ import ./students
 import ./assignments
 import ./collections
 import ./purchases
+import ./plan
 import ./state { database }
 
 fn add_routes(edit router: http.Router<Text>) {
@@ -36,6 +37,7 @@ fn add_routes(edit router: http.Router<Text>) {
   assignments.add_routes(edit router)
   collections.add_routes(edit router)
   purchases.add_routes(edit router)
+  plan.add_routes(edit router)
   router.health("/healthz", () => true)
 }
 

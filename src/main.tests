@@ -110,6 +110,7 @@ fn set_up_school(name: Str) -> Customer {
       "/students/*",
       "/schools/:school/assignments",
       "/assignments",
+      "/plan",
       "/counts",
       "/reinstalls",
       "/purchases",

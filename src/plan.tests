@@ -1,0 +1,102 @@
+import server/scenarios { Reply }
+import ./scenes { add_technician, hand_in, install, with_changeover }
+
+const next_year = "/plan?school_year=2028"
+
+const next_years_lines: List<Text> = [
+  `{"student":"2","school":"north","returns":"B","tag":"J","lasts_until_graduation":true,"reinstall":false}`,
+  `{"student":"3","school":"north","returns":"C","tag":"A","lasts_until_graduation":true,"reinstall":false,"collect_from":"1"}`,
+  `{"student":"5","school":"south","tag":"E","lasts_until_graduation":true,"reinstall":true}`,
+  `{"student":"6","school":"south"}`,
+]
+
+fn lines(reply: Reply) -> List<Text> {
+  List.filled_by(reply.int_at("students.size"), i => reply.json_at("students.{i}"))
+}
+
+fn totals(reply: Reply) -> (Int, Int) { (reply.int_at("needed"), reply.int_at("waiting")) }
+
+test "next year's plan draws on stale spares and on this summer's graduates" with scenarios {
+  with_changeover((ada, _) => {
+    laptops = ada.get("/laptops").body
+    plan = add_technician(ada, "tess").get(next_year)
+    expect lines(plan) == next_years_lines and totals(plan) == (4, 1)
+    expect ada.get("/purchases?doubtful=left_out").json_at("years.1")
+      == `{"school_year":2028,"students":5,"laptops":4,"doubtful":3,"purchases":1}`
+    expect ada.get("/laptops").body == laptops
+  })
+}
+
+test "a date looks ahead for reinstalls, and affects nothing else" with scenarios {
+  with_changeover((ada, _) => {
+    plan = ada.get(next_year).body
+    expect ada.get("{next_year}&by=2028-08-01").body
+      == plan.replace(`"reinstall":false`, `"reinstall":true`)
+    expect ada.get("{next_year}&by=&from=").body == plan
+
+    _ = ada.put("/images/fresh", `{"released":"2026-01-01"}`)
+    expect ada.get("{next_year}&by=2026-01-02").body
+      == plan.replace(`"reinstall":false`, `"reinstall":true`)
+  })
+}
+
+test "a school's pages have its own totals, and the district's choices" with scenarios {
+  with_changeover((ada, _) => {
+    first = ada.get("{next_year}&school=north&limit=1")
+    second = ada.get("{next_year}&school=north&limit=1&from={first.text_at("next")}")
+    expect lines(first) == next_years_lines[..1] and totals(first) == (2, 0)
+    expect lines(second) == next_years_lines[1..2] and totals(second) == (2, 0)
+    expect json.decode<PlanPage>(second.body).next is none
+
+    south = ada.get("{next_year}&school=south")
+    expect lines(south) == next_years_lines[2..] and totals(south) == (2, 1)
+  })
+}
+
+test "the plan refuses an unknown school, a bad query and an office" with scenarios {
+  with_changeover((ada, north) => {
+    for school in ["west", "North"] { expect ada.get("/plan?school={school}").status() == 404 }
+    for query in [
+      "school_year=2026", "school_year=2029", "year=2028", "school_year=", "school=", "by=soon",
+      "limit=0",
+    ] {
+      refusal = ada.get("/plan?{query}")
+      expect refusal.status() == 400 and refusal.text_at("field") == query.cut('=').0
+    }
+
+    for path in ["/plan", "/plan?school=north"] { expect north.get(path).status() == 403 }
+    expect north.post("/assignments", "").status() == 403
+  })
+}
+
+test "this year's plan replaces a worn laptop, and takes none from a student who attends"
+    with scenarios {
+  with_changeover((ada, _) => {
+    plan = ada.get("/plan")
+    expect totals(plan) == (2, 0)
+    expect lines(plan) == [
+      `{"student":"3","school":"north","returns":"C","tag":"F","lasts_until_graduation":false,"reinstall":false}`,
+      `{"student":"5","school":"south","tag":"E","lasts_until_graduation":true,"reinstall":true}`,
+    ]
+  })
+}
+
+test "once the plan's laptops are back and reinstalled, the handout follows it" with scenarios {
+  with_changeover((ada, _) => {
+    for (tag, number) in [("A", "1"), ("B", "2"), ("C", "3")] {
+      _ = hand_in(ada, tag, number, "spare")
+    }
+
+    _ = install(ada, "fresh", ["E"])
+
+    handout = ada.post("/assignments?school_year=2028", "")
+    loans = List.filled_by(handout.int_at("assigned.size"), i => {
+      ["tag", "student", "school"].map(field => handout.text_at("assigned.{i}.{field}")).join(" ")
+    })
+
+    expect loans == ["E 5 south", "J 2 north", "A 3 north"]
+    expect handout.int_at("waiting") == 1 and handout.json_at("has_more") == "false"
+    expect lines(ada.get(next_year)) == next_years_lines[3..]
+    expect ada.get("/counts").body == `{"issued":5,"spare":3,"in_repair":1,"retired":0,"total":9}`
+  })
+}
