@@ -1,6 +1,7 @@
 // Tests of the whole server, across its routes.
 import json
 import tasks
+import time { Date }
 import server/access_test { Customer }
 import server/request_search
 import server/scenarios { Reply, TestClient, move_clock }
@@ -300,7 +301,50 @@ fn take_step(edit ada: TestClient, edit plain: PlainDistrict, step: Step) {
   }
 }
 
+data PlanLine {
+  student: Text,
+  school: Text,
+  returns: Text?,
+  tag: Text?,
+  lasts_until_graduation: Bool?,
+  reinstall: Bool?,
+  collect_from: Text?,
+}
+
+data Plan is json.Json { students: List<PlanLine>, needed: Int, waiting: Int }
+
+fn or_dash<T: Shown>(field: T?) -> Text {
+  if field is some(value) { "{value}" } else { "-" }
+}
+
+fn PlanLine.as_in_model(self) -> Text {
+  gets = [
+    or_dash(@tag),
+    or_dash(@lasts_until_graduation),
+    or_dash(@reinstall),
+    or_dash(@collect_from),
+  ]
+  "{@student} {@school} {or_dash(@returns)} {gets.join(" ")}"
+}
+
+fn expect_same_plans(ada: TestClient, plain: PlainDistrict) {
+  views: List<(Text, Text?, Date)> = [
+    ("", none, plain.today),
+    ("&school=south&by=2027-12-28", "south", samples.date("2027-12-28")),
+  ]
+
+  for year in plain.this_year()..=plain.this_year() + 1 {
+    for (query, school, by) in views {
+      plan = json.decode<Plan>(ada.get("/plan?school_year={year}{query}").body)
+      expect plan.students.map(line => line.as_in_model()) == plain.plan(school, year, by)
+      expect plan.needed == plan.students.size
+      expect plan.waiting == plan.students.count(line => line.tag is none)
+    }
+  }
+}
+
 fn expect_same_reports(ada: TestClient, plain: PlainDistrict) {
+  expect_same_plans(ada, plain)
   counts = ada.get("/counts")
   for status in ["issued", "spare", "in_repair", "retired"] {
     expect counts.int_at(status) == plain.machines.count(machine => machine.status == status)
@@ -399,12 +443,62 @@ test "no more students are left waiting than the cautious forecast says to buy f
   })
 }
 
+fn slot_of(tag: Str) -> Slot {
+  Slot.of(tag[1..].to_int() else -1) else panic("the tags are L0 to L4")
+}
+
+// Takes back and reinstalls just the laptops that the plan says to.
+fn prepare_for(edit ada: TestClient, edit plain: PlainDistrict, plan: Plan) {
+  image = "{plain.today}"
+  release_today(ada, edit plain, image)
+  for line in plan.students {
+    if line.returns is some(held) {
+      take_step(edit ada, edit plain, :shelve(slot_of(held), :spare))
+    }
+
+    laptop = slot_of(line.tag else continue)
+    if line.collect_from is not none { take_step(edit ada, edit plain, :shelve(laptop, :spare)) }
+    if line.reinstall == true { install_on(ada, edit plain, laptop, image) }
+  }
+}
+
+// This compares the server's routes with each other, and doesn't look at the model's plan.
+test "the plan is as short as the cautious forecast, and the handout then follows it" (
+  steps: LongRun,
+) with scenarios {
+  set_time_limit(5m)
+  with_plain_district((ada, plain) => {
+    var is_for_next_year = false
+    for chunk in steps.chunks(8) {
+      for step in chunk { take_step(edit ada, edit plain, step) }
+      (year, query) = term(plain, is_for_next_year)
+      plan = json.decode<Plan>(ada.get("/plan{query}").body)
+
+      forecast = ada.get("/purchases?doubtful=left_out")
+      ahead = year - plain.this_year()
+      shortfall =
+        forecast.int_at("years.{ahead}.students") - forecast.int_at("years.{ahead}.laptops")
+      expect plan.waiting == max(shortfall, 0)
+
+      prepare_for(edit ada, edit plain, plan)
+      handout = ada.post("/assignments{query}", "")
+      expect lines_at(handout, "assigned", ["student", "tag"]).sorted()
+        == plan.students.filter_map(line => line.tag.map(tag => "{line.student} {tag}"))
+      expect handout.int_at("waiting") == plan.waiting
+
+      _ = plain.hand_out(none, year)
+      is_for_next_year = not is_for_next_year
+    }
+  })
+}
+
 // The path of each paged list, and the fields that hold its items and their names.
-const paged_lists: [(Str, Str, Str); 4] = [
+const paged_lists: [(Str, Str, Str); 5] = [
   ("/laptops?", "laptops", "tag"),
   ("/laptops?status=spare&", "laptops", "tag"),
   ("/reinstalls?by=2040-01-01&", "spares", "tag"),
   ("/schools/north/students?", "students", "number"),
+  ("/plan?", "students", "student"),
 ]
 
 test "whatever changes between pages, an item that stays in a list is on exactly one" (

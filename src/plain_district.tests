@@ -95,6 +95,12 @@ pub fn PlainDistrict.remove(edit self, school: Str, number: Str) -> Int {
   204
 }
 
+fn PlainDistrict.choose(self, machines: [Machine], pupil: Pupil, year: Int) -> Machine? {
+  var fitting = machines.filter(machine => @lasts(machine, pupil.graduation_year))
+  if fitting.is_empty() { fitting = machines.filter(machine => @lasts(machine, year)) }
+  fitting.min_by(machine => (@expiry(machine), machine.wear, machine.tag))
+}
+
 pub fn PlainDistrict.assign(edit self, number: Str, year: Int) -> Text {
   pupil = @pupils.get(number) else return "not_found"
   if not pupil.is_in_school(year) { return "not_attending" }
@@ -106,11 +112,8 @@ pub fn PlainDistrict.assign(edit self, number: Str, year: Int) -> Text {
       and @software(machine, @today) == "fresh"
   })
 
-  var fitting = ready.filter(machine => @lasts(machine, pupil.graduation_year))
-  lasts_until_graduation = not fitting.is_empty()
-  if fitting.is_empty() { fitting = ready.filter(machine => @lasts(machine, year)) }
-  chosen = fitting.min_by(machine => (@expiry(machine), machine.wear, machine.tag))
-    else return "none_ready"
+  chosen = @choose(ready, pupil, year) else return "none_ready"
+  lasts_until_graduation = @lasts(chosen, pupil.graduation_year)
   for edit machine in @machines {
     if machine.tag == chosen.tag {
       machine = Machine { ..machine, status: "issued", holder: number }
@@ -196,4 +199,33 @@ pub fn PlainDistrict.to_buy(self, enrollment: Str, treatment: Str) -> List<Text>
   }
 
   lines
+}
+
+// Returns the lines of the plan for one school, or for all of them. A missing field is "-".
+pub fn PlainDistrict.plan(self, school: Text?, year: Int, by: Date) -> List<Text> {
+  var pool = @machines.filter(machine => {
+    comes_back = @pupils.get(machine.holder) is some(pupil) and pupil.graduation_year < year
+    (machine.status == "spare" or comes_back) and not @is_doubtful(machine)
+  })
+
+  var lines = List<Text>()
+  for pupil in @queue() {
+    held = @held_by(pupil.number)
+    is_served = held is some(machine) and machine.wear <= @max_wear and @lasts(machine, year)
+    if is_served or not pupil.is_in_school(year) { continue }
+
+    var gets: Text = "- - - -"
+    if @choose(pool, pupil, year) is some(chosen) {
+      pool.retain(machine => machine.tag != chosen.tag)
+      reinstall = @software(chosen, @today) != "fresh" or @software(chosen, by) != "fresh"
+      holder: Text = if chosen.status == "issued" { chosen.holder } else { "-" }
+      gets = "{chosen.tag} {@lasts(chosen, pupil.graduation_year)} {reinstall} {holder}"
+    }
+
+    if school is none or school == pupil.school {
+      lines.push("{pupil.number} {pupil.school} {held?.tag else "-"} {gets}")
+    }
+  }
+
+  lines.sorted()
 }
