@@ -109,6 +109,33 @@ fn fill(api: web.Client, this_year: Int) {
   }
 }
 
+// Nearly every student and laptop is in next year's plan.
+fn change_over(api: web.Client, year: Int) {
+  plan = timed(api, "GET", "/plan?school_year={year}&limit={batch}")
+  forecast = timed(api, "GET", "/purchases?doubtful=left_out").at("years").item(1)
+  needed = forecast.at("students").int()
+  if plan.at("needed").int() != needed
+      or plan.at("waiting").int() != needed - forecast.at("laptops").int() {
+    panic("the plan and the forecast disagree")
+  }
+
+  handout = timed(api, "POST", "/assignments?school_year={year}")
+  if handout.at("waiting").int() != needed - batch { panic("the district didn't get a full batch") }
+
+  var planned = Map<Text, Text?>(), compared = 0
+  for line in plan.at("students").items() {
+    planned[line.at("student").text()] = line.at("tag").opt_text()
+  }
+
+  for loan in handout.at("assigned").items() {
+    tag = planned.get(loan.at("student").text()) else continue
+    if tag != loan.at("tag").text() { panic("the handout doesn't follow the plan") }
+    compared += 1
+  }
+
+  if compared == 0 { panic("nobody on the plan's first page was served") }
+}
+
 fn main() {
   var server = start()
   api = logged_in("ada")
@@ -151,6 +178,8 @@ fn main() {
   if cautious.at("laptops").int() != size or cautious.at("doubtful").int() != 0 {
     panic("a sound laptop is left out as doubtful")
   }
+
+  change_over(api, this_year + 1)
 
   // On Windows, :term is a kill.
   stopped = exec.stop(server, :term, 30s)
