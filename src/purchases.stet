@@ -56,11 +56,8 @@ fn forecast(state: State, today: Date, assumptions: Assumptions) -> Forecast {
     }
   }
 
-  claim every ahead, plan in result.years {
-    match assumptions.enrollment {
-      :recorded => plan.students == students_in(state, plan.school_year)
-      :steady => is_highest_count(plan.students, state, this_year, ahead)
-    }
+  claim every plan in result.years {
+    assumptions.enrollment.gives(plan.students, state, this_year, plan.school_year)
   }
 
   // There's a laptop for every student, and none to spare in a year when any is bought.
@@ -80,12 +77,7 @@ fn forecast(state: State, today: Date, assumptions: Assumptions) -> Forecast {
   }
 
   this_year = state.policy.year_end.year_of(today)
-  roll = state.students.all().values()
-  recorded = List.filled_by(assumptions.years, ahead => {
-    roll.count(student => student.attends(this_year + ahead))
-  })
-
-  students = if assumptions.enrollment is :steady { highest_so_far(recorded) } else { recorded }
+  students = head_counts(state, this_year, assumptions)
   stock = stock_of(state, this_year)
   doubtful = List.filled_by(assumptions.years, ahead => {
     stock.doubtful.count(service => service.covers(this_year + ahead))
@@ -109,15 +101,31 @@ fn forecast(state: State, today: Date, assumptions: Assumptions) -> Forecast {
   Forecast { years }
 }
 
-fn highest_so_far(counts: [Int]) -> List<Int> {
-  claim result.size == counts.size
-  claim every i, highest in result {
-    every j in 0..=i { counts[j] <= highest } and any j in 0..=i { counts[j] == highest }
+// Returns how many students to plan for in each year.
+fn head_counts(state: State, this_year: Int, assumptions: Assumptions) -> List<Int> {
+  claim result.size == assumptions.years
+  claim every ahead, count in result {
+    assumptions.enrollment.gives(count, state, this_year, this_year + ahead)
   }
 
-  var highs = List<Int>()
-  for count in counts { highs.push(max(count, highs.last() else count)) }
-  highs
+  roll = state.students.all().values()
+  var counts = List<Int>(), highest = 0
+  for year in this_year..this_year + assumptions.years {
+    invariant counts.size == year - this_year
+    invariant if year == this_year {
+      highest == 0
+    } else {
+      is_highest_count(highest, state, this_year, year - 1)
+    }
+
+    recorded = roll.count(student => student.attends(year))
+    prove recorded == students_in(state, year)
+    highest = max(highest, recorded)
+    prove is_highest_count(highest, state, this_year, year)
+    counts.push(if assumptions.enrollment is :steady { highest } else { recorded })
+  }
+
+  counts
 }
 
 // The school years in which a laptop counts, from its holder's entry to the end of its support.
@@ -174,9 +182,16 @@ spec fn students_in(state: State, year: Int) -> Int {
   state.students.entries().count(((_, student)) => student.is_present_in(year))
 }
 
-spec fn is_highest_count(count: Int, state: State, this_year: Int, ahead: Int) -> Bool {
-  every i in 0..=ahead { students_in(state, this_year + i) <= count }
-    and any i in 0..=ahead { students_in(state, this_year + i) == count }
+spec fn Enrollment.gives(self, count: Int, state: State, this_year: Int, year: Int) -> Bool {
+  match self {
+    :recorded => count == students_in(state, year)
+    :steady => is_highest_count(count, state, this_year, year)
+  }
+}
+
+spec fn is_highest_count(count: Int, state: State, first_year: Int, last_year: Int) -> Bool {
+  every year in first_year..=last_year { students_in(state, year) <= count }
+    and any year in first_year..=last_year { students_in(state, year) == count }
 }
 
 spec fn laptops_in(state: State, year: Int) -> Int {

@@ -209,7 +209,7 @@ spec fn changes_only_roll(before: State, after: State, school: Str, this_year: I
 spec fn takes_laptop_away(state: State, number: Str, student: Student, this_year: Int) -> Bool {
   state.has_laptop(number)
     and state.students.row(number)?.school != student.school
-    and student.is_gone_by(this_year)
+    and not student.is_present_in(this_year)
 }
 
 spec fn is_elsewhere(state: State, number: Str, school: Str, this_year: Int) -> Bool {
