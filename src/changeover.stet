@@ -1,6 +1,7 @@
 // Works out who needs a laptop for a school year, and which one the district's handout will give
 // them once the summer's laptops are back and reinstalled.
 import ./matching { Spare }
+import ./purchases
 import ./readiness
 import ./state { Laptop, State, Student }
 
@@ -8,6 +9,11 @@ import ./state { Laptop, State, Student }
 pub data Changeover { queue: List<(Text, Student)>, laptops: List<Spare> }
 
 pub fn work_out(state: State, year: Int, this_year: Int) -> Changeover {
+  claim is_queue_for(result.queue, state, year)
+  claim result.laptops.size == min(needed_in(state, year), available_in(state, year, this_year))
+  claim every spare in result.laptops { is_on_offer(state, spare, year, this_year) }
+  claim matching.has_no_repeats(result.laptops)
+
   queue = queue_of(state, year)
   pool = pool_of(state, year, this_year)
   positions = share_out(
@@ -17,8 +23,17 @@ pub fn work_out(state: State, year: Int, this_year: Int) -> Changeover {
   Changeover { queue, laptops: positions.map(at => pool[at]) }
 }
 
+// With no school, this stands for the whole district.
+pub fn is_at(student: Student, school: Text?) -> Bool { school is none or school == student.school }
+
+pub fn count_at(queue: [(Text, Student)], school: Text?) -> Int {
+  queue.count(((_, student)) => is_at(student, school))
+}
+
 // Returns the students who need a laptop, in a handout's order.
 fn queue_of(state: State, year: Int) -> List<(Text, Student)> {
+  claim is_queue_for(result, state, year)
+
   var queue = state.students.all().to_list()
   queue.retain(
     ((number, student)) => student.attends(year) and not keeps_laptop(state, number, year)
@@ -28,15 +43,30 @@ fn queue_of(state: State, year: Int) -> List<(Text, Student)> {
 }
 
 fn keeps_laptop(state: State, number: Str, year: Int) -> Bool {
+  claim result == has_sound_laptop(state, number, year)
+
   (_, laptop) = state.laptop_of(number) else return false
   state.last_full_year(laptop) >= year and not state.is_worn(laptop)
 }
 
 // Returns the laptops to share out, in a shelf's order.
 fn pool_of(state: State, year: Int, this_year: Int) -> List<Spare> {
+  claim result.size == available_in(state, year, this_year)
+  claim every spare in result { is_on_offer(state, spare, year, this_year) }
+  claim matching.has_no_repeats(result)
+
   rows = state.laptops.all().to_list()
   var pool = List<Spare>()
-  for (tag, laptop) in rows {
+  for at, (tag, laptop) in rows {
+    invariant pool.size
+      == rows[..at].count(((_, seen)) => may_draw_on(state, seen, year, this_year))
+    invariant every spare in pool { is_on_offer(state, spare, year, this_year) }
+    invariant every spare in pool {
+      every i in at..rows.size { spare.tag != rows[i].0 }
+    }
+
+    invariant matching.has_no_repeats(pool)
+
     if is_available(state, laptop, year, this_year) {
       pool.push(matching.as_spare(state, tag, laptop))
     }
@@ -47,6 +77,8 @@ fn pool_of(state: State, year: Int, this_year: Int) -> List<Spare> {
 }
 
 fn is_available(state: State, laptop: Laptop, year: Int, this_year: Int) -> Bool {
+  claim result == may_draw_on(state, laptop, year, this_year)
+
   holder = state.holder_of(laptop)
   (laptop.status is :spare or (holder is some(student) and student.graduation_year < year))
     and state.last_full_year(laptop) >= year
@@ -60,11 +92,159 @@ fn is_available(state: State, laptop: Laptop, year: Int, this_year: Int) -> Bool
 // A laptop that's too short for one student is too short for all who follow, so it's only used once
 // the others have run out.
 fn share_out(last_years: [Int], graduation_years: [Int]) -> List<Int> {
+  claim result.size == min(last_years.size, graduation_years.size)
+  claim every at in result { 0 <= at < last_years.size }
+  claim every i in 0..result.size {
+    every j in 0..i { result[j] != result[i] }
+  }
+
   var lasting = List<Int>(), too_short = List<Int>()
   for at, last_year in last_years {
+    invariant lasting.size + too_short.size == at and lasting.size <= graduation_years.size
+    invariant every used in lasting { 0 <= used < at }
+    invariant every passed in too_short { 0 <= passed < at and not lasting.has(passed) }
+    invariant every i in 0..lasting.size {
+      every j in 0..i { lasting[j] < lasting[i] }
+    }
+
+    invariant every i in 0..too_short.size {
+      every j in 0..i { too_short[j] < too_short[i] }
+    }
+
     graduation_year = graduation_years.get(lasting.size) else return lasting
     if last_year >= graduation_year { lasting.push(at) } else { too_short.push(at) }
   }
 
   lasting + too_short.first_items(graduation_years.size - lasting.size)
+}
+
+spec fn is_sound(state: State, laptop: Laptop, year: Int) -> Bool {
+  state.supports(laptop, year) and laptop.battery_wear <= state.policy.max_battery_wear
+}
+
+spec fn has_sound_laptop(state: State, number: Str, year: Int) -> Bool {
+  any tag: Text {
+    state.holds(number, tag)
+      and state.laptops.row(tag) is some(laptop)
+      and is_sound(state, laptop, year)
+  }
+}
+
+pub spec fn is_in_need(state: State, number: Str, student: Student, year: Int) -> Bool {
+  student.is_present_in(year) and not has_sound_laptop(state, number, year)
+}
+
+spec fn needed_in(state: State, year: Int) -> Int {
+  state.students.entries().count(((number, student)) => is_in_need(state, number, student, year))
+}
+
+// The queue has each student in need once, and nobody else, with the soonest to graduate first.
+spec fn is_queue_for(queue: [(Text, Student)], state: State, year: Int) -> Bool {
+  in_need =
+    state.students.entries().filter(((number, student)) => is_in_need(state, number, student, year))
+  is_permutation(queue, in_need) and every i in 0..queue.size {
+    every j in 0..i { queue[j].1.graduation_year <= queue[i].1.graduation_year }
+  }
+}
+
+pub spec fn needed_at(state: State, school: Text?, year: Int) -> Int {
+  state.students.entries().count(((number, student)) => {
+    is_in_need(state, number, student, year) and (school is none or school == student.school)
+  })
+}
+
+pub proof fn queue_has_each_schools_need(
+  queue: [(Text, Student)],
+  state: State,
+  school: Text?,
+  year: Int,
+) {
+  require is_queue_for(queue, state, year)
+
+  claim queue.count(((_, student)) => is_at(student, school)) == needed_at(state, school, year)
+}
+
+spec fn may_draw_on(state: State, laptop: Laptop, year: Int, this_year: Int) -> Bool {
+  comes_back = laptop.loan is some(loan)
+    and state.students.row(loan.student) is some(holder)
+    and holder.graduation_year < year
+  (laptop.status is :spare or comes_back)
+    and state.supports(laptop, year)
+    and not readiness.is_in_doubt(state, laptop, this_year)
+}
+
+spec fn is_on_offer(state: State, spare: Spare, year: Int, this_year: Int) -> Bool {
+  state.laptops.row(spare.tag) is some(laptop) and may_draw_on(state, laptop, year, this_year)
+}
+
+spec fn available_in(state: State, year: Int, this_year: Int) -> Int {
+  state.laptops.entries().count(((_, laptop)) => may_draw_on(state, laptop, year, this_year))
+}
+
+// The forecast also counts the students who keep their laptops, and those laptops, which cancel
+// out.
+pub proof fn is_as_short_as_the_forecast(state: State, year: Int, this_year: Int) {
+  require year >= this_year and purchases.nobody_holds_two(state)
+
+  claim needed_in(state, year) - available_in(state, year, this_year)
+    == purchases.cautious_shortfall(state, year, this_year)
+
+  prove purchases.students_in(state, year) == needed_in(state, year) + keepers_in(state, year).size
+  prove every (_, laptop) in state.laptops.entries() {
+    (purchases.is_usable(state, laptop, year)
+        and not readiness.is_in_doubt(state, laptop, this_year))
+      == (may_draw_on(state, laptop, year, this_year) or is_kept(state, laptop, year))
+  }
+
+  prove purchases.laptops_in(state, year) - purchases.doubtful_in(state, year, this_year)
+    == available_in(state, year, this_year) + kept_in(state, year).size
+
+  each_keeper_keeps_one(state, year)
+}
+
+spec fn keepers_in(state: State, year: Int) -> [(Text, Student)] {
+  state.students.entries().filter(
+    ((number, student)) => student.is_present_in(year) and has_sound_laptop(state, number, year)
+  )
+}
+
+spec fn is_kept(state: State, laptop: Laptop, year: Int) -> Bool {
+  laptop.loan is some(loan)
+    and state.is_attending(loan.student, year)
+    and is_sound(state, laptop, year)
+}
+
+spec fn kept_in(state: State, year: Int) -> [(Text, Laptop)] {
+  state.laptops.entries().filter(((_, laptop)) => is_kept(state, laptop, year))
+}
+
+proof fn each_keeper_keeps_one(state: State, year: Int) {
+  require purchases.nobody_holds_two(state)
+
+  claim keepers_in(state, year).size == kept_in(state, year).size
+
+  (keepers, kept) = (keepers_in(state, year), kept_in(state, year))
+  numbers = keepers.map(((number, _)) => some(number))
+  holders = kept.map(((_, laptop)) => laptop.loan?.student)
+  prove kept.size <= keepers.size by {
+    pigeonhole(kept, ((_, laptop)) => laptop.loan?.student, numbers)
+  }
+
+  prove every tag: Text {
+    if state.laptops.row(tag) is some(laptop) and is_kept(state, laptop, year) {
+      kept.has((tag, laptop))
+    }
+  }
+
+  prove every (number, _) in keepers {
+    state.is_attending(number, year) and has_sound_laptop(state, number, year)
+  }
+
+  prove every (number, _) in keepers {
+    any (_, laptop) in kept { laptop.loan?.student == number }
+  }
+
+  prove every (number, _) in keepers { holders.has(some(number)) }
+  prove keepers.all_distinct(((number, _)) => some(number))
+  pigeonhole(keepers, ((number, _)) => some(number), holders)
 }

@@ -198,7 +198,7 @@ spec fn is_lent(before: State, after: State, tag: Str, year: Int) -> Bool {
     and lent == Laptop { ..spare, status: :issued, loan }
 }
 
-spec fn has_no_repeats(spares: [Spare]) -> Bool {
+pub spec fn has_no_repeats(spares: [Spare]) -> Bool {
   every i in 0..spares.size {
     every j in 0..i { spares[j].tag != spares[i].tag }
   }

@@ -9,6 +9,7 @@ import ./assignments { Term }
 import ./calendar { Year }
 import ./changeover
 import ./inputs { OnlyNamesOf }
+import ./purchases
 import ./readiness
 import ./reinstalls
 import ./sizes { PageSize }
@@ -33,8 +34,6 @@ data Wanted {
 
 Wanted is http.Query { null_is_none = false }
 
-fn Wanted.covers(self, student: Student) -> Bool { @school is none or @school == student.school }
-
 data Line {
   student: Text,
   school: Text,
@@ -57,10 +56,19 @@ fn show(_: Technician, request: Request, _names: OnlyNamesOf<Wanted>, wanted: Wa
 }
 
 fn plan_page(state: State, wanted: Wanted, year: Year, today: Date) -> PlanPage {
+  spec this_year = state.policy.year_end.year_of(today)
+  claim result.needed == changeover.needed_at(state, wanted.school, year)
+  claim if wanted.school is none and year >= this_year and purchases.nobody_holds_two(state) {
+    result.waiting == max(purchases.cautious_shortfall(state, year, this_year), 0)
+  } by {
+    changeover.is_as_short_as_the_forecast(state, year, this_year)
+  }
+
   plan = changeover.work_out(state, year, state.policy.year_end.year_of(today))
+  proof changeover.queue_has_each_schools_need(plan.queue, state, wanted.school, year)
   var positions = Map<Text, Int>()
   for at, (number, student) in plan.queue {
-    if wanted.covers(student) { positions[number] = at }
+    if changeover.is_at(student, wanted.school) { positions[number] = at }
   }
 
   day = reinstalls.day_to_judge(wanted.by else none, today)
@@ -72,12 +80,21 @@ fn plan_page(state: State, wanted: Wanted, year: Year, today: Date) -> PlanPage 
   PlanPage {
     students: page.items,
     next: page.next,
-    needed: plan.queue.count(((_, student)) => wanted.covers(student)),
-    waiting: plan.queue[plan.laptops.size..].count(((_, student)) => wanted.covers(student)),
+    needed: changeover.count_at(plan.queue, wanted.school),
+    waiting: changeover.count_at(plan.queue[plan.laptops.size..], wanted.school),
   }
 }
 
 fn line_for(state: State, number: Str, student: Student, planned: Text?, day: Date) -> Line {
+  claim every held: Text { (result.returns == held) == state.holds(number, held) }
+  claim result.tag == planned
+  claim if planned is some(tag) {
+    state.laptops.row(tag) is some(laptop)
+      and result.lasts_until_graduation == state.supports(laptop, student.graduation_year)
+      and result.reinstall == not readiness.is_fresh(state, laptop, day)
+      and every holder: Text { (result.collect_from == holder) == state.holds(holder, tag) }
+  }
+
   returns = state.laptop_of(number).map(((held, _)) => held)
   line = Line { student: number, school: student.school, returns }
   tag = planned else return line

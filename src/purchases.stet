@@ -60,6 +60,13 @@ fn forecast(state: State, today: Date, assumptions: Assumptions) -> Forecast {
     assumptions.enrollment.gives(plan.students, state, this_year, plan.school_year)
   }
 
+  // This is the figure that the plan's `waiting` is proved to match.
+  claim if assumptions.enrollment is :recorded and assumptions.doubtful is :left_out {
+    every plan in result.years {
+      plan.students - plan.laptops == cautious_shortfall(state, plan.school_year, this_year)
+    }
+  }
+
   // There's a laptop for every student, and none to spare in a year when any is bought.
   claim every ahead, plan in result.years {
     available =
@@ -178,7 +185,7 @@ fn stock_of(state: State, this_year: Int) -> Stock {
   stock
 }
 
-spec fn students_in(state: State, year: Int) -> Int {
+pub spec fn students_in(state: State, year: Int) -> Int {
   state.students.entries().count(((_, student)) => student.is_present_in(year))
 }
 
@@ -194,18 +201,22 @@ spec fn is_highest_count(count: Int, state: State, first_year: Int, last_year: I
     and any year in first_year..=last_year { students_in(state, year) == count }
 }
 
-spec fn laptops_in(state: State, year: Int) -> Int {
+pub spec fn laptops_in(state: State, year: Int) -> Int {
   state.laptops.entries().count(((_, laptop)) => is_usable(state, laptop, year))
 }
 
-spec fn doubtful_in(state: State, year: Int, this_year: Int) -> Int {
+pub spec fn doubtful_in(state: State, year: Int, this_year: Int) -> Int {
   state.laptops.entries().count(
     ((_, laptop)) => is_usable(state, laptop, year)
       and readiness.is_in_doubt(state, laptop, this_year)
   )
 }
 
-spec fn is_usable(state: State, laptop: Laptop, year: Int) -> Bool {
+pub spec fn cautious_shortfall(state: State, year: Int, this_year: Int) -> Int {
+  students_in(state, year) - (laptops_in(state, year) - doubtful_in(state, year, this_year))
+}
+
+pub spec fn is_usable(state: State, laptop: Laptop, year: Int) -> Bool {
   laptop.status is :issued | :spare | :in_repair
     and state.supports(laptop, year)
     and not (laptop.loan is some(loan)
@@ -244,7 +255,7 @@ spec fn spares_to_give(state: State, today: Date) -> Int {
   state.laptops.entries().count(((_, laptop)) => readiness.is_ready_if_fresh(state, laptop, today))
 }
 
-spec fn nobody_holds_two(state: State) -> Bool {
+pub spec fn nobody_holds_two(state: State) -> Bool {
   every number: Text {
     every tag: Text {
       every other: Text {
