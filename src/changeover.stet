@@ -1,5 +1,6 @@
 // Works out who needs a laptop for a school year, and which one the district's handout will give
 // them once the summer's laptops are back and reinstalled.
+import time { Date }
 import ./matching { Spare }
 import ./purchases
 import ./readiness
@@ -14,12 +15,42 @@ pub fn work_out(state: State, year: Int, this_year: Int) -> Changeover {
   claim every spare in result.laptops { is_on_offer(state, spare, year, this_year) }
   claim matching.has_no_repeats(result.laptops)
 
+  // Each student gets the usual choice, out of all that those ahead of them have left.
+  claim every i in 0..min(result.laptops.size, result.queue.size) {
+    every tag: Text {
+      if state.laptops.row(tag) is some(laptop)
+          and may_draw_on(state, laptop, year, this_year)
+          and state.models.row(laptop.model) is some(model)
+          and every j in 0..i { result.laptops[j].tag != tag } {
+        is_no_worse(
+          state,
+          result.laptops[i].support_ends,
+          model.support_ends,
+          result.queue[i].1.graduation_year,
+        )
+      }
+    }
+  }
+
   queue = queue_of(state, year)
   pool = pool_of(state, year, this_year)
   positions = share_out(
     pool.map(spare => state.policy.year_end.last_full_year(spare.support_ends)),
     queue.map(((_, student)) => Int(student.graduation_year)),
   )
+  prove every i in 0..positions.size {
+    every other in 0..pool.size {
+      if every j in 0..i { positions[j] != other } {
+        is_no_worse(
+          state,
+          pool[positions[i]].support_ends,
+          pool[other].support_ends,
+          queue[i].1.graduation_year,
+        )
+      }
+    }
+  }
+
   Changeover { queue, laptops: positions.map(at => pool[at]) }
 }
 
@@ -54,6 +85,15 @@ fn pool_of(state: State, year: Int, this_year: Int) -> List<Spare> {
   claim result.size == available_in(state, year, this_year)
   claim every spare in result { is_on_offer(state, spare, year, this_year) }
   claim matching.has_no_repeats(result)
+  claim every tag: Text {
+    if state.laptops.row(tag) is some(laptop) and may_draw_on(state, laptop, year, this_year) {
+      any spare in result { spare.tag == tag }
+    }
+  }
+
+  claim every i in 0..result.size {
+    every j in 0..i { result[j].support_ends <= result[i].support_ends }
+  }
 
   rows = state.laptops.all().to_list()
   var pool = List<Spare>()
@@ -66,6 +106,11 @@ fn pool_of(state: State, year: Int, this_year: Int) -> List<Spare> {
     }
 
     invariant matching.has_no_repeats(pool)
+    invariant every i in 0..at {
+      if may_draw_on(state, rows[i].1, year, this_year) {
+        any spare in pool { spare.tag == rows[i].0 }
+      }
+    }
 
     if is_available(state, laptop, year, this_year) {
       pool.push(matching.as_spare(state, tag, laptop))
@@ -92,10 +137,27 @@ fn is_available(state: State, laptop: Laptop, year: Int, this_year: Int) -> Bool
 // A laptop that's too short for one student is too short for all who follow, so it's only used once
 // the others have run out.
 fn share_out(last_years: [Int], graduation_years: [Int]) -> List<Int> {
+  proved require every i in 0..graduation_years.size {
+    every j in 0..i { graduation_years[j] <= graduation_years[i] }
+  }
+
   claim result.size == min(last_years.size, graduation_years.size)
   claim every at in result { 0 <= at < last_years.size }
   claim every i in 0..result.size {
     every j in 0..i { result[j] != result[i] }
+  }
+
+  // Of those that are left, it's the first that lasts until graduation, or else the very first.
+  claim every i, at in result {
+    every other, last_year in last_years {
+      if every j in 0..i { result[j] != other } {
+        if last_years[at] >= graduation_years[i] {
+          last_year < graduation_years[i] or at <= other
+        } else {
+          last_year < graduation_years[i] and at <= other
+        }
+      }
+    }
   }
 
   var lasting = List<Int>(), too_short = List<Int>()
@@ -109,6 +171,14 @@ fn share_out(last_years: [Int], graduation_years: [Int]) -> List<Int> {
 
     invariant every i in 0..too_short.size {
       every j in 0..i { too_short[j] < too_short[i] }
+    }
+
+    invariant every seen in 0..at { lasting.has(seen) or too_short.has(seen) }
+    invariant every i, used in lasting { last_years[used] >= graduation_years[i] }
+    invariant every passed in too_short {
+      every i in 0..graduation_years.size {
+        if i >= lasting.size or passed < lasting[i] { last_years[passed] < graduation_years[i] }
+      }
     }
 
     graduation_year = graduation_years.get(lasting.size) else return lasting
@@ -174,7 +244,16 @@ spec fn may_draw_on(state: State, laptop: Laptop, year: Int, this_year: Int) -> 
 }
 
 spec fn is_on_offer(state: State, spare: Spare, year: Int, this_year: Int) -> Bool {
-  state.laptops.row(spare.tag) is some(laptop) and may_draw_on(state, laptop, year, this_year)
+  state.laptops.row(spare.tag) is some(laptop)
+    and may_draw_on(state, laptop, year, this_year)
+    and state.models.row(laptop.model)?.support_ends == spare.support_ends
+}
+
+// Compares two ends of support. One that lasts until graduation is better, and then the sooner one.
+spec fn is_no_worse(state: State, chosen: Date, other: Date, graduation_year: Int) -> Bool {
+  year_end = state.policy.year_end
+  lasts = year_end.ends_by(graduation_year, chosen)
+  if lasts == year_end.ends_by(graduation_year, other) { chosen <= other } else { lasts }
 }
 
 spec fn available_in(state: State, year: Int, this_year: Int) -> Int {
