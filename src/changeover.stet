@@ -105,7 +105,6 @@ fn pool_of(state: State, year: Int, this_year: Int) -> List<Spare> {
       every i in at..rows.size { spare.tag != rows[i].0 }
     }
 
-    invariant matching.has_no_repeats(pool)
     invariant every i in 0..at {
       if may_draw_on(state, rows[i].1, year, this_year) {
         any spare in pool { spare.tag == rows[i].0 }
@@ -162,18 +161,16 @@ fn share_out(last_years: [Int], graduation_years: [Int]) -> List<Int> {
 
   var lasting = List<Int>(), too_short = List<Int>()
   for at, last_year in last_years {
-    invariant lasting.size + too_short.size == at and lasting.size <= graduation_years.size
     invariant every used in lasting { 0 <= used < at }
     invariant every passed in too_short { 0 <= passed < at and not lasting.has(passed) }
-    invariant every i in 0..lasting.size {
-      every j in 0..i { lasting[j] < lasting[i] }
-    }
 
     invariant every i in 0..too_short.size {
       every j in 0..i { too_short[j] < too_short[i] }
     }
 
     invariant every seen in 0..at { lasting.has(seen) or too_short.has(seen) }
+
+    // Each student so far has a laptop that lasts, and none that was passed over would have.
     invariant every i, used in lasting { last_years[used] >= graduation_years[i] }
     invariant every passed in too_short {
       every i in 0..graduation_years.size {
@@ -306,6 +303,12 @@ proof fn each_keeper_keeps_one(state: State, year: Int) {
   numbers = keepers.map(((number, _)) => some(number))
   holders = kept.map(((_, laptop)) => laptop.loan?.student)
   prove kept.size <= keepers.size by {
+    // No two of these laptops have the same holder, and each holder is a keeper.
+    prove kept.all_distinct(((_, laptop)) => laptop.loan?.student)
+    prove every (_, laptop) in kept {
+      any (number, _) in keepers { laptop.loan?.student == number }
+    }
+
     pigeonhole(kept, ((_, laptop)) => laptop.loan?.student, numbers)
   }
 

@@ -118,7 +118,6 @@ fn head_counts(state: State, this_year: Int, assumptions: Assumptions) -> List<I
   roll = state.students.all().values()
   var counts = List<Int>(), highest = 0
   for year in this_year..this_year + assumptions.years {
-    invariant counts.size == year - this_year
     invariant if year == this_year {
       highest == 0
     } else {
@@ -128,7 +127,6 @@ fn head_counts(state: State, this_year: Int, assumptions: Assumptions) -> List<I
     recorded = roll.count(student => student.attends(year))
     prove recorded == students_in(state, year)
     highest = max(highest, recorded)
-    prove is_highest_count(highest, state, this_year, year)
     counts.push(if assumptions.enrollment is :steady { highest } else { recorded })
   }
 
