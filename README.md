@@ -2,7 +2,8 @@
 
 An HTTP service for a school district. It matches each laptop's remaining security updates to a
 student's remaining years, so that no machine has to be replaced midyear. It also lists what each
-school collects in the summer, which spares need reinstalling and how many laptops to buy each year.
+school collects in the summer, which spares need reinstalling and how many laptops to buy each year,
+and plans the summer's changeover for the whole district.
 
 ## Running it
 
@@ -26,6 +27,7 @@ In another shell:
     api GET /schools/north/collections/2031
     api GET /reinstalls
     api GET /purchases
+    api GET /plan
 
 ## Terms
 
@@ -127,14 +129,15 @@ The proofs trust the store, the clock and the sign-in, and don't rule out a pani
 
 **For every route that changes data,** including any that's added later:
 
-- A new loan is of a ready spare, for a school year that isn't over and that its support covers.
+- A new loan is of a ready spare, for a school year that isn't over, that its support covers and
+  that its student attends. So none is for a year before their entry year.
 - If a ready spare that's left would last until the student's graduation, so does the one that's
   lent, and it expires no later.
 - No student gets a second laptop, or one that another student holds.
 - No laptop is removed from the records, and nor is a student who holds one.
 - The only students that an office changes are its own, and former ones that it takes over. It can't
   grow its roll past 50,000.
-- A student who holds a laptop moves only to a school that lists them as attending.
+- A student who holds a laptop moves only to a school that lists them as attending this year.
 - A new release date doesn't make aged software fresh on a laptop that has had it for longer than
   the age limit and a day.
 
@@ -142,7 +145,8 @@ All but the second and the last are also checked on every change. That an office
 students is checked there too, and isn't proved.
 
 A loan's support is judged when it's made. A later correction to a support date, a laptop's model or
-the year's end is accepted, and then it's the collection list that calls the laptop back.
+the year's end is accepted, and then it's the collection list that calls the laptop back. Its
+student's entry year is judged then too, and if that's put off, they keep the laptop.
 
 **For the functions behind the replies.** That the routes pass them the right caller, school, year
 and date, and turn their answers into JSON and error codes, is only tested.
@@ -154,34 +158,48 @@ and date, and turn their answers into JSON and error codes, is only tested.
 - If no laptop lasts until graduation, the choice is the soonest to expire that lasts the year.
 - An assignment's `last_year` is the last school year that both the student and the support last in
   full, and `lasts_until_graduation` says whether the support covers their final year.
-- A school's handout serves only its own students. If it passes over one who needs a laptop, it says
-  that some are waiting, and has served nobody who graduates later. Unless it says `has_more`, no
-  laptop that's left would do, and it says that only after a full batch. The exact number `waiting`
-  is only tested.
+- A school's handout serves only its own students, and the district's names each one's school. If
+  either passes over a student who needs a laptop, it says that some are waiting, and has served
+  nobody who graduates later. Unless it says `has_more`, no laptop that's left would do, and it says
+  that only after a full batch. The exact number `waiting` is only tested.
 - A return succeeds exactly when it names the holder. It gives that laptop the status that was asked
   for, and changes no other.
-- A roll that's accepted is saved with each student's graduation year and `has_left` as sent.
+- A roll that's accepted is saved with each student's two years and `has_left` as sent.
 - A laptop is shown as ready exactly when it is, and as stale exactly when it's a stale spare.
 - Each of the four counts is the number of laptops with that status, and they add up to all of them.
 - A summer's collection list has each laptop that one of the school's students can't keep for all of
-  the next year, once, and no others. Its `reason` and `is_overdue` are right.
+  the next year, and from this summer on, each that's worn. It has each once, and no others. Its
+  `reason` and `is_overdue` are right.
 - Everything on the reinstall list is a stale spare, and every stale spare is offered to the store's
   paging, with a true reason. No `by` date hides one that's stale today. That the pages of any list
   then miss nothing is only tested.
-- For each year, the forecast counts the students who attend (this year's, if `steady`), the laptops
-  that last it and aren't retired, and the doubtful ones among them, which `left_out` takes away.
-  Either way, the purchases make up the difference, and none is bought that the year doesn't need.
+- For each year, the forecast counts the students who attend (the highest count so far, if `steady`),
+  the laptops that last it and aren't retired or held by someone who's still a newcomer then, and
+  the doubtful ones among them, which `left_out` takes away. Either way, the purchases make up the
+  difference, and none is bought that the year doesn't need.
 - With `left_out`, this year's purchases and the spares that need at most a reinstall are enough for
   every attending student who has no laptop. So if it says to buy none, each can be given one. This
   takes as given that no student holds two, as above. That reinstalling the listed spares and
   running the handouts then serves them all is only tested.
+- The plan's queue has each student who needs a laptop once, and nobody else, by graduation year.
+  In turn, each gets the usual choice of the laptops that it may still draw on, until those run out.
+  No laptop is planned twice. A line's `returns`, `lasts_until_graduation`, `reinstall` and
+  `collect_from` are true of its student and its `tag`. That the pages show that queue, each student
+  with their own laptop, is only tested.
+- The plan's `needed` is right for the district and for each school. The district's `waiting` is
+  what that year's `students` exceed its `laptops` by, or else 0, in the forecast with `left_out` and
+  recorded enrollment. This too takes as given that no student holds two. A school's `waiting` is
+  only tested.
 - The permission check lets an office in at its own school and no other, and a page of a roll has
   only that school's students.
-- `enrolled_elsewhere` depends on nothing stored but whether the number attends another school.
+- `enrolled_elsewhere` depends on nothing stored but whether the number attends another school, or
+  is a newcomer there.
 
-**Only tested:** who may use each route, ties between laptops, and that loans survive crashes and
-requests at the same time. That no route ignores part of a query that it takes, and no assignment
-part of its body, is tested with generated requests. That an office learns no more than is listed
-above is tested by comparing its replies in districts that differ only in other schools' students.
-The server is also run with the largest district, and compared with a plain model of its rules as
-years pass, the policy changes, and students leave or move between two schools.
+**Only tested:** who may use each route, ties between laptops or students, and that loans survive
+crashes and requests at the same time. That the district's handout follows the plan is tested by
+carrying plans out in generated districts. The refusals of a query's unknown names and of an
+assignment's body are tested with generated requests. Other writes' bodies are
+tested by examples. That an office learns no more than is listed above is tested by comparing its
+replies in districts that differ only in other schools' students. The server is also run with the
+largest district, and compared with a plain model of its rules as years pass, the policy changes,
+and students enter, leave or move between two schools.
