@@ -1,6 +1,6 @@
 // Each school's list of the laptops to collect in a summer.
 import json { Json }
-import time
+import time { Date }
 import server/http { Request, SignedIn }
 import server/verbs { Verbs }
 import ./access
@@ -64,30 +64,32 @@ fn list(caller: SignedIn<Text>, request: Request, school: Name, year: Year) -> C
   today = time.date(Clock.now())
   database.read(request, state => {
     access.permit(state, caller.id, caller.role, school, :see_roll)
-    this_year = state.policy.year_end.year_of(today)
-    Collection { laptops: to_collect(state, school, year, this_year) }
+    Collection { laptops: to_collect(state, school, year, today) }
   })
 }
 
-fn to_collect(state: State, school: Str, year: Year, this_year: Int) -> List<Pickup> {
+fn to_collect(state: State, school: Str, year: Year, today: Date) -> List<Pickup> {
+  spec current_year = state.policy.year_end.year_of(today)
+
   // No laptop is missed that one of the school's students can't keep for the whole of next year.
   claim every number: Text {
     every tag: Text {
-      if is_due(state, school, year, this_year, number, tag) {
+      if is_due(state, school, year, current_year, number, tag) {
         any pickup in result { pickup.student == number and pickup.tag == tag }
       }
     }
   }
 
   claim every pickup in result {
-    is_due(state, school, year, this_year, pickup.student, pickup.tag)
-      and pickup.is_true_of(state, year, this_year)
+    is_due(state, school, year, current_year, pickup.student, pickup.tag)
+      and pickup.is_true_of(state, year, current_year)
   }
 
   claim every i in 0..result.size {
     every j in 0..i { result[j].tag != result[i].tag }
   }
 
+  this_year = state.policy.year_end.year_of(today)
   var laptops = List<Pickup>()
   for row in state.students.all_with_key(it => it.school, school) {
     invariant every pickup in laptops {
