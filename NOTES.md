@@ -1,11 +1,15 @@
 # Notes
 
 ## Open questions
-- **May a school list as a newcomer a student who still holds another school's laptop?** Rule 8
-  says no, since they don't attend yet, and an overdue laptop would drop off every list. So it gets
-  409 `has_laptop` until the laptop is returned or their entry year begins.
-- **Which list is "this summer's" in July?** It's taken to be the one that ends the current school
-  year. So from July 1, 2027, a laptop that's only worn is on the list for 2028, and not for 2027.
+- **May a student who holds a laptop, but doesn't attend this year, be sent on?** Rule 8 says no,
+  and it outranks the transfers ticket. So one who has left, has graduated or is a newcomer gets 409
+  `has_laptop` until the laptop is returned or they attend. A summer's transfer of students who are
+  recorded as graduating that year has to come before the year ends, or after their year is corrected.
+- **How many students may an office send on?** With no limit it could fill the district by enrolling
+  and sending in turn, against rule 9. So it gets 409 `roll_full` past 50,000, counted as below.
+- **Should students who were sent to a school count toward its own 50,000?** They do, since posting
+  to a roll works as before. So an office can fill another's roll, which then has to send them back,
+  delete them or ask an admin before it can add anyone.
 
 ## Rules that must always hold
 1. No laptop is assigned for a school year that outlasts its support.
@@ -27,6 +31,9 @@
     else has changed, the district handout for that year gives each student the planned laptop.
 14. The district's plan has as many `waiting` as that year's `students` exceed its `laptops`, or else
     none, in the forecast with `doubtful=left_out`.
+15. A transfer changes nothing but its students' school, so the counts, the forecast and who holds
+    which laptop stay as they were. (It also notes who sent them, for rule 9. No reply shows that.)
+16. An office can send on only the students of its own school.
 
 ## Other rules
 - Today is the date in UTC. An image's release date may be at most a day after it.
@@ -68,6 +75,11 @@
 - An office may enroll a student who has left another school or graduated, without that school's
   consent, and any laptop goes with them. If they hold one, an entry that lists them as left,
   graduated or a newcomer gets 409 `has_laptop`.
+- A transfer may name anyone on the roll, including former students and newcomers. Its `to` is
+  checked first, then each number, and only then whether a 409 applies.
+- A student who is sent on counts toward the 50,000 of the school that first sent them, until they're
+  sent back to it, posted to a roll or deleted. An admin's transfers count too, but are never refused
+  for it. The size of the other school's roll doesn't matter.
 - A paged list goes by tag or student number, so an item that stays in it is on exactly one page.
 - Each page of the plan is worked out afresh, so pages from before and after a change may name the
   same laptop.

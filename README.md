@@ -75,6 +75,9 @@ An admin may use every route. Technicians may also read what an office can, at a
 | Technician | `GET /plan` | Who will get which laptop, paged. It takes `?school_year=`, `&school=` and `&by=DATE` |
 | Technician | `GET /purchases` | `?years=5` to plan for, `&life=5` years for a new laptop, `&enrollment=recorded` or `steady`, `&doubtful=counted` or `left_out` |
 
+Once a school year has ended, a laptop that's only worn moves to the next summer's list. So from
+July 1, 2027, an office finds it on the list for 2028, and no longer on the one for 2027.
+
 Each year of the forecast has its `students`, the `laptops` whose support lasts it, how many of
 those are `doubtful`, and the `purchases`. With `doubtful=left_out`, the doubtful ones are taken
 out of `laptops`, and the purchases are planned on the rest. With `enrollment=steady`, `students` is
