@@ -58,6 +58,7 @@ An admin may use every route. Technicians may also read what an office can, at a
 | Office | `POST /schools/:school/students` | `students`, each with `number`, `graduation_year` and optionally `entry_year` and `has_left` |
 | Office | `GET /schools/:school/students` | Paged |
 | Office | `DELETE /schools/:school/students/:number` | |
+| Office | `POST /schools/:school/transfers` | `to`, another school, and `students`, the numbers to send there |
 | Office | `GET /schools/:school/collections/:year` | What to collect that summer, with a `reason`: `graduation`, `support_ends`, `left`, or else from this summer on, `battery_worn` |
 | Technician | `PUT /models/:model`, `GET /models` | `support_ends`, the last day of updates |
 | Technician | `PUT /images/:image`, `GET /images` | `released`. Give each release its own name |
@@ -74,6 +75,12 @@ An admin may use every route. Technicians may also read what an office can, at a
 | Technician | `GET /reinstalls` | The stale spares, paged. `?by=DATE` looks ahead |
 | Technician | `GET /plan` | Who will get which laptop, paged. It takes `?school_year=`, `&school=` and `&by=DATE` |
 | Technician | `GET /purchases` | `?years=5` to plan for, `&life=5` years for a new laptop, `&enrollment=recorded` or `steady`, `&doubtful=counted` or `left_out` |
+
+A transfer moves students to the other school's roll at once, with their details and any laptop,
+which that school then collects. It gives 400 for a `to` that's unknown or is this school, and for a
+number that isn't on this roll or is listed again. A student who holds a laptop and has left, has
+graduated or is a newcomer gets 409 `has_laptop`. The `field` says which, as in `students[1]`, and
+if anything is refused, nobody moves.
 
 Once a school year has ended, a laptop that's only worn moves to the next summer's list. So from
 July 1, 2027, an office finds it on the list for 2028, and no longer on the one for 2027.
@@ -122,6 +129,8 @@ An office sees only its own roll and collection list, apart from these:
   from its collection list.
 - If it lists such a student as left, graduated or a newcomer, `has_laptop` tells it that they still
   hold one.
+- It can send its own students to any school, without that school's consent. That school sees them
+  as it does its own, and isn't told who sent them.
 - Spares and the limit of 200,000 students are shared. So the laptops that its students get hint at
   what others have taken, and in a full district it can tell a former student's number from a new
   one.

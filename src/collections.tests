@@ -1,7 +1,7 @@
 import server/scenarios { TestClient, move_clock }
 import ./scenes {
-  add_school, assign, enroll, hand_in, logged_in, mark_left, post_roll, put_model, RollEntry,
-  set_year_end, with_changeover, with_district,
+  add_school, assign, enroll, hand_in, logged_in, mark_left, pickups, post_roll, put_model,
+  RollEntry, set_year_end, with_changeover, with_district,
 }
 
 // Student 1 graduates in 2027 with A. The others graduate in 2030: 2 has C, which lasts, and 3 has
@@ -12,15 +12,6 @@ fn with_three_loans(scene: fn(TestClient)) {
     for number in ["1", "2", "3"] { expect assign(ada, number).status() == 201 }
     scene(ada)
   })
-}
-
-fn pickups(client: TestClient, school: Str, year: Int) -> Text {
-  collection = json.decode<Collection>(client.get("/schools/{school}/collections/{year}").body)
-  lines = collection.laptops.map(pickup => {
-    "{pickup.student} {pickup.tag} {pickup.reason.name}{if pickup.is_overdue { " overdue" } else { "" }}"
-  })
-
-  lines.join(", ")
 }
 
 test "a laptop is collected at graduation, or the summer before its support ends" with scenarios {

@@ -148,6 +148,8 @@ const writes: List<(Text, Text, Text)> = [
   ("PATCH", "/policy", `{"year_end":{"month":7,"day":1}}`),
   ("POST", "/schools/north/students", `{"students":[{"number":"3","graduation_year":2030}]}`),
   ("DELETE", "/schools/north/students/2", `{}`),
+  ("PUT", "/schools/south", `{"title":"South"}`),
+  ("POST", "/schools/north/transfers", `{"to":"south","students":["3"]}`),
   ("PUT", "/models/new", `{"support_ends":"2035-06-30"}`),
   ("PUT", "/images/new", `{"released":"2027-03-01"}`),
   ("POST", "/images/new/installations", `{"tags":["A"]}`),

@@ -18,6 +18,7 @@ import ./counts
 import ./images
 import ./reinstalls
 import ./students
+import ./transfers
 import ./assignments
 import ./collections
 import ./purchases
@@ -34,6 +35,7 @@ fn add_routes(edit router: http.Router<Text>) {
   images.add_routes(edit router)
   reinstalls.add_routes(edit router)
   students.add_routes(edit router)
+  transfers.add_routes(edit router)
   assignments.add_routes(edit router)
   collections.add_routes(edit router)
   purchases.add_routes(edit router)

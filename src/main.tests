@@ -9,7 +9,7 @@ import ./plain_district { Machine, PlainDistrict, Pupil }
 import ./samples
 import ./scenes {
   add_laptops, install, put_image, put_model, add_school, add_technician, assign, enroll,
-  enroll_from, hand_in, logged_in, post_roll, RollEntry, set_year_end, shelve, staff_form,
+  enroll_from, hand_in, logged_in, post_roll, RollEntry, send, set_year_end, shelve, staff_form,
   with_district, with_server,
 }
 
@@ -93,6 +93,11 @@ fn set_up_school(name: Str) -> Customer {
 
   _ = office.get("/schools/{name}/collections/2031")
 
+  // This school has no office, so no customer is shown the students that are sent to it.
+  _ = ada.put("/schools/annex", `{"title":"Annex"}`)
+  _ = enroll(office, name, [("{code}-S4", 2031)])
+  _ = send(office, name, "annex", ["{code}-S4"])
+
   spare_id = ada.post("/staff", staff_form("{name}-spare", "office", name)).text_at("id")
   password = "{name}-spare password"
   form = json.object().put("old_password", password).put("new_password", password).finish()
@@ -121,6 +126,7 @@ fn set_up_school(name: Str) -> Customer {
       (technician, "PUT /schools/:school"),
       (technician, "PATCH /policy"),
       (technician, "POST DELETE /schools/:school/students/*"),
+      (technician, "POST /schools/:school/transfers"),
     ],
     leavers: [(logged_in("{name}-spare"), ada.new_request("DELETE", "/staff/{spare_id}", ""))],
   }

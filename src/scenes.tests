@@ -81,6 +81,23 @@ pub fn mark_left(client: TestClient, school: Str, number: Str) {
   expect post_roll(client, school, [entry]).status() == 204
 }
 
+pub fn send(client: TestClient, school: Str, to: Str, numbers: List<Text>) -> Reply {
+  form = json.object().put("to", to).put("students", numbers).finish()
+  client.post("/schools/{school}/transfers", form)
+}
+
+// Returns a school's collection list for a summer, as one line.
+pub fn pickups(client: TestClient, school: Str, year: Int) -> Text {
+  collection = json.parse(client.get("/schools/{school}/collections/{year}").body)
+  var lines = List<Text>()
+  for pickup in collection.at("laptops").items() {
+    line = ["student", "tag", "reason"].map(field => pickup.at(field).text()).join(" ")
+    lines.push(if pickup.at("is_overdue").bool() { "{line} overdue" } else { line })
+  }
+
+  lines.join(", ")
+}
+
 // Adds a ready spare, of a model that's named for the end of its support.
 pub fn shelve(client: TestClient, tag: Str, support_ends: Str) {
   _ = put_model(client, support_ends, support_ends)

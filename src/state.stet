@@ -252,8 +252,11 @@ pub State is saved_state.Stored {
     only_own_students = students.all_changes(before.students, (_, old_student, new_student) => {
       own = before.offices.get(tx.user_id) else return tx.role >= access.admin_rank
       match (old_student, new_student) {
-        (some(earlier), some(later)) =>
-          later.school == own and (earlier.school == own or not earlier.stays_for(this_year))
+        (some(earlier), some(later)) if later.school == own =>
+          earlier.school == own or not earlier.stays_for(this_year)
+        // It may send its own on to another school, just as they are.
+        (some(earlier), some(later)) => earlier.school == own
+          and later == Student { ..earlier, school: later.school }
         (some(student), none) | (none, some(student)) => student.school == own
         (none, none) => true
       }

@@ -11,7 +11,10 @@ fn broken_as(user_id: Str, rank: Int, make_edit: fn(edit State)) -> Text? {
   before.laptops.put("A", Laptop { model: "long", battery_wear: 0 })
   before.images.put("bad", Image { released: date("2027-01-01"), is_withdrawn: true })
   before.schools.put("south", School { title: "South" })
+  before.schools.put("east", School { title: "East" })
   before.offices.put("olga", "south")
+  before.offices.put("nora", "north")
+  before.offices.put("emma", "east")
   before.students.put("1", Student { school: "north", graduation_year: 2028 })
   before.students.put("2", Student { school: "north", graduation_year: 2028 })
   before.students.put("NEW", Student { school: "north", entry_year: 2028, graduation_year: 2030 })
@@ -75,6 +78,22 @@ test "an office changes only its own students" {
   expect broken_as(user_id, rank, state => state.students.put("1", at_south)) == rule
   expect broken_as(user_id, rank, state => state.students.put("9", at_north)) == rule
   expect broken_as(user_id, rank, state => state.students.put("NEW", at_south)) == rule
+}
+
+test "an office sends on only its own students, and only as they are" {
+  rule = "an office changes only its own students"
+  sent = Student { school: "south", graduation_year: 2028 }
+  expect broken_as("nora", access.office_rank, state => state.students.put("1", sent)) is none
+  expect broken_as("olga", access.office_rank, state => state.students.put("1", sent)) == rule
+  expect broken_as("emma", access.office_rank, state => state.students.put("1", sent)) == rule
+  expect broken_as("nora", access.office_rank, state => state.students.put("9", sent)) == rule
+
+  altered = each(
+    Student { ..sent, graduation_year: 2029 },
+    Student { ..sent, entry_year: 2027 },
+    Student { ..sent, has_left: true },
+  )
+  expect broken_as("nora", access.office_rank, state => state.students.put("1", altered)) == rule
 }
 
 test "an office leaves room for other schools" {

@@ -1,8 +1,8 @@
 import server/scenarios { Reply, TestClient, anonymous }
 import server/two_worlds
 import ./scenes {
-  add_school, add_technician, assign, enroll, enroll_from, hand_in, logged_in, mark_left, shelve,
-  with_server, with_two_newcomers,
+  add_school, add_technician, assign, enroll, enroll_from, hand_in, logged_in, mark_left, send,
+  shelve, with_server, with_two_newcomers,
 }
 
 test "an office adds, corrects and removes its students" with scenarios {
@@ -104,6 +104,12 @@ const south_asks: List<Text> = [
   "/schools/north/collections/2035",
 ]
 
+// South tries to send the secret student on, from each school's roll.
+fn try_to_send(south: TestClient) {
+  expect send(south, "south", "north", ["2"]).status() == 400
+  expect send(south, "north", "south", ["2"]).status() == 403
+}
+
 test "only enrolling a number tells an office that another school has it" with scenarios {
   set_time_limit(2m)
   two_worlds.run(
@@ -118,6 +124,8 @@ test "only enrolling a number tells an office that another school has it" with s
       for school in ["north", "south"] { _ = south.delete("/schools/{school}/students/2") }
       _ = enroll(south, "north", [("2", 2029)])
       _ = enroll(south, "south", [("5", 2029)])
+      try_to_send(south)
+      expect send(south, "south", "north", ["5"]).status() == 204
       worlds.also_get(south_asks)
     },
     except: ["POST /schools/:school/students"],
@@ -149,6 +157,7 @@ test "that refusal hides the student's school, graduation year and laptop" with 
     }
 
     for school in ["north", "south", "west"] { _ = south.delete("/schools/{school}/students/2") }
+    try_to_send(south)
     worlds.also_get(south_asks)
   })
 }
@@ -163,6 +172,7 @@ test "a former student of another school looks like a new one, if they hold no l
       enroll(north, "north", [("4", 2026), ("6", 2026)])
     })
 
+    try_to_send(south)
     expect enroll(south, "south", [("2", 2031), ("4", 2031)]).status() == 204
     worlds.also_get(south_asks)
   })

@@ -1,0 +1,131 @@
+import server/scenarios { Reply, TestClient, kill, start }
+import ./scenes {
+  add_school, add_technician, assign, enroll, enroll_from, hand_in, logged_in, mark_left, pickups,
+  send, shelve, with_server,
+}
+
+// Runs a scene as the admin and the offices of middle and high. Students 1 to 4 are at middle,
+// where 4 enters in 2028, and 5 is at high. Students 1 and 2 hold A and B, and C is a spare.
+fn with_two_schools(scene: fn(TestClient, TestClient, TestClient)) {
+  with_server(() => {
+    ada = logged_in("ada")
+    (middle, high) = (add_school(ada, "middle"), add_school(ada, "high"))
+    _ = enroll(middle, "middle", [("1", 2031), ("2", 2031), ("3", 2032)])
+    _ = enroll_from(middle, "middle", "4", 2028, 2034)
+    _ = enroll(high, "high", [("5", 2028)])
+    for (number, tag, last_year) in [("1", "A", 2029), ("2", "B", 2031)] {
+      shelve(ada, tag, "{last_year}-06-30")
+      expect assign(ada, number).text_at("tag") == tag
+    }
+
+    shelve(ada, "C", "2032-06-30")
+    scene(ada, middle, high)
+  })
+}
+
+fn roll(client: TestClient, school: Str) -> List<Text> {
+  page = client.get("/schools/{school}/students")
+  List.filled_by(page.int_at("students.size"), i => page.text_at("students.{i}.number"))
+}
+
+fn refusal(reply: Reply) -> Text { "{reply.status()} {reply.text_at("field")}" }
+
+test "students move at once, and their laptops go on the new school's list" with scenarios {
+  with_two_schools((ada, middle, high) => {
+    forecast = ada.get("/purchases").body
+    expect send(middle, "middle", "high", ["1", "3"]).status() == 204
+    expect roll(middle, "middle") == ["2", "4"] and roll(high, "high") == ["1", "3", "5"]
+    expect high.get("/schools/high/students").json_at("students.0")
+      == `{"number":"1","graduation_year":2031,"has_left":false,"laptop":"A"}`
+    expect ada.get("/counts").body == `{"issued":2,"spare":1,"in_repair":0,"retired":0,"total":3}`
+    expect ada.get("/purchases").body == forecast
+
+    expect pickups(middle, "middle", 2027) == "" and pickups(high, "high", 2027) == ""
+    expect pickups(high, "high", 2029) == "1 A support_ends"
+    expect pickups(middle, "middle", 2029) == ""
+  })
+}
+
+test "a school can't send or enroll a student that it has sent on" with scenarios {
+  with_two_schools((_, middle, _) => {
+    _ = send(middle, "middle", "high", ["1", "3"])
+    expect refusal(send(middle, "middle", "high", ["1"])) == "400 students[0]"
+    reply = enroll(middle, "middle", [("1", 2031)])
+    expect reply.status() == 409 and reply.text_at("error") == "enrolled_elsewhere"
+  })
+}
+
+test "if a number or the other school is refused, nobody moves" with scenarios {
+  with_two_schools((_, middle, high) => {
+    for second in ["5", "99", "2", "not a number"] {
+      expect refusal(send(middle, "middle", "high", ["2", second])) == "400 students[1]"
+    }
+
+    for to in ["west", "middle", "Not A Name"] {
+      expect refusal(send(middle, "middle", to, ["2"])) == "400 to"
+    }
+
+    for count in [0, 1001] {
+      numbers = List.filled_by(count, i => "{i + 1}")
+      expect refusal(send(middle, "middle", "high", numbers)) == "400 students"
+    }
+
+    expect roll(middle, "middle") == ["1", "2", "3", "4"] and roll(high, "high") == ["5"]
+  })
+}
+
+test "only a school's own office or an admin sends its students on" with scenarios {
+  with_two_schools((ada, _, high) => {
+    for client in [high, add_technician(ada, "tess")] {
+      expect send(client, "middle", "high", ["4"]).status() == 403
+    }
+
+    expect send(ada, "west", "high", ["4"]).status() == 404
+    expect send(ada, "middle", "high", ["4"]).status() == 204
+    expect high.get("/schools/high/students").json_at("students.0")
+      == `{"number":"4","entry_year":2028,"graduation_year":2034,"has_left":false}`
+  })
+}
+
+test "the plan and the handout follow a transfer, and one back outlasts a restart" with scenarios {
+  with_two_schools((ada, middle, high) => {
+    _ = send(middle, "middle", "high", ["1", "3"])
+    _ = send(ada, "middle", "high", ["4"])
+    plan = ada.get("/plan?school=high")
+    expect plan.int_at("needed") == 2 and plan.int_at("waiting") == 1
+    expect ada.get("/plan?school=middle").int_at("needed") == 0
+
+    handout = ada.post("/schools/high/assignments", "")
+    expect handout.int_at("assigned.size") == 1 and handout.int_at("waiting") == 1
+    expect handout.text_at("assigned.0.student") == "5" and handout.text_at("assigned.0.tag") == "C"
+
+    expect send(high, "high", "middle", ["1"]).status() == 204
+    kill()
+    start([])
+    expect pickups(middle, "middle", 2029) == "1 A support_ends"
+    expect pickups(high, "high", 2029) == "5 C graduation"
+  })
+}
+
+type Absence = left | graduated | newcomer
+
+test "a student who isn't attending is sent on only without a laptop" with scenarios {
+  with_two_schools((ada, middle, high) => {
+    match each(Absence.all) {
+      :left => mark_left(middle, "middle", "2")
+      :graduated => _ = enroll(middle, "middle", [("2", 2026)])
+      :newcomer => _ = enroll_from(middle, "middle", "2", 2028, 2031)
+    }
+
+    reply = send(middle, "middle", "high", ["1", "2"])
+    expect refusal(reply) == "409 students[1]" and reply.text_at("error") == "has_laptop"
+    expect refusal(send(ada, "middle", "high", ["2"])) == "409 students[0]"
+    expect refusal(send(middle, "middle", "high", ["2", "99"])) == "400 students[1]"
+    expect roll(high, "high") == ["5"]
+
+    _ = hand_in(ada, "B", "2", "spare")
+    details = middle.get("/schools/middle/students").json_at("students.1")
+    expect send(middle, "middle", "high", ["2"]).status() == 204
+    expect high.get("/schools/high/students").json_at("students.0") == details
+  })
+}
