@@ -114,8 +114,9 @@ neither check.
 
 Send an `Idempotency-Key` header to retry a write safely. A batch or a page has at most 1,000 items,
 and a district at most 200,000 laptops and 200,000 students. An office gets 409 `roll_full` if it
-would grow its roll past 50,000, counting former students, though an admin may add more. NOTES.md
-has the finer rules.
+would grow its roll past 50,000, counting former students, though an admin may add more. It gets the
+same from a transfer, past 50,000 students that it has sent on and that haven't since been sent back,
+posted to a roll or deleted. NOTES.md has the finer rules.
 
 ## What an office can learn of other schools
 
@@ -130,7 +131,8 @@ An office sees only its own roll and collection list, apart from these:
 - If it lists such a student as left, graduated or a newcomer, `has_laptop` tells it that they still
   hold one.
 - It can send its own students to any school, without that school's consent. That school sees them
-  as it does its own, and isn't told who sent them.
+  as it does its own, and isn't told who sent them. Near its limit on sending, the sender can tell
+  how many have since been posted to a roll or deleted.
 - Spares and the limit of 200,000 students are shared. So the laptops that its students get hint at
   what others have taken, and in a full district it can tell a former student's number from a new
   one.

@@ -13,6 +13,10 @@ pub const admin_rank = 2
 // The most students that an office can put on its roll, which is a quarter of the district's room.
 pub const max_roll = 50_000
 
+// The most that it can have sent on to other rolls. With no limit, it could fill the district by
+// enrolling and sending in turn.
+pub const max_sent = max_roll
+
 pub type Role = office | technician | admin
 
 pub fn role_of(rank: Int) -> Role {
@@ -54,9 +58,16 @@ pub fn permit(state: State, user_id: Str, rank: Int, school: Str, action: Action
 }
 
 // Fails if an office has grown its roll past the limit. It may still correct a larger one, which
-// only an admin can make.
+// an admin or a transfer has made.
 pub fn permit_growth(state: State, user_id: Str, size_before: Int, size_after: Int) {
   if state.offices.has(user_id) and size_after > max(size_before, max_roll) {
     fail error.conflict("an office may record at most {max_roll} students", code: "roll_full")
+  }
+}
+
+// Fails if an office has taken the count of the students that it has sent on past the limit.
+pub fn permit_sending(state: State, user_id: Str, count_before: Int, count_after: Int) {
+  if state.offices.has(user_id) and count_after > max(count_before, max_sent) {
+    fail error.conflict("an office may send on at most {max_sent} students", code: "roll_full")
   }
 }

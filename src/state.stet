@@ -55,12 +55,14 @@ pub type Title = Text where 1 <= it.char_count() <= 200
 pub data School { title: Title }
 
 // `has_left` is for a student who goes before graduating. One who hasn't left is a newcomer until
-// their `entry_year` begins.
+// their `entry_year` begins. `sent_by` is the school that first sent them on, until they return to
+// it or are posted to a roll. It's only there to limit the room that one office can take.
 pub data Student {
   school: Text,
   graduation_year: Year,
   has_left: Bool = false,
   entry_year: Year? = none,
+  sent_by: Text? = none,
 } where (entry_year else graduation_year) <= graduation_year
 
 pub fn Student.attends(self, school_year: Int) -> Bool {
@@ -89,10 +91,13 @@ pub spec fn Student.is_gone_by(self, school_year: Int) -> Bool {
   @has_left or @graduation_year < school_year
 }
 
-pub data StudentIndexes { school: store.Index<Text> }
+pub data StudentIndexes { school: store.Index<Text>, sent_by: store.Index<Text> }
 
 pub StudentIndexes is store.Indexes<Text, Student> {
-  fn add_keys(edit self, _number: Text, student: Student) { @school.add(student.school) }
+  fn add_keys(edit self, _number: Text, student: Student) {
+    @school.add(student.school)
+    if student.sent_by is some(sender) { @sent_by.add(sender) }
+  }
 }
 
 pub type State {
@@ -142,6 +147,8 @@ pub fn State.image_on(self, laptop: Laptop) -> Image? {
 }
 
 pub fn State.roll_size(self, school: Str) -> Int { @students.count_by(it => it.school, school) }
+
+pub fn State.sent_count(self, school: Str) -> Int { @students.count_by(it => it.sent_by, school) }
 
 // Returns the laptop that a student holds, with its tag.
 pub fn State.laptop_of(self, number: Str) -> (Text, Laptop)? {
@@ -256,7 +263,7 @@ pub State is saved_state.Stored {
           earlier.school == own or not earlier.stays_for(this_year)
         // It may send its own on to another school, just as they are.
         (some(earlier), some(later)) => earlier.school == own
-          and later == Student { ..earlier, school: later.school }
+          and later == Student { ..earlier, school: later.school, sent_by: later.sent_by }
         (some(student), none) | (none, some(student)) => student.school == own
         (none, none) => true
       }
@@ -267,7 +274,16 @@ pub State is saved_state.Stored {
     proved require kept_only_own_students
 
     leaves_room = if before.offices.get(tx.user_id) is some(own) {
-      after.roll_size(own) <= max(before.roll_size(own), access.max_roll)
+      // Each student that it adds stays in one of its two counts, wherever it sends them.
+      stay_counted = students.all_changes(before.students, (_, old_student, new_student) => {
+        later = new_student else return true
+        if later.school == own { return later.sent_by is none }
+        (later.sent_by else later.school) == (old_student?.sent_by else own)
+      })
+
+      stay_counted
+        and after.roll_size(own) <= max(before.roll_size(own), access.max_roll)
+        and after.sent_count(own) <= max(before.sent_count(own), access.max_sent)
     } else {
       true
     }

@@ -6,6 +6,10 @@ import ./samples { date, district, today }
 fn broken_by(make_edit: fn(edit State)) -> Text? { broken_as("ada", access.admin_rank, make_edit) }
 
 fn broken_as(user_id: Str, rank: Int, make_edit: fn(edit State)) -> Text? {
+  broken_from(sample_district(), user_id, rank, make_edit)
+}
+
+fn sample_district() -> State {
   var before = district([("READY", "2029-01-31"), ("HELD", "2029-01-31")])
   before.models.put("long", Model { support_ends: date("2031-06-30") })
   before.laptops.put("A", Laptop { model: "long", battery_wear: 0 })
@@ -19,6 +23,10 @@ fn broken_as(user_id: Str, rank: Int, make_edit: fn(edit State)) -> Text? {
   before.students.put("2", Student { school: "north", graduation_year: 2028 })
   before.students.put("NEW", Student { school: "north", entry_year: 2028, graduation_year: 2030 })
   lend(edit before, "HELD", "2", 2027)
+  before
+}
+
+fn broken_from(before: State, user_id: Str, rank: Int, make_edit: fn(edit State)) -> Text? {
   var after = copy before
   var tx = saved_state.fake_tx(user_id, today.start_of_day(), rank)
   make_edit(edit after)
@@ -82,7 +90,7 @@ test "an office changes only its own students" {
 
 test "an office sends on only its own students, and only as they are" {
   rule = "an office changes only its own students"
-  sent = Student { school: "south", graduation_year: 2028 }
+  sent = Student { school: "south", graduation_year: 2028, sent_by: "north" }
   expect broken_as("nora", access.office_rank, state => state.students.put("1", sent)) is none
   expect broken_as("olga", access.office_rank, state => state.students.put("1", sent)) == rule
   expect broken_as("emma", access.office_rank, state => state.students.put("1", sent)) == rule
@@ -109,6 +117,25 @@ test "an office leaves room for other schools" {
   } else {
     broken == "an office leaves room for other schools"
   }
+}
+
+test "an office can't hide the students that it adds from its limits" {
+  (number, student) = each(
+    ("1", Student { school: "south", graduation_year: 2028 }),
+    ("1", Student { school: "south", graduation_year: 2028, sent_by: "east" }),
+    ("9", Student { school: "north", graduation_year: 2028, sent_by: "east" }),
+  )
+  expect broken_as("nora", access.office_rank, state => state.students.put(number, student))
+    == "an office leaves room for other schools"
+}
+
+test "an office sends on only so many students" {
+  (count, rule) = each((49_999, none), (50_000, some("an office leaves room for other schools")))
+  sent = Student { school: "south", graduation_year: 2028, sent_by: "north" }
+  var before = sample_district()
+  for i in 0..count { before.students.put("S{i}", sent) }
+  broken = broken_from(before, "nora", access.office_rank, state => state.students.put("1", sent))
+  expect (broken else "") == (rule else "")
 }
 
 test "a laptop moves only to a school that its holder attends" {

@@ -27,7 +27,9 @@ fn transfer(
   database.write(request, caller, (state, tx) => {
     access.permit(state, tx.user_id, tx.role, school, :change_roll)
     this_year = state.policy.year_end.year_of(time.date(tx.now))
+    sent_before = state.sent_count(school)
     send_on(edit state, school, form.to, form.students, this_year)
+    access.permit_sending(state, tx.user_id, sent_before, state.sent_count(school))
     http.empty(204)
   })
 }
@@ -48,7 +50,9 @@ fn send_on(edit state: State, school: Str, to: Str, numbers: [StudentNumber], th
   }
 
   for at, student in students {
-    state.students.put(numbers[at], Student { ..student, school: to })
+    first_sender = student.sent_by else student.school
+    sent_by = if first_sender == to { none } else { some(first_sender) }
+    state.students.put(numbers[at], Student { ..student, school: to, sent_by })
   }
 }
 

@@ -1,7 +1,7 @@
 import server/scenarios { Reply, TestClient, kill, start }
 import ./scenes {
   add_school, add_technician, assign, enroll, enroll_from, hand_in, logged_in, mark_left, pickups,
-  send, shelve, with_server,
+  post_roll, RollEntry, send, shelve, with_server,
 }
 
 // Runs a scene as the admin and the offices of middle and high. Students 1 to 4 are at middle,
@@ -127,5 +127,39 @@ test "a student who isn't attending is sent on only without a laptop" with scena
     details = middle.get("/schools/middle/students").json_at("students.1")
     expect send(middle, "middle", "high", ["2"]).status() == 204
     expect high.get("/schools/high/students").json_at("students.0") == details
+  })
+}
+
+fn batch(first: Int) -> List<Text> { List.filled_by(1000, i => "S{first + i}") }
+
+test "an office can't fill the district by enrolling and sending in turn" with scenarios {
+  set_time_limit(5m)
+  with_two_schools((ada, middle, high) => {
+    west = add_school(ada, "west")
+    for first in 0..50_000 by 1000 {
+      entries = batch(first).map(number => RollEntry { number, graduation_year: 2031 })
+      expect post_roll(middle, "middle", entries).status() == 204
+      to = if first < 25_000 { "high" } else { "west" }
+      expect send(middle, "middle", to, batch(first)).status() == 204
+    }
+
+    expect send(middle, "middle", "high", ["1"]).text_at("error") == "roll_full"
+    expect roll(middle, "middle") == ["1", "2", "3", "4"]
+    expect enroll(middle, "middle", [("6", 2031)]).status() == 204
+
+    // A student who is passed along still counts toward the first school's limit, and no other's.
+    expect send(high, "high", "west", ["S0"]).status() == 204
+    expect send(high, "high", "middle", ["5"]).status() == 204
+    expect send(middle, "middle", "west", ["5"]).status() == 204
+    expect send(middle, "middle", "high", ["1"]).status() == 409
+
+    // Each of these makes room for one more.
+    expect send(west, "west", "middle", ["S0"]).status() == 204
+    expect enroll(high, "high", [("S1", 2031)]).status() == 204
+    expect high.delete("/schools/high/students/S2").status() == 204
+    expect send(middle, "middle", "high", ["1", "2", "3", "4"]).status() == 409
+    expect send(middle, "middle", "high", ["1", "2", "3"]).status() == 204
+
+    expect send(ada, "middle", "high", ["4"]).status() == 204
   })
 }
