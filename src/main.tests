@@ -163,6 +163,8 @@ type Step =
   | enroll_from(student: Slot, school: Slot, entry: Slot, years: Slot)
   | leave(student: Slot)
   | remove(student: Slot, school: Slot)
+  | send(student: Slot, second: Slot?, school: Slot, to: Slot)
+  | send_roll(school: Slot)
   | shelve(laptop: Slot, status: Shelved)
   | wear(laptop: Slot, wear: Slot)
   | install(laptop: Slot, image: Slot)
@@ -200,6 +202,27 @@ fn save_pupil(ada: TestClient, edit plain: PlainDistrict, pupil: Pupil) {
   Pupil { number, school, graduation_year, has_left, entry_year } = pupil
   reply = post_roll(ada, school, [RollEntry { number, graduation_year, has_left, entry_year }])
   expect reply.status() == plain.enroll(pupil)
+}
+
+fn send_pupils(
+  ada: TestClient,
+  edit plain: PlainDistrict,
+  school: Str,
+  to: Str,
+  numbers: List<Text>,
+) {
+  reply = send(ada, school, to, numbers)
+  answer: Text = if reply.status() == 204 {
+    "204"
+  } else {
+    "{reply.status()} {reply.text_at("field")}"
+  }
+
+  expect answer == plain.send(school, to, numbers)
+}
+
+fn other_than(school: Str) -> Text {
+  if school == "north" { "south" } else { "north" }
 }
 
 fn release_today(ada: TestClient, edit plain: PlainDistrict, image: Str) {
@@ -252,6 +275,22 @@ fn take_step(edit ada: TestClient, edit plain: PlainDistrict, step: Step) {
     :remove(student, school) => {
       reply = ada.delete("/schools/{schools_named[school]}/students/{student}")
       expect reply.status() == plain.remove(schools_named[school], "{student}")
+    }
+    :send(student, second, school, to) => {
+      var numbers: List<Text> = ["{student}"]
+      if second is some(other) { numbers.push("{other}") }
+      send_pupils(ada, edit plain, schools_named[school], schools_named[to], numbers)
+    }
+    :send_roll(school) => {
+      numbers = plain.roll(schools_named[school]).map(pupil => pupil.number)
+      if numbers.is_empty() { return }
+      send_pupils(
+        ada,
+        edit plain,
+        schools_named[school],
+        other_than(schools_named[school]),
+        numbers,
+      )
     }
     :shelve(laptop, status) => {
       edit machine = plain.machines[laptop]
@@ -446,6 +485,37 @@ test "no more students are left waiting than the cautious forecast says to buy f
 
     handouts = ["north", "south"].map(school => ada.post("/schools/{school}/assignments", ""))
     expect handouts.sum(handout => handout.int_at("waiting")) <= to_buy
+  })
+}
+
+// Returns what the district's reports say, with no word of any student's school.
+fn apart_from_schools(ada: TestClient, this_year: Int) -> List<Text> {
+  var lines = List<Text>()
+  for school in ["north", "south"] {
+    for (path, list) in [("students", "students"), ("collections/{this_year + 1}", "laptops")] {
+      reply = ada.get("/schools/{school}/{path}")
+      lines += List.filled_by(reply.int_at("{list}.size"), i => reply.json_at("{list}.{i}"))
+    }
+  }
+
+  reports = ["/counts", "/laptops", "/purchases", "/purchases?doubtful=left_out&enrollment=steady"]
+  plan = ada.get("/plan?school_year={this_year + 1}").body.replace("south", "north")
+  lines.sorted() + reports.map(path => ada.get(path).body) + [plan]
+}
+
+// This compares the server's replies before and after, and doesn't look at the model's.
+test "a transfer changes nothing but its students' school" (steps: LongRun) with scenarios {
+  set_time_limit(5m)
+  with_plain_district((ada, plain) => {
+    for chunk in steps.chunks(16) {
+      for step in chunk { take_step(edit ada, edit plain, step) }
+      before = apart_from_schools(ada, plain.this_year())
+      for pupil in plain.pupils.values() {
+        send_pupils(ada, edit plain, pupil.school, other_than(pupil.school), [pupil.number])
+      }
+
+      expect apart_from_schools(ada, plain.this_year()) == before
+    }
   })
 }
 

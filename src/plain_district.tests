@@ -95,6 +95,27 @@ pub fn PlainDistrict.remove(edit self, school: Str, number: Str) -> Int {
   204
 }
 
+// Returns the reply's status, and the field of a refusal.
+pub fn PlainDistrict.send(edit self, school: Str, to: Str, numbers: [Text]) -> Text {
+  if to == school { return "400 to" }
+  for at, number in numbers {
+    if @pupils.get(number)?.school != school or numbers[..at].has(number) {
+      return "400 students[{at}]"
+    }
+  }
+
+  for at, number in numbers {
+    is_in_school = @pupils.get(number) is some(pupil) and pupil.is_in_school(@this_year())
+    if @held_by(number) is not none and not is_in_school { return "409 students[{at}]" }
+  }
+
+  for pupil in @roll(school) {
+    if numbers.has(pupil.number) { @pupils[pupil.number] = Pupil { ..pupil, school: to } }
+  }
+
+  "204"
+}
+
 fn PlainDistrict.choose(self, machines: [Machine], pupil: Pupil, year: Int) -> Machine? {
   var fitting = machines.filter(machine => @lasts(machine, pupil.graduation_year))
   if fitting.is_empty() { fitting = machines.filter(machine => @lasts(machine, year)) }

@@ -1,3 +1,4 @@
+import tasks
 import server/scenarios { Reply, TestClient, kill, start }
 import ./scenes {
   add_school, add_technician, assign, enroll, enroll_from, hand_in, logged_in, mark_left, pickups,
@@ -127,6 +128,37 @@ test "a student who isn't attending is sent on only without a laptop" with scena
     details = middle.get("/schools/middle/students").json_at("students.1")
     expect send(middle, "middle", "high", ["2"]).status() == 204
     expect high.get("/schools/high/students").json_at("students.0") == details
+  })
+}
+
+test "of two transfers at once that share a student, one moves all and the other none"
+    with scenarios {
+  with_two_schools((ada, middle, high) => {
+    west = add_school(ada, "west")
+    transfers: List<(Text, List<Text>)> = [("high", ["1", "2"]), ("west", ["3", "2"])]
+    replies = simulate(only: [], () => {
+      tasks.map(transfers, ((to, numbers)) => send(middle, "middle", to, numbers))
+    })
+
+    rolls = [roll(middle, "middle"), roll(high, "high"), roll(west, "west")].map(it => it.join(" "))
+    if replies[0].status() == 204 {
+      expect refusal(replies[1]) == "400 students[1]" and rolls == ["3 4", "1 2 5", ""]
+    } else {
+      expect refusal(replies[0]) == "400 students[1]" and replies[1].status() == 204
+      expect rolls == ["1 4", "5", "2 3"]
+    }
+  })
+}
+
+test "whatever fails, a transfer moves all or none, and can be retried" with scenarios {
+  with_two_schools((_, middle, high) => {
+    keyed = middle.with_header("idempotency-key", "moving-up")
+    reply = simulate(() => send(keyed, "middle", "high", ["1", "3"]))
+    at_high = roll(high, "high")
+    expect at_high == ["1", "3", "5"] or (at_high == ["5"] and reply.end is not :status(204))
+
+    expect send(keyed, "middle", "high", ["1", "3"]).status() == 204
+    expect roll(middle, "middle") == ["2", "4"] and roll(high, "high") == ["1", "3", "5"]
   })
 }
 
