@@ -11,6 +11,7 @@ const size = 200_000
 const batch = 1000
 const model_count = 20
 const max_roll = 50_000
+const max_sent = 50_000
 
 data Login is Json { name: Text, password: Text }
 data Session is Json { token: Text }
@@ -136,6 +137,36 @@ fn change_over(api: web.Client, year: Int) {
   if compared == 0 { panic("nobody on the plan's first page was served") }
 }
 
+// North's office sends its students south in full batches, until it's stopped.
+fn send_south(api: web.Client, office: web.Client, year: Int) {
+  forecast = api.request("/purchases", web.Request {}).body
+  began = Clock.monotonic()
+  var sent = 0
+  while sent < size {
+    numbers = List.filled_by(batch, i => code(sent + i))
+    form = json.object().put("to", "south").put("students", numbers).finish()
+    send(office, "POST", "/schools/north/transfers", form) catch refusal {
+      if "{refusal.code}" == "409" { break }
+      fail refusal
+    }
+
+    sent += batch
+  }
+
+  Console.print("{sent / batch} transfers: {Clock.monotonic() - began}")
+  if sent != max_sent {
+    panic("an office's transfers weren't stopped exactly at its limit")
+  }
+
+  if api.request("/purchases", web.Request {}).body != forecast {
+    panic("a transfer changed the forecast")
+  }
+
+  if timed(api, "GET", "/schools/south/collections/{year}").at("laptops").items().count() == 0 {
+    panic("no laptop went south with its student")
+  }
+}
+
 fn main() {
   var server = start()
   api = logged_in("ada")
@@ -180,6 +211,7 @@ fn main() {
   }
 
   change_over(api, this_year + 1)
+  send_south(api, office, this_year)
 
   // On Windows, :term is a kill.
   stopped = exec.stop(server, :term, 30s)
