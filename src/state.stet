@@ -150,6 +150,15 @@ pub fn State.roll_size(self, school: Str) -> Int { @students.count_by(it => it.s
 
 pub fn State.sent_count(self, school: Str) -> Int { @students.count_by(it => it.sent_by, school) }
 
+// The same two counts, for claims.
+pub spec fn State.on_roll(self, school: Text) -> Int {
+  @students.rows_with(it => it.school, school).size()
+}
+
+pub spec fn State.sent_on(self, school: Text) -> Int {
+  @students.rows_with(it => it.sent_by, school).size()
+}
+
 // Returns the laptop that a student holds, with its tag.
 pub fn State.laptop_of(self, number: Str) -> (Text, Laptop)? {
   claim (result is not none) == @has_laptop(number)

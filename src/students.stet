@@ -110,6 +110,7 @@ fn save(
 
 fn save_entries(edit state: State, school: Str, entries: [Entry], this_year: Int) {
   claim changes_only_roll(old state, state, school, this_year)
+  claim state.sent_on(school) <= (old state).sent_on(school)
 
   // Each student is saved as the office described them.
   claim if succeeds {
@@ -128,6 +129,7 @@ fn save_entries(edit state: State, school: Str, entries: [Entry], this_year: Int
 
   var seen = Set<Text>()
   for at, entry in entries {
+    invariant state.sent_on(school) <= (old state).sent_on(school)
     invariant every i in 0..at {
       seen.has(entries[i].number) and entries[i].is_saved_in(state, school)
     }
@@ -200,6 +202,7 @@ spec fn changes_only_roll(before: State, after: State, school: Str, this_year: I
     identical(after.students.row(number), before.students.row(number))
       or (after.students.row(number) is some(student)
         and student.school == school
+        and student.sent_by is none
         and not is_elsewhere(before, number, school, this_year)
         and not takes_laptop_away(before, number, student, this_year))
   }

@@ -35,6 +35,27 @@ fn transfer(
 }
 
 fn send_on(edit state: State, school: Str, to: Str, numbers: [StudentNumber], this_year: Int) {
+  claim succeeds
+    == (to != school
+      and (old state).schools.row(to) is not none
+      and are_on_roll_once(old state, school, numbers)
+      and every number in numbers { not strands_laptop(old state, number, this_year) })
+
+  claim if fails { identical(state, old state) }
+  claim identical(state, State { ..old state, students: state.students })
+  claim state.on_roll(school) <= (old state).on_roll(school)
+
+  // Those who are listed move with their details, and nobody else is touched.
+  claim if succeeds {
+    every number: Text {
+      if numbers.any(listed => listed == number) {
+        has_moved(old state, state, number, school, to)
+      } else {
+        identical(state.students.row(number), (old state).students.row(number))
+      }
+    }
+  }
+
   _ = error.check_field("to", state.schools.get(to), "isn't recorded")
   if to == school {
     fail error.with_field(error.bad_request("must be another school"), "to")
@@ -50,6 +71,14 @@ fn send_on(edit state: State, school: Str, to: Str, numbers: [StudentNumber], th
   }
 
   for at, student in students {
+    invariant state.on_roll(school) <= (old state).on_roll(school)
+    invariant every i in 0..at { has_moved(old state, state, numbers[i], school, to) }
+    invariant every number: Text {
+      if every i in 0..at { numbers[i] != number } {
+        identical(state.students.row(number), (old state).students.row(number))
+      }
+    }
+
     first_sender = student.sent_by else student.school
     sent_by = if first_sender == to { none } else { some(first_sender) }
     state.students.put(numbers[at], Student { ..student, school: to, sent_by })
@@ -58,8 +87,18 @@ fn send_on(edit state: State, school: Str, to: Str, numbers: [StudentNumber], th
 
 // Returns the student who has each number. Another school's number is refused as an unknown one is.
 fn find_on_roll(state: State, school: Str, numbers: [StudentNumber]) -> List<Student> {
+  claim succeeds == are_on_roll_once(state, school, numbers)
+  claim if succeeds {
+    result.size == numbers.size
+      and every at, number in numbers { state.students.row(number) == some(result[at]) }
+  }
+
   var students = List<Student>(), seen = Set<Text>()
   for at, number in numbers {
+    invariant every earlier: Text {
+      seen.has(earlier) == any j in 0..at { numbers[j] == earlier }
+    }
+
     if seen.has(number) {
       fail error.with_field(error.bad_request("that student is listed twice"), "students[{at}]")
     }
@@ -72,4 +111,25 @@ fn find_on_roll(state: State, school: Str, numbers: [StudentNumber]) -> List<Stu
   }
 
   students
+}
+
+spec fn are_on_roll_once(state: State, school: Str, numbers: [StudentNumber]) -> Bool {
+  every i in 0..numbers.size {
+    state.students.row(numbers[i])?.school == school
+      and every j in 0..i { numbers[j] != numbers[i] }
+  }
+}
+
+// Whether sending this student would put a laptop on the list of a school that they don't attend.
+spec fn strands_laptop(state: State, number: Str, this_year: Int) -> Bool {
+  state.has_laptop(number) and not state.is_attending(number, this_year)
+}
+
+spec fn has_moved(before: State, after: State, number: Str, school: Str, to: Str) -> Bool {
+  before.students.row(number) is some(earlier)
+    and after.students.row(number) is some(later)
+    and earlier.school == school
+    and later == Student { ..earlier, school: to, sent_by: later.sent_by }
+    and later.sent_by != to
+    and (later.sent_by else to) == (earlier.sent_by else school)
 }
