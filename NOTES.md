@@ -38,7 +38,7 @@
 ## Other rules
 - Today is the date in UTC. An image's release date may be at most a day after it.
 - A school year ends on June 30, software is too old after 180 days, and a battery is worn past 30%,
-  until an admin changes the policy. An office may record 50,000 students.
+  until an admin changes the policy. An office may put 50,000 students on its roll.
 - Software ages from its release, so installing an old image again doesn't make a spare fresh.
 - If no ready laptop lasts until graduation, the student gets the soonest to expire of those that
   last the school year, and swaps it in a later summer.
@@ -75,8 +75,8 @@
 - An office may enroll a student who has left another school or graduated, without that school's
   consent, and any laptop goes with them. If they hold one, an entry that lists them as left,
   graduated or a newcomer gets 409 `has_laptop`.
-- A transfer may name anyone on the roll, including former students and newcomers. Its `to` is
-  checked first, then each number, and only then whether a 409 applies.
+- A transfer may name anyone on the roll, including former students and newcomers. Any 400 comes
+  before a 409.
 - A student who is sent on counts toward the 50,000 of the school that first sent them, until they're
   sent back to it, posted to a roll or deleted. An admin's transfers count too, but are never refused
   for it. The size of the other school's roll doesn't matter.

@@ -149,8 +149,9 @@ The proofs trust the store, the clock and the sign-in, and don't rule out a pani
   lent, and it expires no later.
 - No student gets a second laptop, or one that another student holds.
 - No laptop is removed from the records, and nor is a student who holds one.
-- The only students that an office changes are its own, and former ones that it takes over. It can't
-  grow its roll past 50,000.
+- The only students that an office changes are its own, and former ones that it takes over. Those
+  that it sends to another school are its own, and keep their details. It can't grow its roll past
+  50,000, or the number that it has sent on, and each student that it adds counts toward one of those.
 - A student who holds a laptop moves only to a school that lists them as attending this year.
 - A new release date doesn't make aged software fresh on a laptop that has had it for longer than
   the age limit and a day.
@@ -179,6 +180,11 @@ and date, and turn their answers into JSON and error codes, is only tested.
 - A return succeeds exactly when it names the holder. It gives that laptop the status that was asked
   for, and changes no other.
 - A roll that's accepted is saved with each student's two years and `has_left` as sent.
+- Apart from permission and the limit on sending, a transfer is accepted exactly when `to` is another
+  recorded school, each number is on this roll and listed once, and each who holds a laptop attends
+  this year. It moves those students with their details, and changes no other student, no laptop and
+  no other record. If it's refused, nobody moves. That the counts and the forecast then answer as
+  before is only tested, and so is a refusal's `field`.
 - A laptop is shown as ready exactly when it is, and as stale exactly when it's a stale spare.
 - Each of the four counts is the number of laptops with that status, and they add up to all of them.
 - A summer's collection list has each laptop that one of the school's students can't keep for all of
@@ -209,11 +215,11 @@ and date, and turn their answers into JSON and error codes, is only tested.
 - `enrolled_elsewhere` depends on nothing stored but whether the number attends another school, or
   is a newcomer there.
 
-**Only tested:** who may use each route, ties between laptops or students, and that loans survive
-crashes and requests at the same time. That the district's handout follows the plan is tested by
-carrying plans out in generated districts. The refusals of a query's unknown names and of an
-assignment's body are tested with generated requests. Other writes' bodies are
-tested by examples. That an office learns no more than is listed above is tested by comparing its
-replies in districts that differ only in other schools' students. The server is also run with the
-largest district, and compared with a plain model of its rules as years pass, the policy changes,
-and students enter, leave or move between two schools.
+**Only tested:** who may use each route, ties between laptops or students, and that loans and
+transfers survive crashes and requests at the same time. That the district's handout follows the
+plan is tested by carrying plans out in generated districts. The refusals of a query's unknown names
+and of an assignment's body are tested with generated requests. Other writes' bodies are tested by
+examples. That an office learns no more than is listed above is tested by comparing its replies in
+districts that differ only in other schools' students. The server is also run with the largest
+district, and compared with a plain model of its rules as years pass, the policy changes, and
+students enter, leave, move or are sent between two schools.
