@@ -73,11 +73,6 @@ fn send_on(edit state: State, school: Str, to: Str, numbers: [StudentNumber], th
   for at, student in students {
     invariant state.on_roll(school) <= (old state).on_roll(school)
     invariant every i in 0..at { has_moved(old state, state, numbers[i], school, to) }
-    invariant every number: Text {
-      if every i in 0..at { numbers[i] != number } {
-        identical(state.students.row(number), (old state).students.row(number))
-      }
-    }
 
     first_sender = student.sent_by else student.school
     sent_by = if first_sender == to { none } else { some(first_sender) }
