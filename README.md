@@ -139,9 +139,13 @@ An office sees only its own roll and collection list, apart from these:
 
 ## What's proved
 
-The proofs trust the store, the clock and the sign-in, and don't rule out a panic.
+The proofs trust the store, the clock and the sign-in, and don't rule out a panic. They go by what's
+recorded. That support dates, battery wear, images, installations, withdrawals, the policy and each
+office's school are recorded as they were sent is only tested.
 
-**For every route that changes data,** including any that's added later:
+### For every route that changes data
+
+These cover any route that's added later, too.
 
 - A new loan is of a ready spare, for a school year that isn't over, that its support covers and
   that its student attends. So none is for a year before their entry year.
@@ -150,76 +154,97 @@ The proofs trust the store, the clock and the sign-in, and don't rule out a pani
 - No student gets a second laptop, or one that another student holds.
 - No laptop is removed from the records, and nor is a student who holds one.
 - The only students that an office changes are its own, and former ones that it takes over. Those
-  that it sends to another school are its own, and keep their details. It can't grow its roll past
-  50,000, or the number that it has sent on, and each student that it adds counts toward one of those.
+  that it sends to another school are its own, and keep their details.
+- An office can't go past its limits on enrolling and on sending. That each limit is 50,000, and
+  that the count it's compared with misses no student, is only tested.
 - A student who holds a laptop moves only to a school that lists them as attending this year.
-- A new release date doesn't make aged software fresh on a laptop that has had it for longer than
-  the age limit and a day.
+- Changing an image's release date doesn't make it fresh again on a laptop that has had it for
+  longer than the age limit and a day.
 
-All but the second and the last are also checked on every change. That an office changes nothing but
-students is checked there too, and isn't proved.
+All but the choice of laptop and the rule on release dates are also checked on every change. That an
+office changes nothing but students is checked there too, and isn't proved.
 
-A loan's support is judged when it's made. A later correction to a support date, a laptop's model or
-the year's end is accepted, and then it's the collection list that calls the laptop back. Its
-student's entry year is judged then too, and if that's put off, they keep the laptop.
+A loan is judged when it's made. A later correction to a support date, a laptop's model or the
+year's end is accepted, and then it's the collection list that calls the laptop back. If the
+student's entry year is put off, they keep the laptop.
 
-**For the functions behind the replies.** That the routes pass them the right caller, school, year
-and date, and turn their answers into JSON and error codes, is only tested.
+### For the functions behind the replies
+
+That the routes pass these functions the right caller, school, year and date (including `by`), and
+turn their answers into JSON and error codes, is only tested. So is that the pages of a list miss
+nothing.
+
+**Loans**
 
 - Each date is put in the right school year, wherever the year's end is set.
-- A request for this year or the next succeeds exactly when the student attends that year, holds no
-  laptop, and a ready one would last it. Each of `not_attending`, `has_laptop` and `none_ready` is
+- An assignment for this year or the next succeeds exactly when the student attends that year, holds
+  no laptop, and a ready one would last it. Each of `not_attending`, `has_laptop` and `none_ready` is
   given only when it's true.
 - If no laptop lasts until graduation, the choice is the soonest to expire that lasts the year.
 - An assignment's `last_year` is the last school year that both the student and the support last in
   full, and `lasts_until_graduation` says whether the support covers their final year.
-- A school's handout serves only its own students, and the district's names each one's school. If
-  either passes over a student who needs a laptop, it says that some are waiting, and has served
-  nobody who graduates later. Unless it says `has_more`, no laptop that's left would do, and it says
-  that only after a full batch. The exact number `waiting` is only tested.
+- Each loan that a handout lists is recorded. A school's handout lists only its own students, and
+  the district's names each one's school. That a handout makes no other loans is only tested.
+- If a handout passes over a student who needs a laptop, it says that some are waiting, and lists
+  nobody who graduates later. The exact number `waiting` is only tested.
+- A handout leaves students waiting only if no laptop that's left would do, or if it says
+  `has_more`. It says that only after a full batch.
 - A return succeeds exactly when it names the holder. It gives that laptop the status that was asked
   for, and changes no other.
-- A roll that's accepted is saved with each student's two years and `has_left` as sent.
+
+**Rolls and transfers**
+
+- The permission check lets an office in at its own school and no other, and a page of a roll has
+  only that school's students.
+- A roll that's accepted is saved with each `entry_year`, `graduation_year` and `has_left` as sent.
+- `enrolled_elsewhere` tells an office only that the number attends another school, or is a newcomer
+  there.
 - Apart from permission and the limit on sending, a transfer is accepted exactly when `to` is another
   recorded school, each number is on this roll and listed once, and each who holds a laptop attends
-  this year. It moves those students with their details, and changes no other student, no laptop and
-  no other record. If it's refused, nobody moves. That the counts and the forecast then answer as
-  before is only tested, and so is a refusal's `field`.
+  this year. If it's refused, nobody moves. A refusal's `field` is only tested.
+- A transfer moves its students with their details, and changes no other student, no laptop and no
+  other record. That the counts and the forecast then answer as before is only tested.
+
+**Counts and lists**
+
 - A laptop is shown as ready exactly when it is, and as stale exactly when it's a stale spare.
 - Each of the four counts is the number of laptops with that status, and they add up to all of them.
 - A summer's collection list has each laptop that one of the school's students can't keep for all of
   the next year, and from this summer on, each that's worn. It has each once, and no others. Its
   `reason` and `is_overdue` are right.
-- Everything on the reinstall list is a stale spare, and every stale spare is offered to the store's
-  paging, with a true reason. No `by` date hides one that's stale today. That the pages of any list
-  then miss nothing is only tested.
-- For each year, the forecast counts the students who attend (the highest count so far, if `steady`),
-  the laptops that last it and aren't retired or held by someone who's still a newcomer then, and
-  the doubtful ones among them, which `left_out` takes away. Either way, the purchases make up the
-  difference, and none is bought that the year doesn't need.
-- With `left_out`, this year's purchases and the spares that need at most a reinstall are enough for
-  every attending student who has no laptop. So if it says to buy none, each can be given one. This
-  takes as given that no student holds two, as above. That reinstalling the listed spares and
-  running the handouts then serves them all is only tested.
-- The plan's queue has each student who needs a laptop once, and nobody else, by graduation year.
-  In turn, each gets the usual choice of the laptops that it may still draw on, until those run out.
-  No laptop is planned twice. A line's `returns`, `lasts_until_graduation`, `reinstall` and
-  `collect_from` are true of its student and its `tag`. That the pages show that queue, each student
-  with their own laptop, is only tested.
-- The plan's `needed` is right for the district and for each school. The district's `waiting` is
-  what that year's `students` exceed its `laptops` by, or else 0, in the forecast with `left_out` and
-  recorded enrollment. This too takes as given that no student holds two. A school's `waiting` is
-  only tested.
-- The permission check lets an office in at its own school and no other, and a page of a roll has
-  only that school's students.
-- `enrolled_elsewhere` depends on nothing stored but whether the number attends another school, or
-  is a newcomer there.
+- The reinstall list has every stale spare and nothing else, each with a true reason. No `by` date
+  hides one that's stale today.
 
-**Only tested:** who may use each route, ties between laptops or students, and that loans and
-transfers survive crashes and requests at the same time. That the district's handout follows the
-plan is tested by carrying plans out in generated districts. The refusals of a query's unknown names
-and of an assignment's body are tested with generated requests. Other writes' bodies are tested by
-examples. That an office learns no more than is listed above is tested by comparing its replies in
-districts that differ only in other schools' students. The server is also run with the largest
-district, and compared with a plain model of its rules as years pass, the policy changes, and
-students enter, leave, move or are sent between two schools.
+**The forecast and the plan.** Where these compare laptops with the students who need them, they
+take as given that no student holds two.
+
+- For each year, the forecast counts the students who attend, or with `steady`, the most so far.
+- It counts the laptops that last the year and aren't retired or held by someone who's still a
+  newcomer then. It also counts the doubtful ones among them, which `left_out` takes away.
+- A year's purchases, with the earlier ones that still last, make up any shortage, and none is bought
+  that the year doesn't need.
+- With `left_out`, this year's purchases and the spares that need at most a reinstall are enough for
+  every attending student who has no laptop. So if it says to buy none, each can be given one. That
+  reinstalling the listed spares and running the handouts then serves them all is only tested.
+- The plan takes each student who needs a laptop once, and nobody else, soonest to graduate first.
+  Each gets the soonest to expire that lasts until graduation, or else that lasts the year, until the
+  laptops run out. No laptop is planned twice. That the reply shows each student with the laptop that
+  was chosen for them is only tested.
+- A line's `returns`, `lasts_until_graduation`, `reinstall` and `collect_from` are true of its
+  student and its `tag`.
+- The plan's `needed` is right for the district and for each school. The district's `waiting` is
+  that year's `students` less its `laptops`, but never below 0, in the forecast with `left_out` and
+  recorded enrollment. A school's `waiting` is only tested.
+
+### What else is only tested
+
+- Who may use each route, and ties between laptops or students.
+- That loans and transfers survive crashes and requests at the same time.
+- That the district's handout follows the plan, by carrying plans out in generated districts.
+- That a query's unknown names and an assignment's body are refused, with generated requests. Other
+  writes' bodies are tested by examples.
+- That an office learns no more than is listed above, by comparing its replies in districts that
+  differ only in other schools' students.
+
+The server is also run with the largest district, and compared with a plain model of its rules as
+years pass, the policy changes, and students enter, leave, move or are sent between two schools.
