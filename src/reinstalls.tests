@@ -1,5 +1,7 @@
 import server/scenarios { TestClient, move_clock, wait }
-import ./scenes { add_laptops, install, logged_in, put_image, put_model, with_server }
+import ./scenes {
+  add_laptops, assign, install, logged_in, put_image, put_model, with_one_old_spare, with_server,
+}
 
 // Shelves A and B, with software that's 180 days old today.
 fn with_two_spares(scene: fn(TestClient)) {
@@ -101,5 +103,33 @@ test "a date in the past doesn't hide the spares that are stale today" with scen
   with_two_spares(ada => {
     wait(24h)
     expect ada.get("/reinstalls?by=2027-03-01").int_at("spares.size") == 2
+  })
+}
+
+test "an image can't be given a later date until no laptop has it" with scenarios {
+  with_one_old_spare((ada, _, _) => {
+    for released in ["2027-03-01", "2025-01-02"] {
+      refusal = put_image(ada, "old", released)
+      expect refusal.status() == 409 and refusal.text_at("error") == "installed_earlier"
+      expect refusal.text_at("field") == "released"
+    }
+
+    expect assign(ada, "3").text_at("error") == "none_ready"
+    for released in ["2025-01-01", "2024-12-31"] {
+      expect put_image(ada, "old", released).status() == 200
+    }
+
+    _ = install(ada, "v1", ["C"])
+    expect put_image(ada, "old", "2027-03-01").status() == 200
+  })
+}
+
+test "a laptop of any status keeps its image from getting a later date" with scenarios {
+  with_one_old_spare((ada, _, _) => {
+    expect put_image(ada, "v1", "2027-03-02").status() == 409  // Only issued laptops have it.
+    for change in [`{"status":"in_repair"}`, `{"status":"retired"}`] {
+      expect ada.patch("/laptops/C", change).status() == 200
+      expect put_image(ada, "old", "2025-01-02").status() == 409
+    }
   })
 }

@@ -162,6 +162,29 @@ pub fn with_changeover(scene: fn(TestClient, TestClient)) {
   })
 }
 
+// Runs a scene as the admin and the offices of middle and high. Students 1 and 2 are at middle,
+// where 2 enters in 2028, and hold A and B, which have today's image "v1". Student 3 is at high.
+// The only spare is C, on which the two-year-old image "old" was installed today.
+pub fn with_one_old_spare(scene: fn(TestClient, TestClient, TestClient)) {
+  with_server(() => {
+    ada = logged_in("ada")
+    (middle, high) = (add_school(ada, "middle"), add_school(ada, "high"))
+    _ = enroll(middle, "middle", [("1", 2031)])
+    _ = enroll_from(middle, "middle", "2", 2028, 2034)
+    _ = enroll(high, "high", [("3", 2030)])
+
+    _ = put_model(ada, "c736", "2035-06-30")
+    _ = add_laptops(ada, "c736", ["A", "B", "C"])
+    _ = put_image(ada, "v1", "2027-03-01")
+    _ = put_image(ada, "old", "2025-01-01")
+    _ = install(ada, "v1", ["A", "B"])
+    _ = install(ada, "old", ["C"])
+    expect assign(ada, "1").text_at("tag") == "A"
+    expect ada.post("/students/2/assignment?school_year=2028", "").text_at("tag") == "B"
+    scene(ada, middle, high)
+  })
+}
+
 pub fn assign(client: TestClient, number: Str) -> Reply {
   client.post("/students/{number}/assignment", "")
 }
