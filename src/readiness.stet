@@ -70,16 +70,14 @@ pub spec fn Staleness.is_true_of(self, state: State, laptop: Laptop, day: Date) 
   }
 }
 
-// Software is at least as old as its installation, give or take a day for time zones. So without a
-// reinstall or a new age limit, a change never keeps a laptop fresh for longer than that allows.
-pub spec fn aged_software_stays_stale(before: State, after: State) -> Bool {
-  max_age = before.policy.max_software_age_days
-  after.policy.max_software_age_days != max_age or every tag: Text {
+// Whatever software a laptop has after a change is stale on each day that it would have been before
+// it. So only a reinstall or a new age limit can make a laptop fresh, or keep it fresh for longer.
+pub spec fn stale_software_stays_stale(before: State, after: State) -> Bool {
+  after.policy.max_software_age_days != before.policy.max_software_age_days or every tag: Text {
     every day: Date {
       if after.laptops.row(tag) is some(laptop)
-          and laptop.software is some(installation)
-          and time.days_between(installation.date, day) > max_age + 1
-          and Staleness.aged.is_true_of(before, laptop, day) {
+          and (Staleness.aged.is_true_of(before, laptop, day)
+            or Staleness.withdrawn.is_true_of(before, laptop, day)) {
         not is_fresh(after, laptop, day)
       }
     }

@@ -358,7 +358,7 @@ pub State is saved_state.Stored {
     // These never run. The first two would read every laptop in each change, and the holders'
     // unique index checks the third. The `if` leaves out the tests that break a rule on purpose.
     if not tx.skips_proof {
-      proved require readiness.aged_software_stays_stale(before, after)
+      proved require readiness.stale_software_stays_stale(before, after)
       proved require matching.new_loans_are_best(before, after, today)
       proved require matching.nobody_gets_a_second(before, after)
     }
