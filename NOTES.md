@@ -34,6 +34,7 @@
 15. A transfer changes nothing but its students' school, so the counts, the forecast and who holds
     which laptop stay as they were. (It also notes who sent them, for rule 9. No reply shows that.)
 16. An office can send on only the students of its own school.
+17. Saving an image never makes any laptop's stale software fresh.
 
 ## Other rules
 - Today is the date in UTC. An image's release date may be at most a day after it.
@@ -56,8 +57,6 @@
   has left or graduated, or its support doesn't cover this school year.
 - Only spares are marked stale. One that also has a worn battery or too little support is listed
   with that `defect`. Both are judged on the `by` date, or today if that has passed.
-- An image's release date can be corrected, but not to more than a day after it was installed on a
-  laptop that still has it. That gets 409 `installed_earlier`, since a new release needs a new name.
 - A withdrawal is final. Installing a stale image is recorded, and the reply says that it's stale.
 - A laptop is never deleted, so a mistyped tag is retired, and stays in the counts. A retired laptop
   can be put back into service, as when it's found again.

@@ -76,6 +76,10 @@ An admin may use every route. Technicians may also read what an office can, at a
 | Technician | `GET /plan` | Who will get which laptop, paged. It takes `?school_year=`, `&school=` and `&by=DATE` |
 | Technician | `GET /purchases` | `?years=5` to plan for, `&life=5` years for a new laptop, `&enrollment=recorded` or `steady`, `&doubtful=counted` or `left_out` |
 
+While any laptop has an image, whatever its status, saving the image with a later date gets 409
+`installed_earlier`. The same date or an earlier one is accepted. To correct a date that's too early,
+save the image under a new name, and record the installations again.
+
 A transfer moves students to the other school's roll at once, with their details and any laptop,
 which that school then collects. It gives 400 for a `to` that's unknown or is this school, and for a
 number that isn't on this roll or is listed again. A student who holds a laptop and has left, has
@@ -158,10 +162,10 @@ These cover any route that's added later, too.
 - An office can't go past its limits on enrolling and on sending. That each limit is 50,000, and
   that the count it's compared with misses no student, is only tested.
 - A student who holds a laptop moves only to a school that lists them as attending this year.
-- Changing an image's release date doesn't make it fresh again on a laptop that has had it for
-  longer than the age limit and a day.
+- Software that's stale on any day, past or future, stays so until the laptop is reinstalled or the
+  age limit changes. So saving an image never makes it fresh.
 
-All but the choice of laptop and the rule on release dates are also checked on every change. That an
+All but the choice of laptop and the rule on stale software are also checked on every change. That an
 office changes nothing but students is checked there too, and isn't proved.
 
 A loan is judged when it's made. A later correction to a support date, a laptop's model or the

@@ -47,9 +47,9 @@ fn save(
   form: ImageForm,
 ) -> Response {
   database.write(request, by.caller, (state, tx) => {
-    // A mistyped year would keep the image fresh for years.
+    // A mistyped year would keep the image fresh for years. The one day allows for time zones.
     today = time.date(tx.now)
-    if not is_out_by(form.released, today) {
+    if time.days_between(today, form.released) > 1 {
       fail error.with_field(error.bad_request("that date is in the future"), "released")
     }
 
@@ -57,9 +57,9 @@ fn save(
     earlier = state.images.get(image)
     if earlier is some(known)
         and time.days_between(known.released, form.released) > 0
-        and was_installed_before(state, image, form.released) {
+        and is_installed(state, image) {
       refusal = error.conflict(
-        "the image was installed before that date, so give the new release its own name",
+        "a laptop has that image, so give the new release its own name",
         code: "installed_earlier",
       )
       fail error.with_field(refusal, "released")
@@ -71,19 +71,14 @@ fn save(
   })
 }
 
-// The one day allows for time zones.
-fn is_out_by(released: Date, day: Date) -> Bool { time.days_between(day, released) <= 1 }
-
-fn was_installed_before(state: State, image: Str, released: Date) -> Bool {
+fn is_installed(state: State, image: Str) -> Bool {
   claim result == any tag: Text {
-    state.laptops.row(tag)?.software is some(software)
-      and software.image == image
-      and time.days_between(software.date, released) > 1
+    state.laptops.row(tag)?.software is some(software) and software.image == image
   }
 
   for row in state.laptops.all() {
     installation = row.value().software else continue
-    if installation.image == image and not is_out_by(released, installation.date) { return true }
+    if installation.image == image { return true }
   }
 
   false

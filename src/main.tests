@@ -170,7 +170,7 @@ type Step =
   | install(laptop: Slot, image: Slot)
   | change_model(laptop: Slot, model: Slot)
   | change_support(model: Slot, expiry: Slot)
-  | release_a
+  | redate(image: Slot, age: Slot)
   | install_new_release(last_laptop: Slot)
   | withdraw_b
   | move_year_end(year_end: Slot)
@@ -225,15 +225,14 @@ fn other_than(school: Str) -> Text {
   if school == "north" { "south" } else { "north" }
 }
 
-fn release_today(ada: TestClient, edit plain: PlainDistrict, image: Str) {
-  reply = put_image(ada, image, "{plain.today}")
-  expect reply.status() == plain.release_today(image)
+fn release(ada: TestClient, edit plain: PlainDistrict, image: Str, days_ago: Int = 0) {
+  released = plain.today.plus_days(-days_ago) else panic("a test's dates are recent")
+  expect put_image(ada, image, "{released}").status() == plain.release(image, released)
 }
 
 fn install_on(ada: TestClient, edit plain: PlainDistrict, laptop: Slot, image: Str) {
   _ = install(ada, image, ["L{laptop}"])
   plain.machines[laptop].image = image
-  plain.machines[laptop].installed_on_day = plain.today.day_number()
 }
 
 fn take_step(edit ada: TestClient, edit plain: PlainDistrict, step: Step) {
@@ -315,10 +314,10 @@ fn take_step(edit ada: TestClient, edit plain: PlainDistrict, step: Step) {
       _ = put_model(ada, "m{model}", expiries[expiry])
       plain.support_ends[model] = expiries[expiry]
     }
-    :release_a => release_today(ada, edit plain, "a")
+    :redate(image, age) => release(ada, edit plain, image_names[image], ages[age])
     :install_new_release(last_laptop) => {
       image = "{plain.today}"
-      release_today(ada, edit plain, image)
+      release(ada, edit plain, image)
       for laptop in 0..=last_laptop { install_on(ada, edit plain, laptop, image) }
     }
     :withdraw_b => {
@@ -526,7 +525,7 @@ fn slot_of(tag: Str) -> Slot {
 // Takes back and reinstalls just the laptops that the plan says to.
 fn prepare_for(edit ada: TestClient, edit plain: PlainDistrict, plan: Plan) {
   image = "{plain.today}"
-  release_today(ada, edit plain, image)
+  release(ada, edit plain, image)
   for line in plan.students {
     if line.returns is some(held) {
       take_step(edit ada, edit plain, :shelve(slot_of(held), :spare))

@@ -8,7 +8,6 @@ pub data Machine {
   model: Int,
   wear: Int = 0,
   image: Text = "",
-  installed_on_day: Int = 0,
   status: Text = "spare",
   holder: Text = "",
 }
@@ -66,14 +65,12 @@ pub fn PlainDistrict.roll(self, school: Str) -> List<Pupil> {
 }
 
 // Returns the reply's status, as `enroll` and `remove` do.
-pub fn PlainDistrict.release_today(edit self, image: Str) -> Int {
-  yesterday = @today.day_number() - 1
-  if @machines.any(machine => machine.image == image and machine.installed_on_day < yesterday) {
-    return 409
-  }
+pub fn PlainDistrict.release(edit self, image: Str, released: Date) -> Int {
+  is_later = @releases.get(image) is some(known) and "{known}" < "{released}"
+  if is_later and @machines.any(machine => machine.image == image) { return 409 }
 
   status = if @releases.has(image) { 200 } else { 201 }
-  @releases[image] = @today
+  @releases[image] = released
   status
 }
 

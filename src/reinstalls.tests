@@ -36,7 +36,8 @@ test "a withdrawal makes spares stale at once, and saving the image again doesn'
   with_two_spares(ada => {
     _ = ada.patch("/laptops/B", `{"status":"in_repair"}`)
     expect ada.post("/images/fall/withdrawal", "").status() == 204
-    expect put_image(ada, "fall", "2027-03-01").status() == 200
+    expect put_image(ada, "fall", "2027-03-01").status() == 409
+    expect put_image(ada, "fall", "2026-09-02").status() == 200
     expect ada.get("/images").text_at("images.0.stale") == "withdrawn"
     expect ada.get("/reinstalls").json_at("spares")
       == `[{"tag":"A","model":"c734","stale":"withdrawn","image":"fall"}]`
@@ -90,12 +91,11 @@ test "a new release under an old name doesn't make the shelved spares fresh" wit
     expect ada.get("/laptops/A").json_at("is_ready") == "false"
     expect reply.status() == 409 and reply.text_at("error") == "installed_earlier"
 
-    // It was installed on 2027-03-01, so each of these could be a correction.
-    for released in ["2026-08-01", "2027-03-02", "2027-03-02"] {
-      expect put_image(ada, "fall", released).status() == 200
+    // An earlier date is accepted, and can't then be taken back.
+    for _ in 0..2 { expect put_image(ada, "fall", "2026-08-01").status() == 200 }
+    for released in ["2026-09-02", "2027-03-02", "2027-03-03"] {
+      expect put_image(ada, "fall", released).status() == 409
     }
-
-    expect put_image(ada, "fall", "2027-03-03").status() == 409
   })
 }
 
