@@ -53,7 +53,7 @@ pub fn install(client: TestClient, image: Str, tags: List<Text>) -> Reply {
 pub data RollEntry is json.Json {
   number: Text,
   graduation_year: Int,
-  has_left: Bool = false,
+  has_left: Bool? = none,
   entry_year: Int? = none,
 }
 

@@ -1,8 +1,8 @@
 import server/scenarios { Reply, TestClient, anonymous }
 import server/two_worlds
 import ./scenes {
-  add_school, add_technician, assign, enroll, enroll_from, hand_in, logged_in, mark_left, send,
-  shelve, with_server, with_two_newcomers,
+  add_school, add_technician, assign, enroll, enroll_from, hand_in, logged_in, mark_left, pickups,
+  post_roll, RollEntry, send, shelve, with_one_old_spare, with_server, with_two_newcomers,
 }
 
 test "an office adds, corrects and removes its students" with scenarios {
@@ -49,6 +49,43 @@ test "a student can move to another school once they've left or graduated" with 
     mark_left(north, "north", "1")
     expect enroll(south, "south", [("2", 2030), ("1", 2027)]).status() == 204
     expect north.get("/schools/north/students").int_at("students.size") == 0
+  })
+}
+
+test "an entry with no has_left doesn't bring back a student who has left" with scenarios {
+  with_one_old_spare((_, middle, _) => {
+    mark_left(middle, "middle", "1")
+    roll = each(
+      `{"students":[{"number":"1","graduation_year":2032}]}`,
+      `{"students":[{"number":"1","graduation_year":2032,"has_left":null}]}`,
+    )
+    expect middle.post("/schools/middle/students", roll).status() == 204
+    expect pickups(middle, "middle", 2027) == "1 A left overdue"
+    expect middle.get("/schools/middle/students").json_at("students.0")
+      == `{"number":"1","graduation_year":2032,"has_left":true,"laptop":"A"}`
+
+    is_back = RollEntry { number: "1", graduation_year: 2032, has_left: false }
+    expect post_roll(middle, "middle", [is_back]).status() == 204
+    expect pickups(middle, "middle", 2027) == ""
+  })
+}
+
+test "a leaver who is taken over with no has_left attends the new school" with scenarios {
+  with_one_old_spare((_, middle, high) => {
+    mark_left(middle, "middle", "1")
+    expect enroll(high, "high", [("1", 2032)]).status() == 204
+    expect high.get("/schools/high/students").json_at("students.0")
+      == `{"number":"1","graduation_year":2032,"has_left":false,"laptop":"A"}`
+  })
+}
+
+test "a leaver who was sent to a school is already on its roll, and stays a leaver" with scenarios {
+  with_one_old_spare((_, middle, high) => {
+    mark_left(high, "high", "3")
+    expect send(high, "high", "middle", ["3"]).status() == 204
+    expect enroll(middle, "middle", [("3", 2032)]).status() == 204
+    expect middle.get("/schools/middle/students").json_at("students.2")
+      == `{"number":"3","graduation_year":2032,"has_left":true}`
   })
 }
 
