@@ -162,6 +162,8 @@ type Step =
   | enroll(student: Slot, school: Slot, years: Slot)
   | enroll_from(student: Slot, school: Slot, entry: Slot, years: Slot)
   | leave(student: Slot)
+  | come_back(student: Slot, school: Slot)
+  | post_roll_again(school: Slot)
   | remove(student: Slot, school: Slot)
   | send(student: Slot, second: Slot?, school: Slot, to: Slot)
   | send_roll(school: Slot)
@@ -198,10 +200,17 @@ fn term(plain: PlainDistrict, is_next_year: Bool) -> (Int, Text) {
   if is_next_year { (year + 1, "?school_year={year + 1}") } else { (year, "") }
 }
 
-fn save_pupil(ada: TestClient, edit plain: PlainDistrict, pupil: Pupil) {
-  Pupil { number, school, graduation_year, has_left, entry_year } = pupil
-  reply = post_roll(ada, school, [RollEntry { number, graduation_year, has_left, entry_year }])
-  expect reply.status() == plain.enroll(pupil)
+fn save_pupil(ada: TestClient, edit plain: PlainDistrict, school: Str, entry: RollEntry) {
+  expect post_roll(ada, school, [entry]).status() == plain.enroll(school, entry)
+}
+
+fn entry_for(pupil: Pupil, has_left: Bool?) -> RollEntry {
+  RollEntry {
+    number: pupil.number,
+    graduation_year: pupil.graduation_year,
+    entry_year: pupil.entry_year,
+    has_left,
+  }
 }
 
 fn send_pupils(
@@ -255,21 +264,27 @@ fn take_step(edit ada: TestClient, edit plain: PlainDistrict, step: Step) {
       expect (lines_at(reply, "assigned", loan_fields + ["school"]), reply.int_at("waiting"))
         == plain.hand_out(none, year)
     }
-    :enroll(student, school, years) => save_pupil(ada, edit plain, Pupil {
-      number: "{student}",
-      school: schools_named[school],
-      graduation_year: plain.this_year() - 1 + years,
-      has_left: false,
-    })
-    :enroll_from(student, school, entry, years) => save_pupil(ada, edit plain, Pupil {
-      number: "{student}",
-      school: schools_named[school],
-      entry_year: plain.this_year() + entries[entry],
-      graduation_year: plain.this_year() + years,
-      has_left: false,
-    })
+    :enroll(student, school, years) => save_pupil(
+      ada,
+      edit plain,
+      schools_named[school],
+      RollEntry { number: "{student}", graduation_year: plain.this_year() - 1 + years },
+    )
+    :enroll_from(student, school, entry, years) => {
+      save_pupil(ada, edit plain, schools_named[school], RollEntry {
+        number: "{student}",
+        entry_year: plain.this_year() + entries[entry],
+        graduation_year: plain.this_year() + years,
+      })
+    }
     :leave(student) => if plain.pupils.get("{student}") is some(pupil) {
-      save_pupil(ada, edit plain, Pupil { ..pupil, has_left: true })
+      save_pupil(ada, edit plain, pupil.school, entry_for(pupil, has_left: true))
+    }
+    :come_back(student, school) => if plain.pupils.get("{student}") is some(pupil) {
+      save_pupil(ada, edit plain, schools_named[school], entry_for(pupil, has_left: false))
+    }
+    :post_roll_again(school) => for pupil in plain.roll(schools_named[school]) {
+      save_pupil(ada, edit plain, pupil.school, entry_for(pupil, has_left: none))
     }
     :remove(student, school) => {
       reply = ada.delete("/schools/{schools_named[school]}/students/{student}")

@@ -2,6 +2,7 @@
 // server's code, and compares dates as text, which sorts as they do. An item of a reply is a line
 // of its fields, and a refusal is its code.
 import time { Date }
+import ./scenes { RollEntry }
 
 pub data Machine {
   tag: Text,
@@ -74,7 +75,10 @@ pub fn PlainDistrict.release(edit self, image: Str, released: Date) -> Int {
   status
 }
 
-pub fn PlainDistrict.enroll(edit self, pupil: Pupil) -> Int {
+pub fn PlainDistrict.enroll(edit self, school: Str, entry: RollEntry) -> Int {
+  RollEntry { number, graduation_year, has_left, entry_year } = entry
+  had_left = @roll(school).any(listed => listed.number == number and listed.has_left)
+  pupil = Pupil { number, school, graduation_year, has_left: has_left else had_left, entry_year }
   if (pupil.entry_year else 0) > pupil.graduation_year { return 400 }
   if @pupils.get(pupil.number) is some(known) and known.school != pupil.school {
     if not known.has_gone(@this_year()) { return 409 }

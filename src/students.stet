@@ -59,12 +59,7 @@ fn roll_page(state: State, school: Str, wanted: Wanted) -> StudentPage {
   StudentPage { students: page.items, next: page.next }
 }
 
-data Entry {
-  number: StudentNumber,
-  entry_year: Year?,
-  graduation_year: Year,
-  has_left: Bool = false,
-}
+data Entry { number: StudentNumber, entry_year: Year?, graduation_year: Year, has_left: Bool? }
 
 type Entries = List<Entry> where 1 <= it.size <= sizes.max_batch
 data RollForm is Json { students: Entries }
@@ -78,7 +73,7 @@ fn Entry.at(self, school: Str) -> Student {
     school,
     entry_year: @entry_year,
     graduation_year: @graduation_year,
-    has_left: @has_left,
+    has_left: @has_left else false,
   }
 }
 
@@ -87,7 +82,7 @@ spec fn Entry.is_saved_in(self, state: State, school: Str) -> Bool {
     and student.school == school
     and student.entry_year == @entry_year
     and student.graduation_year == @graduation_year
-    and student.has_left == @has_left
+    and student.has_left == (@has_left else false)
 }
 
 // Adds or corrects the students who are listed, and leaves the rest of the roll alone.
@@ -115,6 +110,13 @@ fn save_entries(edit state: State, school: Str, entries: [Entry], this_year: Int
   // Each student is saved as the office described them.
   claim if succeeds {
     every entry in entries { entry.is_saved_in(state, school) }
+  }
+
+  // A leaver on this roll comes back only if an entry says so.
+  claim every leaver: Text {
+    if is_leaver_at(old state, leaver, school) and not is_leaver_at(state, leaver, school) {
+      any entry in entries { entry.number == leaver and entry.has_left == false }
+    }
   }
 
   // Nothing else about another school's students can get a batch refused.
@@ -213,6 +215,10 @@ spec fn takes_laptop_away(state: State, number: Str, student: Student, this_year
   state.has_laptop(number)
     and state.students.row(number)?.school != student.school
     and not student.is_present_in(this_year)
+}
+
+spec fn is_leaver_at(state: State, number: Str, school: Str) -> Bool {
+  state.students.row(number) is some(student) and student.school == school and student.has_left
 }
 
 spec fn is_elsewhere(state: State, number: Str, school: Str, this_year: Int) -> Bool {
