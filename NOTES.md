@@ -35,6 +35,7 @@
     which laptop stay as they were. (It also notes who sent them, for rule 9. No reply shows that.)
 16. An office can send on only the students of its own school.
 17. Saving an image never makes any laptop's stale software fresh.
+18. While a student who has left stays on one school's roll, only `"has_left": false` brings them back.
 
 ## Other rules
 - Today is the date in UTC. An image's release date may be at most a day after it.
@@ -68,7 +69,6 @@
   graduates this summer doesn't make it doubtful in any of them.
 - An unknown name in a query gets 400 `unknown_name`. An empty `from`, `status` or `by` is as if it
   were left out, and any other empty value gets 400.
-- Posting to a roll replaces the listed students' details, `has_left` too, and leaves the others.
 - Student numbers are unique in the district, and an office may learn that one attends or will enter
   another school, from `enrolled_elsewhere`.
 - An office may enroll a student who has left another school or graduated, without that school's

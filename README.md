@@ -80,6 +80,10 @@ While any laptop has an image, whatever its status, saving the image with a late
 `installed_earlier`. The same date or an earlier one is accepted. To correct a date that's too early,
 save the image under a new name, and record the installations again.
 
+Posting to a roll replaces the listed students' details, and leaves the others. But if `has_left` is
+missing or null, a student who's already on that roll keeps the recorded value. For one who's new or
+is taken over from another school, it means false.
+
 A transfer moves students to the other school's roll at once, with their details and any laptop,
 which that school then collects. It gives 400 for a `to` that's unknown or is this school, and for a
 number that isn't on this roll or is listed again. A student who holds a laptop and has left, has
@@ -201,6 +205,8 @@ nothing.
 - The permission check lets an office in at its own school and no other, and a page of a roll has
   only that school's students.
 - A roll that's accepted is saved with each `entry_year`, `graduation_year` and `has_left` as sent.
+  With no `has_left`, a leaver on that roll stays one, and anyone else hasn't left. So a post brings
+  back a leaver on its roll only if their entry has `has_left` false.
 - `enrolled_elsewhere` tells an office only that the number attends another school, or is a newcomer
   there.
 - Apart from permission and the limit on sending, a transfer is accepted exactly when `to` is another

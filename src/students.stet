@@ -68,21 +68,24 @@ fn Entry.enters_after_graduating(self) -> Bool {
   @entry_year is some(year) and year > @graduation_year
 }
 
-fn Entry.at(self, school: Str) -> Student {
+// Returns the student to save. One who is already on this roll keeps a `has_left` that isn't given.
+fn Entry.at(self, state: State, school: Str) -> Student {
+  had_left =
+    state.students.get(@number) is some(known) and known.school == school and known.has_left
   Student {
     school,
     entry_year: @entry_year,
     graduation_year: @graduation_year,
-    has_left: @has_left else false,
+    has_left: @has_left else had_left,
   }
 }
 
-spec fn Entry.is_saved_in(self, state: State, school: Str) -> Bool {
-  state.students.row(@number) is some(student)
+spec fn Entry.is_saved(self, before: State, after: State, school: Str) -> Bool {
+  after.students.row(@number) is some(student)
     and student.school == school
     and student.entry_year == @entry_year
     and student.graduation_year == @graduation_year
-    and student.has_left == (@has_left else false)
+    and student.has_left == (@has_left else is_leaver_at(before, @number, school))
 }
 
 // Adds or corrects the students who are listed, and leaves the rest of the roll alone.
@@ -109,7 +112,7 @@ fn save_entries(edit state: State, school: Str, entries: [Entry], this_year: Int
 
   // Each student is saved as the office described them.
   claim if succeeds {
-    every entry in entries { entry.is_saved_in(state, school) }
+    every entry in entries { entry.is_saved(old state, state, school) }
   }
 
   // A leaver on this roll comes back only if an entry says so.
@@ -124,7 +127,12 @@ fn save_entries(edit state: State, school: Str, entries: [Entry], this_year: Int
     any i in 0..entries.size {
       entries[i].enters_after_graduating()
         or is_elsewhere(old state, entries[i].number, school, this_year)
-        or takes_laptop_away(old state, entries[i].number, entries[i].at(school), this_year)
+        or takes_laptop_away(
+          old state,
+          entries[i].number,
+          entries[i].at(old state, school),
+          this_year,
+        )
         or any j in 0..i { entries[j].number == entries[i].number }
     }
   }
@@ -133,7 +141,7 @@ fn save_entries(edit state: State, school: Str, entries: [Entry], this_year: Int
   for at, entry in entries {
     invariant state.sent_on(school) <= (old state).sent_on(school)
     invariant every i in 0..at {
-      seen.has(entries[i].number) and entries[i].is_saved_in(state, school)
+      seen.has(entries[i].number) and entries[i].is_saved(old state, state, school)
     }
 
     invariant every earlier: Text {
@@ -149,7 +157,7 @@ fn save_entries(edit state: State, school: Str, entries: [Entry], this_year: Int
       fail error.with_field(refusal, "students[{at}].entry_year")
     }
 
-    (number, student) = (entry.number, entry.at(school))
+    (number, student) = (entry.number, entry.at(state, school))
     if seen.has(number) {
       fail error.with_field(error.bad_request("that student is listed twice"), "students[{at}]")
     }
