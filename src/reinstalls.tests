@@ -1,6 +1,7 @@
 import server/scenarios { TestClient, move_clock, wait }
 import ./scenes {
-  add_laptops, assign, install, logged_in, put_image, put_model, with_one_old_spare, with_server,
+  add_laptops, add_technician, assign, enroll, install, logged_in, mark_left, put_image, put_model,
+  with_one_old_spare, with_server,
 }
 
 // Shelves A and B, with software that's 180 days old today.
@@ -131,5 +132,40 @@ test "a laptop of any status keeps its image from getting a later date" with sce
       expect ada.patch("/laptops/C", change).status() == 200
       expect put_image(ada, "old", "2025-01-02").status() == 409
     }
+  })
+}
+
+test "an issued laptop whose image is withdrawn is listed until it's reinstalled" with scenarios {
+  with_one_old_spare((ada, middle, high) => {
+    tess = add_technician(ada, "tess")
+    mark_left(middle, "middle", "1")
+    _ = enroll(high, "high", [("1", 2032)])
+    expect tess.get("/reinstalls/issued").body == `{"laptops":[]}`
+    expect middle.get("/reinstalls/issued").status() == 403
+
+    _ = tess.post("/images/v1/withdrawal", "")
+    a = `{"tag":"A","image":"v1","student":"1","school":"high"}`
+    b = `{"tag":"B","image":"v1","student":"2","school":"middle"}`
+    expect tess.get("/reinstalls/issued").json_at("laptops") == "[{a},{b}]"
+    spares = tess.get("/reinstalls")
+    expect spares.int_at("spares.size") == 1 and spares.text_at("spares.0.tag") == "C"
+    held = tess.get("/laptops/B")
+    expect held.text_at("student") == "2" and not held.contains("stale")
+
+    first = tess.get("/reinstalls/issued?limit=1")
+    expect first.json_at("laptops") == "[{a}]"
+    expect tess.get("/reinstalls/issued?limit=1&from={first.text_at("next")}").body
+      == "\{\"laptops\":[{b}]\}"
+
+    _ = put_image(tess, "v2", "2027-03-01")
+    _ = install(tess, "v2", ["B"])
+    expect ada.get("/reinstalls/issued").json_at("laptops") == "[{a}]"
+  })
+}
+
+test "an issued laptop whose software is merely old isn't listed" with scenarios {
+  with_one_old_spare((ada, _, _) => {
+    expect install(ada, "old", ["A"]).text_at("stale") == "aged"
+    expect ada.get("/reinstalls/issued").body == `{"laptops":[]}`
   })
 }
