@@ -4,7 +4,7 @@ import tasks
 import time { Date }
 import server/access_test { Customer }
 import server/request_search
-import server/scenarios { Reply, TestClient, move_clock }
+import server/scenarios { Reply, TestClient, move_clock, served_routes }
 import ./plain_district { Machine, PlainDistrict, Pupil }
 import ./samples
 import ./scenes {
@@ -499,6 +499,29 @@ test "no more students are left waiting than the cautious forecast says to buy f
 
     handouts = ["north", "south"].map(school => ada.post("/schools/{school}/assignments", ""))
     expect handouts.sum(handout => handout.int_at("waiting")) <= to_buy
+  })
+}
+
+// This goes by the server's inventory, and doesn't look at the model's lists.
+test "each laptop in service whose image is withdrawn is on one list for reinstalling" (
+  steps: List<Step>,
+) with scenarios {
+  set_time_limit(5m)
+  with_plain_district((ada, plain) => {
+    for step in steps + [:withdraw_b] { take_step(edit ada, edit plain, step) }
+    var listed = List<Text>()
+    for (_, path) in served_routes() {
+      if not path.starts_with("/reinstalls") { continue }
+      listed += lines_at(ada.get(path), if path == "/reinstalls" { "spares" } else { "laptops" }, [
+        "tag",
+      ])
+    }
+
+    for laptop in lines_at(ada.get("/laptops"), "laptops", ["tag", "image", "status"]) {
+      if laptop.words().list() is [tag, "b", "spare" | "issued"] {
+        expect listed.count(other => other == tag) == 1
+      }
+    }
   })
 }
 
