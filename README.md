@@ -73,6 +73,7 @@ An admin may use every route. Technicians may also read what an office can, at a
 | Technician | `POST /laptops/:tag/return` | `student`, and a `status` if it isn't to be a spare |
 | Technician | `GET /counts` | Issued, spare, in repair, retired and the total |
 | Technician | `GET /reinstalls` | The stale spares, paged. `?by=DATE` looks ahead |
+| Technician | `GET /reinstalls/issued` | The issued `laptops` whose image is withdrawn, paged, each with `tag`, `image`, `student` and `school`. Their loans stand |
 | Technician | `GET /plan` | Who will get which laptop, paged. It takes `?school_year=`, `&school=` and `&by=DATE` |
 | Technician | `GET /purchases` | `?years=5` to plan for, `&life=5` years for a new laptop, `&enrollment=recorded` or `steady`, `&doubtful=counted` or `left_out` |
 
@@ -224,6 +225,8 @@ nothing.
   `reason` and `is_overdue` are right.
 - The reinstall list has every stale spare and nothing else, each with a true reason. No `by` date
   hides one that's stale today.
+- The list of issued laptops to reinstall has every one whose image is withdrawn and no other, each
+  with its image, its holder and their school.
 
 **The forecast and the plan.** Where these compare laptops with the students who need them, they
 take as given that no student holds two.

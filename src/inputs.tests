@@ -84,6 +84,7 @@ table names_known_to(route: Str) -> Str {
   "GET /plan"                         => "school_year school by from limit"
   "GET /purchases"                    => "years life enrollment doubtful"
   "GET /reinstalls"                   => "by from limit"
+  "GET /reinstalls/issued"            => "from limit"
   "GET /schools/:school/students"     => "from limit"
   "POST /assignments"                 => "school_year"
   "POST /schools/:school/assignments" => "school_year"

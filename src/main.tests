@@ -118,7 +118,7 @@ fn set_up_school(name: Str) -> Customer {
       "/assignments",
       "/plan",
       "/counts",
-      "/reinstalls",
+      "/reinstalls/*",
       "/purchases",
     ],
     refused: [
@@ -414,6 +414,9 @@ fn expect_same_reports(ada: TestClient, plain: PlainDistrict) {
       == plain.to_reinstall(day)
   }
 
+  expect lines_at(ada.get("/reinstalls/issued"), "laptops", ["tag", "image", "student", "school"])
+    == plain.to_recall()
+
   for school in ["north", "south"] {
     roll = ada.get("/schools/{school}/students")
     expect lines_at(roll, "students", ["number", "graduation_year", "has_left"])
@@ -606,10 +609,11 @@ test "the plan is as short as the cautious forecast, and the handout then follow
 }
 
 // The path of each paged list, and the fields that hold its items and their names.
-const paged_lists: [(Str, Str, Str); 5] = [
+const paged_lists: [(Str, Str, Str); 6] = [
   ("/laptops?", "laptops", "tag"),
   ("/laptops?status=spare&", "laptops", "tag"),
   ("/reinstalls?by=2040-01-01&", "spares", "tag"),
+  ("/reinstalls/issued?", "laptops", "tag"),
   ("/schools/north/students?", "students", "number"),
   ("/plan?", "students", "student"),
 ]

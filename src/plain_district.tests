@@ -174,6 +174,13 @@ pub fn PlainDistrict.to_reinstall(self, by: Date) -> List<Text> {
     .map(machine => "{machine.tag} {@software(machine, day)}")
 }
 
+pub fn PlainDistrict.to_recall(self) -> List<Text> {
+  @machines.filter(machine => @withdrawn.has(machine.image)).filter_map(machine => {
+    pupil = try @pupils.get(machine.holder)
+    some("{machine.tag} {machine.image} {pupil.number} {pupil.school}")
+  })
+}
+
 pub fn PlainDistrict.to_collect(self, school: Str, summer: Int) -> List<Text> {
   var lines = List<Text>()
   for pupil in @roll(school) {

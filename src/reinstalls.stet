@@ -1,4 +1,5 @@
-// The list of the shelved spares that are due for reinstalling.
+// The lists of the laptops that are due for reinstalling: the stale spares, and the issued ones
+// whose software is withdrawn.
 import json { Json }
 import time { Date }
 import server/http { Request }
@@ -10,7 +11,10 @@ import ./readiness { Defect, Staleness }
 import ./sizes { PageSize }
 import ./state { database, Laptop, State, Status }
 
-pub fn add_routes(edit router: http.Router<Text>) { router.read("GET /reinstalls", list) }
+pub fn add_routes(edit router: http.Router<Text>) {
+  router.read("GET /reinstalls", list)
+  router.read("GET /reinstalls/issued", list_issued)
+}
 
 // `by` looks ahead, to the spares that will be stale on that date.
 data Wanted is http.Query { by: Date?, from: Text = "", limit: PageSize = 100 }
@@ -44,31 +48,34 @@ fn list(_: Technician, request: Request, _names: OnlyNamesOf<Wanted>, wanted: Wa
 }
 
 // A proof doesn't know which rows the store puts on which page. So that no stale spare is missed is
-// claimed of the two things that `page` is given, `all_spares` and `due`.
+// claimed of the two things that `page` is given, `all_with` and `due`.
 fn due_page(state: State, wanted: Wanted, day: Date) -> DuePage {
   claim every item in result.spares { state.laptops.row(item.tag)?.status == :spare }
   claim every item in result.spares {
     state.laptops.row(item.tag) is some(laptop) and not readiness.is_fresh(state, laptop, day)
   }
 
-  spares = all_spares(state)
-  prove every tag: Text {
-    if spares.plan.rows.get(tag) is some(laptop) {
-      identical(state.laptops.row(tag), some(laptop)) and laptop.status is :spare
-    }
-  }
-
+  spares = all_with(state, :spare)
   page = spares.page(wanted.from, wanted.limit, (tag, laptop) => due(state, tag, laptop, day))
   DuePage { spares: page.items, next: page.next }
 }
 
-fn all_spares(state: State) -> store.Iter<Text, Laptop, store.InMemory, store.ByIndex<Text>> {
+fn all_with(
+  state: State,
+  status: Status,
+) -> store.Iter<Text, Laptop, store.InMemory, store.ByIndex<Text>> {
   claim result.plan.is_exact and not result.plan.is_limited
   claim every tag: Text {
-    result.rows_left().has(tag) == (state.laptops.row(tag)?.status == :spare)
+    result.rows_left().has(tag) == (state.laptops.row(tag)?.status == status)
   }
 
-  state.laptops.all_with_key(it => it.status, Status.spare.name)
+  claim every tag: Text {
+    if result.plan.rows.get(tag) is some(laptop) {
+      identical(state.laptops.row(tag), some(laptop)) and laptop.status == status
+    }
+  }
+
+  state.laptops.all_with_key(it => it.status, status.name)
 }
 
 fn due(state: State, tag: Str, laptop: Laptop, day: Date) -> Due? {
@@ -91,4 +98,54 @@ fn due(state: State, tag: Str, laptop: Laptop, day: Date) -> Due? {
     },
     defect: readiness.defect(state, laptop, day),
   }
+}
+
+data IssuedWanted is http.Query { from: Text = "", limit: PageSize = 100 }
+data Recall { tag: Text, image: Text, student: Text, school: Text }
+data RecallPage is Json { laptops: List<Recall>, next: Text? }
+
+fn list_issued(
+  _: Technician,
+  request: Request,
+  _names: OnlyNamesOf<IssuedWanted>,
+  wanted: IssuedWanted,
+) -> RecallPage {
+  database.read(request, state => recall_page(state, wanted))
+}
+
+// As with the spares, the rest is claimed of `all_with` and `recall`. A proof doesn't know that the
+// calls that `page` makes return, so the second claim allows for an image that isn't recorded.
+fn recall_page(state: State, wanted: IssuedWanted) -> RecallPage {
+  claim every item in result.laptops { state.laptops.row(item.tag)?.status == :issued }
+  claim every item in result.laptops {
+    state.laptops.row(item.tag)?.software is some(installation)
+      and state.images.row(installation.image)?.is_withdrawn != false
+  }
+
+  issued = all_with(state, :issued)
+  page = issued.page(wanted.from, wanted.limit, (tag, laptop) => recall(state, tag, laptop))
+  RecallPage { laptops: page.items, next: page.next }
+}
+
+fn recall(state: State, tag: Str, laptop: Laptop) -> Recall? {
+  claim (result is not none) == (laptop.status is :issued and has_withdrawn_image(state, laptop))
+  claim if result is some(item) { item.tag == tag and item.is_true_of(state, laptop) }
+
+  if state.image_on(laptop)?.is_withdrawn != true { return none }
+  installation = try laptop.software
+  loan = try laptop.loan
+  holder = try state.holder_of(laptop)
+  Recall { tag, image: installation.image, student: loan.student, school: holder.school }
+}
+
+spec fn has_withdrawn_image(state: State, laptop: Laptop) -> Bool {
+  laptop.software is some(installation)
+    and state.images.row(installation.image)?.is_withdrawn == true
+}
+
+spec fn Recall.is_true_of(self, state: State, laptop: Laptop) -> Bool {
+  has_withdrawn_image(state, laptop)
+    and laptop.software?.image == @image
+    and laptop.loan?.student == @student
+    and state.students.row(@student)?.school == @school
 }
