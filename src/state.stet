@@ -91,11 +91,19 @@ pub spec fn Student.is_gone_by(self, school_year: Int) -> Bool {
   @has_left or @graduation_year < school_year
 }
 
-pub data StudentIndexes { school: store.Index<Text>, sent_by: store.Index<Text> }
+// Returns the school whose limit on enrolling the student counts toward, if there is one.
+pub fn Student.counted_at(self) -> Text? { @school }
+
+pub data StudentIndexes {
+  school: store.Index<Text>,
+  counted_at: store.Index<Text>,
+  sent_by: store.Index<Text>,
+}
 
 pub StudentIndexes is store.Indexes<Text, Student> {
   fn add_keys(edit self, _number: Text, student: Student) {
     @school.add(student.school)
+    if student.counted_at() is some(school) { @counted_at.add(school) }
     if student.sent_by is some(sender) { @sent_by.add(sender) }
   }
 }
@@ -146,13 +154,13 @@ pub fn State.image_on(self, laptop: Laptop) -> Image? {
   some(@images.get(installation.image) else panic("an installed image is recorded"))
 }
 
-pub fn State.roll_size(self, school: Str) -> Int { @students.count_by(it => it.school, school) }
+pub fn State.roll_size(self, school: Str) -> Int { @students.count_by(it => it.counted_at, school) }
 
 pub fn State.sent_count(self, school: Str) -> Int { @students.count_by(it => it.sent_by, school) }
 
 // The same two counts, for claims.
 pub spec fn State.on_roll(self, school: Text) -> Int {
-  @students.rows_with(it => it.school, school).size()
+  @students.rows_with(it => it.counted_at, school).size()
 }
 
 pub spec fn State.sent_on(self, school: Text) -> Int {
@@ -299,6 +307,16 @@ pub State is saved_state.Stored {
 
     kept_leaves_room = tx.keeps_rule("an office leaves room for other schools", leaves_room)
     proved require kept_leaves_room
+
+    // It may give a school back the students that the school itself sent on.
+    spares_others = students.all_changes(before.students, (_, old_student, new_student) => {
+      own = before.offices.get(tx.user_id) else return true
+      school = new_student?.counted_at() else return true
+      school == own or old_student?.counted_at() == school or old_student?.sent_by == school
+    })
+
+    kept_spares_others = tx.keeps_rule("an office uses up no other school's limit", spares_others)
+    proved require kept_spares_others
 
     moves_to_attend = students.all_changes(before.students, (number, old_student, new_student) => {
       (some(earlier), some(later)) = (old_student, new_student) else return true
