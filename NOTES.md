@@ -7,9 +7,6 @@
   recorded as graduating that year has to come before the year ends, or after their year is corrected.
 - **How many students may an office send on?** With no limit it could fill the district by enrolling
   and sending in turn, against rule 9. So it gets 409 `roll_full` past 50,000, counted as below.
-- **Should students who were sent to a school count toward its own 50,000?** They do, since posting
-  to a roll works as before. So an office can fill another's roll, which then has to send them back,
-  delete them or ask an admin before it can add anyone.
 
 ## Rules that must always hold
 1. No laptop is assigned for a school year that outlasts its support.
@@ -21,7 +18,8 @@
 7. The purchases are enough for every student each year, and no more than that, whichever way
    doubtful laptops are treated.
 8. A laptop moves to another school's list only if its holder attends that school.
-9. No one office can use up the district's room for students.
+9. No one office can use up the district's room for students, or fill another school's 50,000 with
+   students of its own.
 10. No write is made on a request of which some part of the query or body was ignored, apart from
     the routes for signing in and out, passwords and staff.
 11. If the forecast with `doubtful=left_out` says to buy none this year, every attending student who
@@ -79,6 +77,9 @@
 - A student who is sent on counts toward the 50,000 of the school that first sent them, until they're
   sent back to it, posted to a roll or deleted. An admin's transfers count too, but are never refused
   for it. The size of the other school's roll doesn't matter.
+- Once a sent student is posted to a roll, by its office or an admin, they're that school's own. If
+  it then sends them to the school that they came from, it's their first sender, and they don't
+  count there.
 - A paged list goes by tag or student number, so an item that stays in it is on exactly one page.
 - Each page of the plan is worked out afresh, so pages from before and after a change may name the
   same laptop.

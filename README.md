@@ -122,9 +122,12 @@ takes no body gives 400 for any but `{}`. The routes for signing in and out, pas
 neither check.
 
 Send an `Idempotency-Key` header to retry a write safely. A batch or a page has at most 1,000 items,
-and a district at most 200,000 laptops and 200,000 students. An office gets 409 `roll_full` if it
-would grow its roll past 50,000, counting former students, though an admin may add more. It gets the
-same from a transfer, past 50,000 students that it has sent on and that haven't since been sent back,
+and a district at most 200,000 laptops and 200,000 students.
+
+An office's post gets 409 `roll_full` if it adds someone to its roll, and leaves more than 50,000 who
+count, though an admin may add more. Former students count. One who was sent to the school doesn't,
+until they're posted to its roll, unless it's the school that first sent them. An office gets the same
+from a transfer, past 50,000 students that it has sent on and that haven't since been sent back,
 posted to a roll or deleted. NOTES.md has the finer rules.
 
 ## What an office can learn of other schools
@@ -140,7 +143,7 @@ An office sees only its own roll and collection list, apart from these:
 - If it lists such a student as left, graduated or a newcomer, `has_laptop` tells it that they still
   hold one.
 - It can send its own students to any school, without that school's consent. That school sees them
-  as it does its own, and isn't told who sent them. Near its limit on sending, the sender can tell
+  as it does its own, and isn't told who sent them. Near either of its limits, the sender can tell
   how many have since been posted to a roll or deleted.
 - Spares and the limit of 200,000 students are shared. So the laptops that its students get hint at
   what others have taken, and in a full district it can tell a former student's number from a new
@@ -164,8 +167,10 @@ These cover any route that's added later, too.
 - No laptop is removed from the records, and nor is a student who holds one.
 - The only students that an office changes are its own, and former ones that it takes over. Those
   that it sends to another school are its own, and keep their details.
-- An office can't go past its limits on enrolling and on sending. That each limit is 50,000, and
-  that the count it's compared with misses no student, is only tested.
+- An office can't add anyone to its roll past its limit, or go past its limit on sending. It makes
+  no student count toward another school's limit on enrolling, unless that school sent them. That
+  each limit is 50,000, that the count it's compared with misses no student, and that `roll_full` is
+  given only at the limit, is only tested.
 - A student who holds a laptop moves only to a school that lists them as attending this year.
 - Software that's stale on any day, past or future, stays so until the laptop is reinstalled or the
   age limit changes. So saving an image never makes it fresh.

@@ -11,6 +11,7 @@ pub const technician_rank = 1
 pub const admin_rank = 2
 
 // The most students that an office can put on its roll, which is a quarter of the district's room.
+// Those that another school sent there don't count until they're posted to it.
 pub const max_roll = 50_000
 
 // The most that it can have sent on to other rolls. With no limit, it could fill the district by
@@ -57,10 +58,10 @@ pub fn permit(state: State, user_id: Str, rank: Int, school: Str, action: Action
   if not state.schools.has(school) { fail error.not_found() }
 }
 
-// Fails if an office has grown its roll past the limit. It may still correct a larger one, which
-// an admin or a transfer has made.
-pub fn permit_growth(state: State, user_id: Str, size_before: Int, size_after: Int) {
-  if state.offices.has(user_id) and size_after > max(size_before, max_roll) {
+// Fails if an office that has added someone to its roll has too many who count. It may still
+// correct those who are there, however many that makes.
+pub fn permit_adding(state: State, user_id: Str, count_after: Int) {
+  if state.offices.has(user_id) and count_after > max_roll {
     fail error.conflict("an office may record at most {max_roll} students", code: "roll_full")
   }
 }

@@ -91,8 +91,11 @@ pub spec fn Student.is_gone_by(self, school_year: Int) -> Bool {
   @has_left or @graduation_year < school_year
 }
 
-// Returns the school whose limit on enrolling the student counts toward, if there is one.
-pub fn Student.counted_at(self) -> Text? { @school }
+// Returns the school whose limit on enrolling the student counts toward. One who was sent to their
+// school counts toward the sender's limit on sending instead.
+pub fn Student.counted_at(self) -> Text? {
+  if @sent_by is none { @school } else { none }
+}
 
 pub data StudentIndexes {
   school: store.Index<Text>,
@@ -154,15 +157,11 @@ pub fn State.image_on(self, laptop: Laptop) -> Image? {
   some(@images.get(installation.image) else panic("an installed image is recorded"))
 }
 
-pub fn State.roll_size(self, school: Str) -> Int { @students.count_by(it => it.counted_at, school) }
+pub fn State.own_count(self, school: Str) -> Int { @students.count_by(it => it.counted_at, school) }
 
 pub fn State.sent_count(self, school: Str) -> Int { @students.count_by(it => it.sent_by, school) }
 
-// The same two counts, for claims.
-pub spec fn State.on_roll(self, school: Text) -> Int {
-  @students.rows_with(it => it.counted_at, school).size()
-}
-
+// The same count, for claims.
 pub spec fn State.sent_on(self, school: Text) -> Int {
   @students.rows_with(it => it.sent_by, school).size()
 }
@@ -290,7 +289,23 @@ pub State is saved_state.Stored {
       tx.keeps_rule("an office changes only its own students", only_own_students)
     proved require kept_only_own_students
 
+    // An office may give a school back the students that the school itself sent on.
+    others_keep_room = students.all_changes(before.students, (_, old_student, new_student) => {
+      own = before.offices.get(tx.user_id) else return true
+      school = new_student?.counted_at() else return true
+      school == own or old_student?.counted_at() == school or old_student?.sent_by == school
+    })
+
+    kept_others_keep_room =
+      tx.keeps_rule("an office uses up no other school's limit", others_keep_room)
+    proved require kept_others_keep_room
+
     leaves_room = if before.offices.get(tx.user_id) is some(own) {
+      has_room = after.own_count(own) <= access.max_roll
+      adds_within_limit = students.all_changes(before.students, (_, old_student, new_student) => {
+        has_room or new_student?.school != own or old_student?.school == own
+      })
+
       // Each student that it adds stays in one of its two counts, wherever it sends them.
       stay_counted = students.all_changes(before.students, (_, old_student, new_student) => {
         later = new_student else return true
@@ -298,8 +313,8 @@ pub State is saved_state.Stored {
         (later.sent_by else later.school) == (old_student?.sent_by else own)
       })
 
-      stay_counted
-        and after.roll_size(own) <= max(before.roll_size(own), access.max_roll)
+      adds_within_limit
+        and stay_counted
         and after.sent_count(own) <= max(before.sent_count(own), access.max_sent)
     } else {
       true
@@ -307,16 +322,6 @@ pub State is saved_state.Stored {
 
     kept_leaves_room = tx.keeps_rule("an office leaves room for other schools", leaves_room)
     proved require kept_leaves_room
-
-    // It may give a school back the students that the school itself sent on.
-    spares_others = students.all_changes(before.students, (_, old_student, new_student) => {
-      own = before.offices.get(tx.user_id) else return true
-      school = new_student?.counted_at() else return true
-      school == own or old_student?.counted_at() == school or old_student?.sent_by == school
-    })
-
-    kept_spares_others = tx.keeps_rule("an office uses up no other school's limit", spares_others)
-    proved require kept_spares_others
 
     moves_to_attend = students.all_changes(before.students, (number, old_student, new_student) => {
       (some(earlier), some(later)) = (old_student, new_student) else return true

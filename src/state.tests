@@ -104,6 +104,17 @@ test "an office sends on only its own students, and only as they are" {
   expect broken_as("nora", access.office_rank, state => state.students.put("1", altered)) == rule
 }
 
+test "an office uses up no other school's limit, except by sending its students back" {
+  at_south = Student { school: "south", graduation_year: 2028 }
+  var before = sample_district()
+  before.students.put("SENT", Student { ..at_south, school: "north", sent_by: "south" })
+  expect broken_from(before, "nora", access.office_rank, state => state.students.put("1", at_south))
+    == "an office uses up no other school's limit"
+  sent_back =
+    broken_from(before, "nora", access.office_rank, state => state.students.put("SENT", at_south))
+  expect sent_back is none
+}
+
 test "an office leaves room for other schools" {
   (count, is_allowed) = each((50_000, true), (50_001, false))
   broken = broken_as("olga", access.office_rank, state => {
@@ -121,12 +132,25 @@ test "an office leaves room for other schools" {
 
 test "an office can't hide the students that it adds from its limits" {
   (number, student) = each(
-    ("1", Student { school: "south", graduation_year: 2028 }),
     ("1", Student { school: "south", graduation_year: 2028, sent_by: "east" }),
     ("9", Student { school: "north", graduation_year: 2028, sent_by: "east" }),
   )
   expect broken_as("nora", access.office_rank, state => state.students.put(number, student))
     == "an office leaves room for other schools"
+}
+
+test "an office that's at its limit may post a student who was sent to it, but add nobody" {
+  rule = "an office leaves room for other schools"
+  own = Student { school: "south", graduation_year: 2030 }
+  var before = sample_district()
+  for i in 0..50_000 { before.students.put("S{i}", own) }
+  before.students.put("SENT", Student { ..own, sent_by: "north" })
+  expect broken_from(before, "olga", access.office_rank, state => state.students.put("SENT", own))
+    is none
+  expect broken_from(before, "olga", access.office_rank, state => {
+    state.students.remove("SENT")
+    state.students.put("9", own)
+  }) == rule
 }
 
 test "an office sends on only so many students" {

@@ -99,9 +99,12 @@ fn save(
   database.write(request, caller, (state, tx) => {
     access.permit(state, tx.user_id, tx.role, school, :change_roll)
     this_year = state.policy.year_end.year_of(time.date(tx.now))
-    size_before = state.roll_size(school)
+    adds_someone = form.students.any(entry => state.students.get(entry.number)?.school != school)
     save_entries(edit state, school, form.students, this_year)
-    access.permit_growth(state, tx.user_id, size_before, state.roll_size(school))
+    if adds_someone {
+      access.permit_adding(state, tx.user_id, state.own_count(school))
+    }
+
     http.empty(204)
   })
 }
@@ -113,6 +116,12 @@ fn save_entries(edit state: State, school: Str, entries: [Entry], this_year: Int
   // Each student is saved as the office described them.
   claim if succeeds {
     every entry in entries { entry.is_saved(old state, state, school) }
+  }
+
+  // Nobody else is touched.
+  claim every other: Text {
+    identical(state.students.row(other), (old state).students.row(other))
+      or any entry in entries { entry.number == other }
   }
 
   // A leaver on this roll comes back only if an entry says so.

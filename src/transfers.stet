@@ -43,7 +43,6 @@ fn send_on(edit state: State, school: Str, to: Str, numbers: [StudentNumber], th
 
   claim if fails { identical(state, old state) }
   claim identical(state, State { ..old state, students: state.students })
-  claim state.on_roll(school) <= (old state).on_roll(school)
 
   // Those who are listed move with their details, and nobody else is touched.
   claim if succeeds {
@@ -71,7 +70,6 @@ fn send_on(edit state: State, school: Str, to: Str, numbers: [StudentNumber], th
   }
 
   for at, student in students {
-    invariant state.on_roll(school) <= (old state).on_roll(school)
     invariant every i in 0..at { has_moved(old state, state, numbers[i], school, to) }
 
     first_sender = student.sent_by else student.school
