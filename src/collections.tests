@@ -1,7 +1,7 @@
 import server/scenarios { TestClient, move_clock }
 import ./scenes {
-  add_school, assign, enroll, hand_in, logged_in, mark_left, pickups, post_roll, put_model,
-  RollEntry, set_year_end, with_changeover, with_district,
+  add_school, assign, enroll, enroll_from, hand_in, logged_in, mark_left, pickups, post_roll,
+  put_model, RollEntry, set_year_end, with_changeover, with_district, with_one_old_spare,
 }
 
 // Student 1 graduates in 2027 with A. The others graduate in 2030: 2 has C, which lasts, and 3 has
@@ -131,5 +131,36 @@ test "a worn laptop is collected from this summer on, and any other reason comes
     expect pickups(north, "north", 2030)
       == "1 A graduation, 2 B support_ends, 3 C graduation, 4 D left overdue"
     expect pickups(ada, "south", 2027) == ""
+  })
+}
+
+test "a laptop is collected if its holder enters after next year, and any other reason comes first"
+    with scenarios {
+  with_one_old_spare((ada, middle, _) => {
+    _ = enroll_from(middle, "middle", "2", 2029, 2034)
+    for summer in [2026, 2027, 2030] {
+      expect pickups(middle, "middle", summer) == "2 B enters_later"
+    }
+
+    expect pickups(middle, "middle", 2034) == "1 A graduation, 2 B graduation"
+    expect ada.get("/laptops/B").text_at("student") == "2"
+
+    _ = ada.patch("/laptops/B", `{"battery_wear":31}`)
+    expect pickups(middle, "middle", 2027) == "2 B battery_worn"
+    expect pickups(middle, "middle", 2026) == "2 B enters_later"
+
+    _ = ada.patch("/laptops/B", `{"battery_wear":0}`)
+    _ = enroll_from(middle, "middle", "2", 2028, 2034)
+    expect pickups(middle, "middle", 2027) == ""
+  })
+}
+
+test "whether a holder enters after next year is judged today" with scenarios {
+  with_one_old_spare((_, middle, _) => {
+    _ = enroll_from(middle, "middle", "2", 2029, 2034)
+    move_clock(24h * 121)  // to the last day of the school year
+    expect pickups(logged_in("middle"), "middle", 2027) == "2 B enters_later"
+    move_clock(24h)
+    expect pickups(logged_in("middle"), "middle", 2027) == ""
   })
 }
