@@ -26,7 +26,8 @@ spec fn Reason.is_true_of(self, state: State, student: Student, laptop: Laptop, 
 }
 
 // A laptop stays out only if both its student and its support last the whole of the next year. From
-// this summer on, its battery also has to be within the limit.
+// this summer on, its battery also has to be within the limit. And whatever the summer, it doesn't
+// stay with an enrolled student who attends neither this school year nor the next.
 spec fn must_come_back(
   state: State,
   student: Student,
@@ -36,6 +37,9 @@ spec fn must_come_back(
 ) -> Bool {
   not state.may_keep(student, laptop, year + 1)
     or (year >= this_year and laptop.battery_wear > state.policy.max_battery_wear)
+    or (not student.is_gone_by(this_year)
+      and not student.is_present_in(this_year)
+      and not student.is_present_in(this_year + 1))
 }
 
 // Returns why the laptop has to come back by the end of school year `year`, or none if it may stay.

@@ -161,6 +161,7 @@ type Step =
   | hand_out_to_all(is_for_next_year: Bool)
   | enroll(student: Slot, school: Slot, years: Slot)
   | enroll_from(student: Slot, school: Slot, entry: Slot, years: Slot)
+  | put_off(student: Slot, years: Slot)
   | leave(student: Slot)
   | come_back(student: Slot, school: Slot)
   | post_roll_again(school: Slot)
@@ -275,6 +276,15 @@ fn take_step(edit ada: TestClient, edit plain: PlainDistrict, step: Step) {
         number: "{student}",
         entry_year: plain.this_year() + entries[entry],
         graduation_year: plain.this_year() + years,
+      })
+    }
+    :put_off(student, years) => if plain.pupils.get("{student}") is some(pupil) {
+      entry_year = plain.this_year() + years
+      graduation_year = max(pupil.graduation_year, entry_year)
+      save_pupil(ada, edit plain, pupil.school, RollEntry {
+        number: pupil.number,
+        entry_year,
+        graduation_year,
       })
     }
     :leave(student) => if plain.pupils.get("{student}") is some(pupil) {

@@ -188,6 +188,8 @@ pub fn PlainDistrict.to_collect(self, school: Str, summer: Int) -> List<Text> {
     if not pupil.has_gone(summer + 1) and @lasts(machine, summer + 1) {
       if machine.wear > @max_wear and summer >= @this_year() {
         lines.push("{pupil.number} {machine.tag} battery_worn false")
+      } else if (pupil.entry_year else 0) > @this_year() + 1 {
+        lines.push("{pupil.number} {machine.tag} enters_later false")
       }
 
       continue
