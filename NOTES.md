@@ -51,7 +51,7 @@
 - Support that's cut short under a loan is accepted, as is a change to an issued laptop's model or
   to the year's end. The loan shrinks to the school years that are still covered, and the collection
   list calls the laptop back.
-- A student who holds a laptop may be given a later `entry_year`, and keeps the laptop.
+- A student who holds a laptop may be given a later `entry_year`, and holds it until its return.
 - A summer's list includes what was due earlier and is still out. A laptop is overdue if its student
   has left or graduated, or its support doesn't cover this school year.
 - Only spares are marked stale. One that also has a worn battery or too little support is listed

@@ -59,7 +59,7 @@ An admin may use every route. Technicians may also read what an office can, at a
 | Office | `GET /schools/:school/students` | Paged |
 | Office | `DELETE /schools/:school/students/:number` | |
 | Office | `POST /schools/:school/transfers` | `to`, another school, and `students`, the numbers to send there |
-| Office | `GET /schools/:school/collections/:year` | What to collect that summer, with a `reason`: `graduation`, `support_ends`, `left`, or else from this summer on, `battery_worn` |
+| Office | `GET /schools/:school/collections/:year` | What to collect that summer, with a `reason`: `graduation`, `support_ends`, `left`, or else from this summer on `battery_worn`, or else `enters_later` |
 | Technician | `PUT /models/:model`, `GET /models` | `support_ends`, the last day of updates |
 | Technician | `PUT /images/:image`, `GET /images` | `released`. Give each release its own name |
 | Technician | `POST /images/:image/installations` | `tags` |
@@ -93,6 +93,9 @@ if anything is refused, nobody moves.
 
 Once a school year has ended, a laptop that's only worn moves to the next summer's list. So from
 July 1, 2027, an office finds it on the list for 2028, and no longer on the one for 2027.
+
+A laptop whose holder enters after next school year, judged today, is on their school's list for any
+summer. That alone doesn't make it overdue or doubtful, and they hold it until it's returned.
 
 Each year of the forecast has its `students`, the `laptops` whose support lasts it, how many of
 those are `doubtful`, and the `purchases`. With `doubtful=left_out`, the doubtful ones are taken
@@ -180,7 +183,7 @@ office changes nothing but students is checked there too, and isn't proved.
 
 A loan is judged when it's made. A later correction to a support date, a laptop's model or the
 year's end is accepted, and then it's the collection list that calls the laptop back. If the
-student's entry year is put off, they keep the laptop.
+student's entry year is put off past next year, the list calls it back too.
 
 ### For the functions behind the replies
 
@@ -226,8 +229,8 @@ nothing.
 - A laptop is shown as ready exactly when it is, and as stale exactly when it's a stale spare.
 - Each of the four counts is the number of laptops with that status, and they add up to all of them.
 - A summer's collection list has each laptop that one of the school's students can't keep for all of
-  the next year, and from this summer on, each that's worn. It has each once, and no others. Its
-  `reason` and `is_overdue` are right.
+  the next year, each whose holder enters after next school year, and from this summer on, each
+  that's worn. It has each once, and no others. Its `reason` and `is_overdue` are right.
 - The reinstall list has every stale spare and nothing else, each with a true reason. No `by` date
   hides one that's stale today.
 - The list of issued laptops to reinstall has every one whose image is withdrawn and no other, each

@@ -13,16 +13,30 @@ pub fn add_routes(edit router: http.Router<Text>) {
   router.read("GET /schools/:school/collections/:year", list)
 }
 
-type Reason = left | graduation | support_ends | battery_worn
+type Reason = left | graduation | support_ends | battery_worn | enters_later
 
-spec fn Reason.is_true_of(self, state: State, student: Student, laptop: Laptop, year: Int) -> Bool {
-  // The battery is the reason only when there's no other.
-  (self is :battery_worn) == state.may_keep(student, laptop, year + 1) and match self {
-    :left => student.has_left
-    :graduation => not student.has_left and state.supports(laptop, student.graduation_year)
-    :support_ends => not student.has_left and not state.supports(laptop, student.graduation_year)
-    :battery_worn => laptop.battery_wear > state.policy.max_battery_wear
-  }
+spec fn Reason.is_true_of(
+  self,
+  state: State,
+  student: Student,
+  laptop: Laptop,
+  year: Int,
+  this_year: Int,
+) -> Bool {
+  // The battery and then the entry year are the reason only when there's no other.
+  (self is :battery_worn | :enters_later) == state.may_keep(student, laptop, year + 1)
+    and match self {
+      :left => student.has_left
+      :graduation => not student.has_left and state.supports(laptop, student.graduation_year)
+      :support_ends => not student.has_left and not state.supports(laptop, student.graduation_year)
+      :battery_worn => is_worn_by(state, laptop, year, this_year)
+      :enters_later =>
+        student.is_newcomer_in(this_year + 1) and not is_worn_by(state, laptop, year, this_year)
+    }
+}
+
+spec fn is_worn_by(state: State, laptop: Laptop, year: Int, this_year: Int) -> Bool {
+  year >= this_year and laptop.battery_wear > state.policy.max_battery_wear
 }
 
 // A laptop stays out only if both its student and its support last the whole of the next year. From
@@ -36,7 +50,7 @@ spec fn must_come_back(
   this_year: Int,
 ) -> Bool {
   not state.may_keep(student, laptop, year + 1)
-    or (year >= this_year and laptop.battery_wear > state.policy.max_battery_wear)
+    or is_worn_by(state, laptop, year, this_year)
     or (not student.is_gone_by(this_year)
       and not student.is_present_in(this_year)
       and not student.is_present_in(this_year + 1))
@@ -51,13 +65,15 @@ fn reason_to_collect(
   this_year: Int,
 ) -> Reason? {
   claim (result is not none) == must_come_back(state, student, laptop, year, this_year)
-  claim if result is some(reason) { reason.is_true_of(state, student, laptop, year) }
+  claim if result is some(reason) { reason.is_true_of(state, student, laptop, year, this_year) }
 
   supported_through = state.last_full_year(laptop)
   if student.has_left { return :left }
   if student.graduation_year <= min(year, supported_through) { return :graduation }
   if supported_through <= year { return :support_ends }
-  if year >= this_year and state.is_worn(laptop) { :battery_worn } else { none }
+  if year >= this_year and state.is_worn(laptop) { return :battery_worn }
+  if student.entry_year is some(entry_year) and entry_year > this_year + 1 { return :enters_later }
+  none
 }
 
 // An overdue laptop shouldn't be out today, so it can't wait for the summer.
@@ -137,6 +153,6 @@ spec fn is_due(
 spec fn Pickup.is_true_of(self, state: State, year: Int, this_year: Int) -> Bool {
   state.laptops.row(@tag) is some(laptop)
     and state.students.row(@student) is some(student)
-    and @reason.is_true_of(state, student, laptop, year)
+    and @reason.is_true_of(state, student, laptop, year, this_year)
     and @is_overdue == not state.may_keep(student, laptop, this_year)
 }
