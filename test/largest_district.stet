@@ -167,6 +167,20 @@ fn send_south(api: web.Client, office: web.Client, year: Int) {
   }
 }
 
+// Saving an image that no laptop has reads them all, and an empty list reads all that are issued.
+fn replace_image(api: web.Client) {
+  send(api, "PUT", "/images/unused", `{"released":"2025-01-01"}`)
+  send(api, "PUT", "/images/unused", `{"released":"2025-01-02"}`)
+  if timed(api, "GET", "/reinstalls/issued").at("laptops").items().count() != 0 {
+    panic("a laptop is listed before its image is withdrawn")
+  }
+
+  send(api, "POST", "/images/fresh/withdrawal", "")
+  if timed(api, "GET", "/reinstalls/issued?limit={batch}").at("laptops").items().count() != batch {
+    panic("the laptops with a withdrawn image don't fill a page")
+  }
+}
+
 fn main() {
   var server = start()
   api = logged_in("ada")
@@ -212,6 +226,7 @@ fn main() {
 
   change_over(api, this_year + 1)
   send_south(api, office, this_year)
+  replace_image(api)
 
   // On Windows, :term is a kill.
   stopped = exec.stop(server, :term, 30s)
