@@ -1,12 +1,7 @@
 # Notes
 
 ## Open questions
-- **May a student who holds a laptop, but doesn't attend this year, be sent on?** Rule 8 says no,
-  and it outranks the transfers ticket. So one who has left, has graduated or is a newcomer gets 409
-  `has_laptop` until the laptop is returned or they attend. A summer's transfer of students who are
-  recorded as graduating that year has to come before the year ends, or after their year is corrected.
-- **How many students may an office send on?** With no limit it could fill the district by enrolling
-  and sending in turn, against rule 9. So it gets 409 `roll_full` past 50,000, counted as below.
+None.
 
 ## Rules that must always hold
 1. No laptop is assigned for a school year that outlasts its support.
@@ -33,7 +28,8 @@
     which laptop stay as they were. (It also notes who sent them, for rule 9. No reply shows that.)
 16. An office can send on only the students of its own school.
 17. Saving an image never makes any laptop's stale software fresh.
-18. While a student who has left stays on one school's roll, only `"has_left": false` brings them back.
+18. While a student who has left stays on one school's roll, only `"has_left": false` brings them
+    back.
 
 ## Other rules
 - Today is the date in UTC. An image's release date may be at most a day after it.
@@ -47,7 +43,8 @@
 - A handout serves those who graduate soonest first, so the youngest wait in a shortage. Ties go by
   student number, as text, so "10" is before "9".
 - Nothing frees an issued laptop but its return, which has to name its holder. Until then the
-  student can't be deleted or get another, even for next year.
+  student can't be deleted or get another, even for next year. A return that's repeated without an
+  `Idempotency-Key` also ends a later loan of that laptop to that student.
 - Support that's cut short under a loan is accepted, as is a change to an issued laptop's model or
   to the year's end. The loan shrinks to the school years that are still covered, and the collection
   list calls the laptop back.
@@ -74,17 +71,23 @@
   graduated or a newcomer gets 409 `has_laptop`.
 - A transfer may name anyone on the roll, including former students and newcomers. Any 400 comes
   before a 409.
+- A student who holds a laptop is sent on only while they attend (rule 8). So a summer's transfer of
+  that year's graduates has to come before the year ends, or after their year is corrected.
 - A student who is sent on counts toward the 50,000 of the school that first sent them, until they're
   sent back to it, posted to a roll or deleted. An admin's transfers count too, but are never refused
   for it. The size of the other school's roll doesn't matter.
 - Once a sent student is posted to a roll, by its office or an admin, they're that school's own. If
   it then sends them to the school that they came from, it's their first sender, and they don't
   count there.
-- A paged list goes by tag or student number, so an item that stays in it is on exactly one page.
+- An office's two limits come to half of the district's room, so it can take the last places only
+  once other schools have the other half.
+- A paged list goes by tag or student number, so an item that stays in it is on exactly one page. A
+  `from` that isn't one of its cursors gives the first page.
 - Each page of the plan is worked out afresh, so pages from before and after a change may name the
   same laptop.
 - If one item of a batch is refused, none is saved.
 - Tags and student numbers have up to 32 of A-Z, 0-9 and "-". Models, images and schools have names
   of up to 64 of a-z, 0-9, "-" and ".", and there are at most 10,000 of each.
 - Starting with a new `ADMIN_NAME` adds an admin who can remove the earlier ones. Staff who forget a
-  password are removed and added again.
+  password are removed and added again. A new `ADMIN_PASSWORD` for the same name does nothing.
+- `GET /healthz` says `ok` while the server runs, even if nothing can be saved.

@@ -78,8 +78,8 @@ An admin may use every route. Technicians may also read what an office can, at a
 | Technician | `GET /purchases` | `?years=5` to plan for, `&life=5` years for a new laptop, `&enrollment=recorded` or `steady`, `&doubtful=counted` or `left_out` |
 
 While any laptop has an image, whatever its status, saving the image with a later date gets 409
-`installed_earlier`. The same date or an earlier one is accepted. To correct a date that's too early,
-save the image under a new name, and record the installations again.
+`installed_earlier`. The same date or an earlier one is accepted. To correct a date that's too
+early, save the image under a new name, and record the installations again.
 
 Posting to a roll replaces the listed students' details, and leaves the others. But if `has_left` is
 missing or null, a student who's already on that roll keeps the recorded value. For one who's new or
@@ -129,9 +129,9 @@ and a district at most 200,000 laptops and 200,000 students.
 
 An office's post gets 409 `roll_full` if it adds someone to its roll, and leaves more than 50,000 who
 count, though an admin may add more. Former students count. One who was sent to the school doesn't,
-until they're posted to its roll, unless it's the school that first sent them. An office gets the same
-from a transfer, past 50,000 students that it has sent on and that haven't since been sent back,
-posted to a roll or deleted. NOTES.md has the finer rules.
+until they're posted to its roll, unless they're back at the school that first sent them. An office
+gets the same from a transfer, past 50,000 students that it has sent on and that haven't since been
+sent back, posted to a roll or deleted. NOTES.md has the finer rules.
 
 ## What an office can learn of other schools
 

@@ -1,5 +1,8 @@
 # Reviews
 
+The owner has decided every gap below. The first review's 1 and 6 are fixed, as are the second's 2
+and 3, and the part of its 4 about `has_left`. The rest are settled as the program answers them.
+
 ## 2027-01-07, at b784da5
 
 **No bug found.** The gaps below were all seen in the built server, and are for the owner to decide.
