@@ -175,11 +175,11 @@ These cover any route that's added later, too.
   each limit is 50,000, that the count it's compared with misses no student, and that `roll_full` is
   given only at the limit, is only tested.
 - A student who holds a laptop moves only to a school that lists them as attending this year.
-- Software that's stale on any day, past or future, stays so until the laptop is reinstalled or the
-  age limit changes. So saving an image never makes it fresh.
+- A laptop's software that's stale on any day, past or future, stays so until another image is
+  recorded on it or the age limit changes. So no change to an image's release date makes it fresh.
 
-All but the choice of laptop and the rule on stale software are also checked on every change. That an
-office changes nothing but students is checked there too, and isn't proved.
+All but the choice of laptop and the rule on stale software are also checked on every change. That
+an office changes nothing but students is checked there too, and isn't proved.
 
 A loan is judged when it's made. A later correction to a support date, a laptop's model or the
 year's end is accepted, and then it's the collection list that calls the laptop back. If the
@@ -215,7 +215,8 @@ nothing.
   only that school's students.
 - A roll that's accepted is saved with each `entry_year`, `graduation_year` and `has_left` as sent.
   With no `has_left`, a leaver on that roll stays one, and anyone else hasn't left. So a post brings
-  back a leaver on its roll only if their entry has `has_left` false.
+  back a leaver on its roll only if their entry has `has_left` false. That a missing or null field
+  is read as no `has_left` is only tested.
 - `enrolled_elsewhere` tells an office only that the number attends another school, or is a newcomer
   there.
 - Apart from permission and the limit on sending, a transfer is accepted exactly when `to` is another
@@ -260,6 +261,7 @@ take as given that no student holds two.
 ### What else is only tested
 
 - Who may use each route, and ties between laptops or students.
+- That an image's date is accepted if it's no later than before, or if no laptop has the image.
 - That loans and transfers survive crashes and requests at the same time.
 - That the district's handout follows the plan, by carrying plans out in generated districts.
 - That a query's unknown names and an assignment's body are refused, with generated requests. Other
