@@ -13,8 +13,8 @@ None.
 7. The purchases are enough for every student each year, and no more than that, whichever way
    doubtful laptops are treated.
 8. A laptop moves to another school's list only if its holder attends that school.
-9. No one office can use up the district's room for students, or fill another school's 50,000 with
-   students of its own.
+9. One office, acting alone, can take at most 100,000 of the district's 200,000 places for students,
+   and can't fill another school's 50,000 with students of its own.
 10. No write is made on a request of which some part of the query or body was ignored, apart from
     the routes for signing in and out, passwords and staff.
 11. If the forecast with `doubtful=left_out` says to buy none this year, every attending student who
@@ -79,8 +79,6 @@ None.
 - Once a sent student is posted to a roll, by its office or an admin, they're that school's own. If
   it then sends them to the school that they came from, it's their first sender, and they don't
   count there.
-- An office's two limits come to half of the district's room, so it can take the last places only
-  once other schools have the other half.
 - A paged list goes by tag or student number, so an item that stays in it is on exactly one page. A
   `from` that isn't one of its cursors gives the first page.
 - Each page of the plan is worked out afresh, so pages from before and after a change may name the
