@@ -53,6 +53,14 @@ test "a new admin can remove an earlier one, but not the other way round" with s
   })
 }
 
+test "a restart with a new ADMIN_PASSWORD leaves the old one in force" with scenarios {
+  with_server(() => {
+    start(["ADMIN_NAME=ada", "ADMIN_PASSWORD=a newer password"])
+    expect anonymous().post("/login", "name=ada&password=a+newer+password", :form).status() == 401
+    expect logged_in("ada").get("/staff").status() == 200
+  })
+}
+
 test "a restart with the same admin logs no warning" with scenarios {
   name = each("ada", "ada@example.com")
   scenarios.run(

@@ -3,6 +3,7 @@ import server/scenarios { move_clock }
 import ./samples
 import ./scenes {
   add_school, assign, enroll, enroll_from, logged_in, mark_left, hand_in, with_district,
+  with_one_loan,
 }
 
 test "a laptop is issued, stays its student's, and is returned" with scenarios {
@@ -23,6 +24,19 @@ test "a laptop is issued, stays its student's, and is returned" with scenarios {
     expect hand_in(ada, "B", "1", "in_repair").status() == 204
     expect assign(ada, "1").text_at("tag") == "A"
     expect ada.get("/counts").body == `{"issued":1,"spare":0,"in_repair":1,"retired":0,"total":2}`
+  })
+}
+
+test "a repeated return ends a later loan, unless it has the first one's key" with scenarios {
+  with_one_loan((ada, _, _) => {
+    keyed = ada.with_header("idempotency-key", "k1")
+    expect hand_in(keyed, "A", "1", "spare").status() == 204
+    expect assign(ada, "1").text_at("tag") == "A"
+
+    expect hand_in(keyed, "A", "1", "spare").status() == 204
+    expect ada.get("/laptops/A").text_at("status") == "issued"
+    expect hand_in(ada, "A", "1", "spare").status() == 204
+    expect ada.get("/laptops/A").text_at("status") == "spare"
   })
 }
 

@@ -1,7 +1,7 @@
 // Tests that no route acts on a request while ignoring a part of it.
 import json
 import server/scenarios { TestClient, fill_in_path, served_routes }
-import ./scenes { assign, enroll, with_district }
+import ./scenes { assign, enroll, with_district, with_one_loan }
 
 type Scope = student | school | district
 type Name = school_year | other(Text)
@@ -203,5 +203,14 @@ test "a read that takes no query still ignores one, and so does signing out" wit
   with_district([], ada => {
     expect ada.get("/counts?school=north").status() == 200
     expect ada.post("/logout?everywhere=1", `{"everywhere":true}`).status() == 204
+  })
+}
+
+test "an unknown school is refused ahead of a year that's too far off" with scenarios {
+  with_one_loan((ada, _, _) => {
+    expect ada.post("/schools/nowhere/assignments?school_year=2030", "").status() == 404
+    expect ada.get("/plan?school=nowhere&school_year=2030").status() == 404
+    too_far = ada.post("/schools/middle/assignments?school_year=2030", "")
+    expect too_far.status() == 400 and too_far.text_at("field") == "school_year"
   })
 }

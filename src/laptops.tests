@@ -1,5 +1,7 @@
 import server/scenarios
-import ./scenes { add_laptops, enroll, logged_in, put_model, with_district, with_server }
+import ./scenes {
+  add_laptops, enroll, logged_in, put_model, with_district, with_one_loan, with_server,
+}
 
 test "a delivery with a tag that's in use adds nothing" with scenarios {
   with_server(() => {
@@ -58,5 +60,19 @@ test "a laptop that's issued between two pages of the inventory is still listed"
     expect ada.post("/schools/north/assignments", "").int_at("assigned.size") == 2
     rest = json.decode<LaptopPage>(ada.get("/laptops?from={first.text_at("next")}").body)
     expect rest.laptops.map(laptop => laptop.tag) == ["B", "C"]
+  })
+}
+
+test "a change that sets the battery's wear to null is refused" with scenarios {
+  with_one_loan((ada, _, _) => {
+    expect ada.patch("/laptops/B", `{"battery_wear":null}`).status() == 400
+  })
+}
+
+test "a from that's no cursor gives the first page" with scenarios {
+  with_one_loan((ada, _, _) => {
+    page = ada.get("/laptops?from=B")
+    expect page.status() == 200
+    expect json.decode<LaptopPage>(page.body).laptops.map(laptop => laptop.tag) == ["A", "B"]
   })
 }

@@ -1,5 +1,5 @@
 import server/scenarios { Reply }
-import ./scenes { add_technician, hand_in, install, with_changeover }
+import ./scenes { add_technician, enroll_from, hand_in, install, with_changeover, with_one_loan }
 
 const next_year = "/plan?school_year=2028"
 
@@ -98,5 +98,25 @@ test "once the plan's laptops are back and reinstalled, the handout follows it" 
     expect handout.int_at("waiting") == 1 and handout.json_at("has_more") == "false"
     expect lines(ada.get(next_year)) == next_years_lines[3..]
     expect ada.get("/counts").body == `{"issued":5,"spare":3,"in_repair":1,"retired":0,"total":9}`
+  })
+}
+
+test "a laptop whose holder's entry is put off is in no plan or forecast until then"
+    with scenarios {
+  with_one_loan((ada, middle, _) => {
+    expect enroll_from(middle, "middle", "1", 2029, 2031).status() == 204
+    plan = ada.get(next_year)
+    expect totals(plan) == (2, 1)
+    expect lines(plan) == [
+      `{"student":"2","school":"middle"}`,
+      `{"student":"3","school":"high","tag":"B","lasts_until_graduation":true,"reinstall":false}`,
+    ]
+
+    forecast = ada.get("/purchases?years=3")
+    expect List.filled_by(forecast.int_at("years.size"), i => forecast.json_at("years.{i}")) == [
+      `{"school_year":2027,"students":2,"laptops":1,"doubtful":0,"purchases":1}`,
+      `{"school_year":2028,"students":2,"laptops":1,"doubtful":0,"purchases":0}`,
+      `{"school_year":2029,"students":3,"laptops":2,"doubtful":0,"purchases":0}`,
+    ]
   })
 }

@@ -162,6 +162,24 @@ pub fn with_changeover(scene: fn(TestClient, TestClient)) {
   })
 }
 
+// Runs a scene as the admin and the offices of middle and high. Students 1 and 2 are at middle, and
+// 3 is at high. Student 1 holds A, and B is a spare. Both have today's image "v1".
+pub fn with_one_loan(scene: fn(TestClient, TestClient, TestClient)) {
+  with_server(() => {
+    ada = logged_in("ada")
+    (middle, high) = (add_school(ada, "middle"), add_school(ada, "high"))
+    _ = enroll(middle, "middle", [("1", 2031), ("2", 2031)])
+    _ = enroll(high, "high", [("3", 2030)])
+
+    _ = put_model(ada, "c736", "2035-06-30")
+    _ = add_laptops(ada, "c736", ["A", "B"])
+    _ = put_image(ada, "v1", "2027-03-01")
+    _ = install(ada, "v1", ["A", "B"])
+    expect assign(ada, "1").text_at("tag") == "A"
+    scene(ada, middle, high)
+  })
+}
+
 // Runs a scene as the admin and the offices of middle and high. Students 1 and 2 are at middle,
 // where 2 enters in 2028, and hold A and B, which have today's image "v1". Student 3 is at high.
 // The only spare is C, on which the two-year-old image "old" was installed today.

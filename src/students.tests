@@ -2,7 +2,8 @@ import server/scenarios { Reply, TestClient, anonymous }
 import server/two_worlds
 import ./scenes {
   add_school, add_technician, assign, enroll, enroll_from, hand_in, logged_in, mark_left, pickups,
-  post_roll, RollEntry, send, shelve, with_one_old_spare, with_server, with_two_newcomers,
+  post_roll, RollEntry, send, shelve, with_one_loan, with_one_old_spare, with_server,
+  with_two_newcomers,
 }
 
 test "an office adds, corrects and removes its students" with scenarios {
@@ -49,6 +50,19 @@ test "a student can move to another school once they've left or graduated" with 
     mark_left(north, "north", "1")
     expect enroll(south, "south", [("2", 2030), ("1", 2027)]).status() == 204
     expect north.get("/schools/north/students").int_at("students.size") == 0
+  })
+}
+
+test "a batch gets the refusal of its first bad entry" with scenarios {
+  with_one_loan((_, middle, _) => {
+    elsewhere = RollEntry { number: "3", graduation_year: 2030 }
+    too_late = RollEntry { number: "4", entry_year: 2032, graduation_year: 2031 }
+    conflict = post_roll(middle, "middle", [elsewhere, too_late])
+    expect conflict.status() == 409 and conflict.text_at("error") == "enrolled_elsewhere"
+    expect conflict.text_at("field") == "students[0]"
+
+    invalid = post_roll(middle, "middle", [too_late, elsewhere])
+    expect invalid.status() == 400 and invalid.text_at("field") == "students[0].entry_year"
   })
 }
 
