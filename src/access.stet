@@ -10,14 +10,6 @@ pub const office_rank = 0
 pub const technician_rank = 1
 pub const admin_rank = 2
 
-// The most students that an office can put on its roll, which is a quarter of the district's room.
-// Those that another school sent there don't count until they're posted to it.
-pub const max_roll = 50_000
-
-// The most that it can have sent on to other rolls. With no limit, it could fill the district by
-// enrolling and sending in turn.
-pub const max_sent = max_roll
-
 pub type Role = office | technician | admin
 
 pub fn role_of(rank: Int) -> Role {
@@ -56,19 +48,4 @@ pub fn permit(state: State, user_id: Str, rank: Int, school: Str, action: Action
   is_own_school = state.offices.get(user_id) is some(own) and own == school
   if not may(role, is_own_school, action) { fail error.forbidden() }
   if not state.schools.has(school) { fail error.not_found() }
-}
-
-// Fails if an office that has added someone to its roll has too many who count. It may still
-// correct those who are there, however many that makes.
-pub fn permit_adding(state: State, user_id: Str, count_after: Int) {
-  if state.offices.has(user_id) and count_after > max_roll {
-    fail error.conflict("an office may record at most {max_roll} students", code: "roll_full")
-  }
-}
-
-// Fails if an office has taken the count of the students that it has sent on past the limit.
-pub fn permit_sending(state: State, user_id: Str, count_before: Int, count_after: Int) {
-  if state.offices.has(user_id) and count_after > max(count_before, max_sent) {
-    fail error.conflict("an office may send on at most {max_sent} students", code: "roll_full")
-  }
 }

@@ -7,6 +7,7 @@ import ./access
 import ./calendar { Year, YearEnd }
 import ./matching
 import ./readiness
+import ./room
 
 // The share of a battery's original capacity that's gone, in percent.
 pub type Wear = Int where 0 <= it <= 100
@@ -55,8 +56,7 @@ pub type Title = Text where 1 <= it.char_count() <= 200
 pub data School { title: Title }
 
 // `has_left` is for a student who goes before graduating. One who hasn't left is a newcomer until
-// their `entry_year` begins. `sent_by` is the school that first sent them on, until they return to
-// it or are posted to a roll. It's only there to limit the room that one office can take.
+// their `entry_year` begins. `sent_by` is only there for the limits that room.stet explains.
 pub data Student {
   school: Text,
   graduation_year: Year,
@@ -91,8 +91,8 @@ pub spec fn Student.is_gone_by(self, school_year: Int) -> Bool {
   @has_left or @graduation_year < school_year
 }
 
-// Returns the school whose limit on enrolling the student counts toward. One who was sent to their
-// school counts toward the sender's limit on sending instead.
+// Returns the school whose limit on enrolling the student counts toward, if any. It's here and not
+// in room.stet because it defines a stored index, of which saved/ has a record.
 pub fn Student.counted_at(self) -> Text? {
   if @sent_by is none { @school } else { none }
 }
@@ -155,15 +155,6 @@ pub fn State.is_worn(self, laptop: Laptop) -> Bool {
 pub fn State.image_on(self, laptop: Laptop) -> Image? {
   installation = try laptop.software
   some(@images.get(installation.image) else panic("an installed image is recorded"))
-}
-
-pub fn State.own_count(self, school: Str) -> Int { @students.count_by(it => it.counted_at, school) }
-
-pub fn State.sent_count(self, school: Str) -> Int { @students.count_by(it => it.sent_by, school) }
-
-// The same count, for claims.
-pub spec fn State.sent_on(self, school: Text) -> Int {
-  @students.rows_with(it => it.sent_by, school).size()
 }
 
 // Returns the laptop that a student holds, with its tag.
@@ -289,39 +280,26 @@ pub State is saved_state.Stored {
       tx.keeps_rule("an office changes only its own students", only_own_students)
     proved require kept_only_own_students
 
-    // An office may give a school back the students that the school itself sent on.
-    others_keep_room = students.all_changes(before.students, (_, old_student, new_student) => {
-      own = before.offices.get(tx.user_id) else return true
-      school = new_student?.counted_at() else return true
-      school == own or old_student?.counted_at() == school or old_student?.sent_by == school
-    })
+    if before.offices.get(tx.user_id) is some(own) {
+      others_keep_room = room.leaves_others_their_room(before, after, own)
+      kept_others_keep_room =
+        tx.keeps_rule("an office uses up no other school's limit", others_keep_room)
+      proved require kept_others_keep_room
 
-    kept_others_keep_room =
-      tx.keeps_rule("an office uses up no other school's limit", others_keep_room)
-    proved require kept_others_keep_room
+      enrolls_within = room.enrolls_within_limit(before, after, own)
+      kept_enrolls_within =
+        tx.keeps_rule("an office adds nobody past its limit on enrolling", enrolls_within)
+      proved require kept_enrolls_within
 
-    leaves_room = if before.offices.get(tx.user_id) is some(own) {
-      has_room = after.own_count(own) <= access.max_roll
-      adds_within_limit = students.all_changes(before.students, (_, old_student, new_student) => {
-        has_room or new_student?.school != own or old_student?.school == own
-      })
+      stay_counted = room.keeps_students_counted(before, after, own)
+      kept_stay_counted = tx.keeps_rule("an office hides no student from its limits", stay_counted)
+      proved require kept_stay_counted
 
-      // Each student that it adds stays in one of its two counts, wherever it sends them.
-      stay_counted = students.all_changes(before.students, (_, old_student, new_student) => {
-        later = new_student else return true
-        if later.school == own { return later.sent_by is none }
-        (later.sent_by else later.school) == (old_student?.sent_by else own)
-      })
-
-      adds_within_limit
-        and stay_counted
-        and after.sent_count(own) <= max(before.sent_count(own), access.max_sent)
-    } else {
-      true
+      sends_within = room.sends_within_limit(before, after, own)
+      kept_sends_within =
+        tx.keeps_rule("an office sends nobody past its limit on sending", sends_within)
+      proved require kept_sends_within
     }
-
-    kept_leaves_room = tx.keeps_rule("an office leaves room for other schools", leaves_room)
-    proved require kept_leaves_room
 
     moves_to_attend = students.all_changes(before.students, (number, old_student, new_student) => {
       (some(earlier), some(later)) = (old_student, new_student) else return true

@@ -115,19 +115,16 @@ test "an office uses up no other school's limit, except by sending its students 
   expect sent_back is none
 }
 
-test "an office leaves room for other schools" {
-  (count, is_allowed) = each((50_000, true), (50_001, false))
+test "an office enrolls only so many students" {
+  (count, rule) =
+    each((50_000, none), (50_001, some("an office adds nobody past its limit on enrolling")))
   broken = broken_as("olga", access.office_rank, state => {
     for i in 0..count {
       state.students.put("S{i}", Student { school: "south", graduation_year: 2030 })
     }
   })
 
-  expect if is_allowed {
-    broken is none
-  } else {
-    broken == "an office leaves room for other schools"
-  }
+  expect (broken else "") == (rule else "")
 }
 
 test "an office can't hide the students that it adds from its limits" {
@@ -136,11 +133,11 @@ test "an office can't hide the students that it adds from its limits" {
     ("9", Student { school: "north", graduation_year: 2028, sent_by: "east" }),
   )
   expect broken_as("nora", access.office_rank, state => state.students.put(number, student))
-    == "an office leaves room for other schools"
+    == "an office hides no student from its limits"
 }
 
 test "an office that's at its limit may post a student who was sent to it, but add nobody" {
-  rule = "an office leaves room for other schools"
+  rule = "an office adds nobody past its limit on enrolling"
   own = Student { school: "south", graduation_year: 2030 }
   var before = sample_district()
   for i in 0..50_000 { before.students.put("S{i}", own) }
@@ -154,7 +151,8 @@ test "an office that's at its limit may post a student who was sent to it, but a
 }
 
 test "an office sends on only so many students" {
-  (count, rule) = each((49_999, none), (50_000, some("an office leaves room for other schools")))
+  (count, rule) =
+    each((49_999, none), (50_000, some("an office sends nobody past its limit on sending")))
   sent = Student { school: "south", graduation_year: 2028, sent_by: "north" }
   var before = sample_district()
   for i in 0..count { before.students.put("S{i}", sent) }

@@ -8,6 +8,7 @@ import ./access
 import ./calendar { Year }
 import ./ids { Name, StudentNumber }
 import ./inputs { NoFields, NoQuery, OnlyNamesOf }
+import ./room
 import ./sizes { PageSize }
 import ./state { State, database, Student }
 
@@ -99,19 +100,16 @@ fn save(
   database.write(request, caller, (state, tx) => {
     access.permit(state, tx.user_id, tx.role, school, :change_roll)
     this_year = state.policy.year_end.year_of(time.date(tx.now))
-    adds_someone = form.students.any(entry => state.students.get(entry.number)?.school != school)
+    adds_someone = form.students.any(entry => room.is_new_to_roll(state, school, entry.number))
     save_entries(edit state, school, form.students, this_year)
-    if adds_someone {
-      access.permit_adding(state, tx.user_id, state.own_count(school))
-    }
-
+    if adds_someone { room.permit_enrolling(state, tx.user_id, school) }
     http.empty(204)
   })
 }
 
 fn save_entries(edit state: State, school: Str, entries: [Entry], this_year: Int) {
   claim changes_only_roll(old state, state, school, this_year)
-  claim state.sent_on(school) <= (old state).sent_on(school)
+  claim room.exact_sent_count(state, school) <= room.exact_sent_count(old state, school)
 
   // Each student is saved as the office described them.
   claim if succeeds {
@@ -148,7 +146,7 @@ fn save_entries(edit state: State, school: Str, entries: [Entry], this_year: Int
 
   var seen = Set<Text>()
   for at, entry in entries {
-    invariant state.sent_on(school) <= (old state).sent_on(school)
+    invariant room.exact_sent_count(state, school) <= room.exact_sent_count(old state, school)
     invariant every i in 0..at {
       seen.has(entries[i].number) and entries[i].is_saved(old state, state, school)
     }

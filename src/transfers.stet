@@ -7,6 +7,7 @@ import server/verbs { Verbs }
 import ./access
 import ./ids { Name, StudentNumber }
 import ./inputs { NoQuery }
+import ./room
 import ./sizes
 import ./state { database, State, Student }
 
@@ -27,9 +28,9 @@ fn transfer(
   database.write(request, caller, (state, tx) => {
     access.permit(state, tx.user_id, tx.role, school, :change_roll)
     this_year = state.policy.year_end.year_of(time.date(tx.now))
-    sent_before = state.sent_count(school)
+    sent_before = room.sent_count(state, school)
     send_on(edit state, school, form.to, form.students, this_year)
-    access.permit_sending(state, tx.user_id, sent_before, state.sent_count(school))
+    room.permit_sending(state, tx.user_id, school, sent_before)
     http.empty(204)
   })
 }
@@ -72,8 +73,7 @@ fn send_on(edit state: State, school: Str, to: Str, numbers: [StudentNumber], th
   for at, student in students {
     invariant every i in 0..at { has_moved(old state, state, numbers[i], school, to) }
 
-    first_sender = student.sent_by else student.school
-    sent_by = if first_sender == to { none } else { some(first_sender) }
+    sent_by = room.sender_after(student, to)
     state.students.put(numbers[at], Student { ..student, school: to, sent_by })
   }
 }

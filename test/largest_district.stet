@@ -10,7 +10,7 @@ import web
 const size = 200_000
 const batch = 1000
 const model_count = 20
-const max_roll = 50_000
+const max_enrolled = 50_000
 const max_sent = 50_000
 
 data Login is Json { name: Text, password: Text }
@@ -89,7 +89,7 @@ fn flood(api: web.Client, office: web.Client, this_year: Int) {
     `{"students":[{"number":"S","graduation_year":9999}]}`,
   )
   send(api, "DELETE", "/schools/south/students/S", "")
-  if enrolled != max_roll or enroll_at_north(office, roll(enrolled, 1, this_year)) != "409" {
+  if enrolled != max_enrolled or enroll_at_north(office, roll(enrolled, 1, this_year)) != "409" {
     panic("an office wasn't stopped exactly at its limit")
   }
 }
