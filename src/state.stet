@@ -3,11 +3,13 @@ import json { Json }
 import time { Date }
 import server/saved_state { Tx }
 import server/store
-import ./access
 import ./calendar { Year, YearEnd }
 import ./matching
 import ./readiness
 import ./room
+import ./rules/loans
+import ./rules/offices
+import ./rules/records
 
 // The share of a battery's original capacity that's gone, in percent.
 pub type Wear = Int where 0 <= it <= 100
@@ -200,161 +202,112 @@ pub spec fn State.is_attending(self, number: Str, school_year: Int) -> Bool {
 pub State is saved_state.Stored {
   keeps_members = true
 
+  // Each rule is a function in src/rules/ or room.stet. Its `proved require` has to be in this
+  // function, and not in a helper, for `stet prove` to ask it of every route.
   fn rules(before: State, after: State, edit tx: Tx) {
-    // A new table won't compile until it's listed here.
-    State { policy, models, schools, offices, laptops, images, students } = after
     today = time.date(tx.now)
     this_year = before.policy.year_end.year_of(today)
 
-    models_stay = models.all_changes(before.models, (_, _, model) => model is not none)
-    kept_models_stay = tx.keeps_rule("a model is never removed", models_stay)
-    proved require kept_models_stay
+    // Records
+    models_stay = tx.keeps_rule("a model is never removed", records.models_stay(before, after))
+    proved require models_stay
 
-    schools_stay = schools.all_changes(before.schools, (_, _, school) => school is not none)
-    kept_schools_stay = tx.keeps_rule("a school is never removed", schools_stay)
-    proved require kept_schools_stay
+    schools_stay = tx.keeps_rule("a school is never removed", records.schools_stay(before, after))
+    proved require schools_stay
 
-    office_has_school =
-      offices.all_new_values(before.offices, school => school, id => schools.has(id))
-    kept_office_has_school =
-      tx.keeps_rule("an office belongs to a recorded school", office_has_school)
-    proved require kept_office_has_school
+    office_has_school = tx.keeps_rule(
+      "an office belongs to a recorded school",
+      records.office_has_school(before, after),
+    )
+    proved require office_has_school
 
-    laptops_stay = laptops.all_changes(before.laptops, (_, _, laptop) => laptop is not none)
-    kept_laptops_stay = tx.keeps_rule("a laptop is never removed", laptops_stay)
-    proved require kept_laptops_stay
+    laptops_stay = tx.keeps_rule("a laptop is never removed", records.laptops_stay(before, after))
+    proved require laptops_stay
 
     laptop_has_model =
-      laptops.all_new_values(before.laptops, laptop => laptop.model, id => models.has(id))
-    kept_laptop_has_model = tx.keeps_rule("a laptop's model is recorded", laptop_has_model)
-    proved require kept_laptop_has_model
+      tx.keeps_rule("a laptop's model is recorded", records.laptop_has_model(before, after))
+    proved require laptop_has_model
 
-    images_stay = images.all_changes(before.images, (_, old_image, new_image) => {
-      new_image is some(image) and (image.is_withdrawn or old_image?.is_withdrawn != true)
-    })
-
-    kept_images_stay =
-      tx.keeps_rule("an image is never removed, and a withdrawal is final", images_stay)
-    proved require kept_images_stay
-
-    laptop_has_image = laptops.all_new_values(
-      before.laptops,
-      laptop => laptop.software,
-      software => {
-        if software is some(installation) { images.has(installation.image) } else { true }
-      },
+    images_stay = tx.keeps_rule(
+      "an image is never removed, and a withdrawal is final",
+      records.images_stay(before, after),
     )
-    kept_laptop_has_image = tx.keeps_rule("an installed image is recorded", laptop_has_image)
-    proved require kept_laptop_has_image
+    proved require images_stay
 
-    student_has_school =
-      students.all_new_values(before.students, student => student.school, id => schools.has(id))
-    kept_student_has_school =
-      tx.keeps_rule("a student belongs to a recorded school", student_has_school)
-    proved require kept_student_has_school
+    laptop_has_image =
+      tx.keeps_rule("an installed image is recorded", records.laptop_has_image(before, after))
+    proved require laptop_has_image
 
-    // This is only checked, since a proof doesn't know which ranks a route lets in.
-    only_students = not before.offices.has(tx.user_id)
-      or (policy == before.policy
-        and models.all_changes(before.models, (_, earlier, later) => earlier == later)
-        and schools.all_changes(before.schools, (_, earlier, later) => earlier == later)
-        and offices.all_changes(before.offices, (_, earlier, later) => earlier == later)
-        and laptops.all_changes(before.laptops, (_, earlier, later) => earlier == later)
-        and images.all_changes(before.images, (_, earlier, later) => earlier == later))
-    tx.guard_rule("an office changes nothing but students", only_students)
+    student_has_school = tx.keeps_rule(
+      "a student belongs to a recorded school",
+      records.student_has_school(before, after),
+    )
+    proved require student_has_school
 
-    only_own_students = students.all_changes(before.students, (_, old_student, new_student) => {
-      own = before.offices.get(tx.user_id) else return tx.role >= access.admin_rank
-      match (old_student, new_student) {
-        (some(earlier), some(later)) if later.school == own =>
-          earlier.school == own or not earlier.stays_for(this_year)
-        // It may send its own on to another school, just as they are.
-        (some(earlier), some(later)) => earlier.school == own
-          and later == Student { ..earlier, school: later.school, sent_by: later.sent_by }
-        (some(student), none) | (none, some(student)) => student.school == own
-        (none, none) => true
-      }
-    })
+    // Offices. The first is only checked, since a proof doesn't know which ranks a route lets in.
+    tx.guard_rule(
+      "an office changes nothing but students",
+      offices.change_only_students(before, after, tx.user_id),
+    )
 
-    kept_only_own_students =
-      tx.keeps_rule("an office changes only its own students", only_own_students)
-    proved require kept_only_own_students
+    only_own_students = tx.keeps_rule(
+      "an office changes only its own students",
+      offices.change_only_their_own(before, after, tx.user_id, tx.role, this_year),
+    )
+    proved require only_own_students
 
+    // An office's limits on room
     if before.offices.get(tx.user_id) is some(own) {
-      others_keep_room = room.leaves_others_their_room(before, after, own)
-      kept_others_keep_room =
-        tx.keeps_rule("an office uses up no other school's limit", others_keep_room)
-      proved require kept_others_keep_room
+      others_keep_room = tx.keeps_rule(
+        "an office uses up no other school's limit",
+        room.leaves_others_their_room(before, after, own),
+      )
+      proved require others_keep_room
 
-      enrolls_within = room.enrolls_within_limit(before, after, own)
-      kept_enrolls_within =
-        tx.keeps_rule("an office adds nobody past its limit on enrolling", enrolls_within)
-      proved require kept_enrolls_within
+      within_enrolling = tx.keeps_rule(
+        "an office adds nobody past its limit on enrolling",
+        room.enrolls_within_limit(before, after, own),
+      )
+      proved require within_enrolling
 
-      stay_counted = room.keeps_students_counted(before, after, own)
-      kept_stay_counted = tx.keeps_rule("an office hides no student from its limits", stay_counted)
-      proved require kept_stay_counted
+      all_counted = tx.keeps_rule(
+        "an office hides no student from its limits",
+        room.keeps_students_counted(before, after, own),
+      )
+      proved require all_counted
 
-      sends_within = room.sends_within_limit(before, after, own)
-      kept_sends_within =
-        tx.keeps_rule("an office sends nobody past its limit on sending", sends_within)
-      proved require kept_sends_within
+      within_sending = tx.keeps_rule(
+        "an office sends nobody past its limit on sending",
+        room.sends_within_limit(before, after, own),
+      )
+      proved require within_sending
     }
 
-    moves_to_attend = students.all_changes(before.students, (number, old_student, new_student) => {
-      (some(earlier), some(later)) = (old_student, new_student) else return true
-      earlier.school == later.school
-        or later.attends(this_year)
-        or laptops.count_by(it => it.holder, number) == 0
-    })
-
-    kept_moves_to_attend =
-      tx.keeps_rule("a laptop moves only to a school that its holder attends", moves_to_attend)
-    proved require kept_moves_to_attend
-
-    loan_is_supported = laptops.all_changes(before.laptops, (_, old_laptop, new_laptop) => {
-      laptop = new_laptop else return true
-      loan = laptop.loan else return true
-      old_laptop?.loan == loan or this_year <= loan.first_year <= after.last_full_year(laptop)
-    })
-
-    kept_loan_is_supported =
-      tx.keeps_rule("a laptop is issued only for a school year that it lasts", loan_is_supported)
-    proved require kept_loan_is_supported
-
-    was_ready = laptops.all_changes(before.laptops, (_, old_laptop, new_laptop) => {
-      loan = new_laptop?.loan else return true
-      old_laptop is some(laptop)
-        and (laptop.loan == loan or readiness.is_ready(before, laptop, today))
-    })
-
-    kept_was_ready = tx.keeps_rule("only a ready spare is issued", was_ready)
-    proved require kept_was_ready
-
-    holder_is_recorded = laptops.all_new_values(
-      before.laptops,
-      laptop => laptop.loan?.student,
-      holder => {
-        if holder is some(number) { students.has(number) } else { true }
-      },
+    // Loans
+    moves_to_attend = tx.keeps_rule(
+      "a laptop moves only to a school that its holder attends",
+      loans.moves_only_to_attend(before, after, this_year),
     )
-    holders_stay = students.all_changes(before.students, (number, _, student) => {
-      student is not none or laptops.count_by(it => it.holder, number) == 0
-    })
+    proved require moves_to_attend
 
-    kept_holders =
-      tx.keeps_rule("a laptop's holder is on a roll", holder_is_recorded and holders_stay)
-    proved require kept_holders
+    is_supported = tx.keeps_rule(
+      "a laptop is issued only for a school year that it lasts",
+      loans.is_supported(before, after, this_year),
+    )
+    proved require is_supported
 
-    holder_attends = laptops.all_changes(before.laptops, (_, old_laptop, new_laptop) => {
-      loan = new_laptop?.loan else return true
-      old_laptop?.loan == loan
-        or (students.get(loan.student) is some(student) and student.attends(loan.first_year))
-    })
+    was_ready = tx.keeps_rule("only a ready spare is issued", loans.was_ready(before, after, today))
+    proved require was_ready
 
-    kept_holder_attends =
-      tx.keeps_rule("a laptop is issued only for a year that its student attends", holder_attends)
-    proved require kept_holder_attends
+    holder_is_on_roll =
+      tx.keeps_rule("a laptop's holder is on a roll", loans.holder_is_on_roll(before, after))
+    proved require holder_is_on_roll
+
+    holder_attends = tx.keeps_rule(
+      "a laptop is issued only for a year that its student attends",
+      loans.holder_attends(before, after),
+    )
+    proved require holder_attends
 
     // These never run. The first two would read every laptop in each change, and the holders'
     // unique index checks the third. The `if` leaves out the tests that break a rule on purpose.
