@@ -9,6 +9,7 @@ import ./calendar { Year }
 import ./ids { Name, StudentNumber, Tag }
 import ./inputs { NoFields, NoQuery, OnlyNamesOf }
 import ./matching
+import ./refusals
 import ./sizes
 import ./state { database, Laptop, State, Status, Student }
 
@@ -31,20 +32,17 @@ pub fn Term.year(self, state: State, today: Date) -> Year {
   claim succeeds == @is_open(state, today)
   claim if succeeds { result == @asked_for(state, today) }
 
-  this_year = state.policy.year_end.year_of(today)
+  this_year = state.school_year_of(today)
   year = @school_year else this_year
   if year < this_year or year > this_year + 1 {
-    fail error.with_field(
-      error.bad_request("must be {this_year} or {this_year + 1}"),
-      "school_year",
-    )
+    fail refusals.bad_field("school_year", "must be {this_year} or {this_year + 1}")
   }
 
   year
 }
 
 spec fn Term.asked_for(self, state: State, today: Date) -> Int {
-  @school_year else state.policy.year_end.year_of(today)
+  @school_year else state.school_year_of(today)
 }
 
 // The year isn't over, and the one two before it is.
@@ -273,7 +271,7 @@ fn take_back(
   form: ReturnForm,
 ) -> Response {
   if form.status is :issued {
-    fail error.with_field(error.bad_request("must be spare, in_repair or retired"), "status")
+    fail refusals.bad_field("status", "must be spare, in_repair or retired")
   }
 
   database.write(request, by.caller, (state, _) => {

@@ -89,7 +89,7 @@ fn list(caller: SignedIn<Text>, request: Request, school: Name, year: Year) -> C
 }
 
 fn to_collect(state: State, school: Str, year: Year, today: Date) -> List<Pickup> {
-  spec current_year = state.policy.year_end.year_of(today)
+  spec current_year = state.school_year_of(today)
 
   // No laptop is missed that one of the school's students can't keep for the whole of next year.
   claim every number: Text {
@@ -109,7 +109,7 @@ fn to_collect(state: State, school: Str, year: Year, today: Date) -> List<Pickup
     every j in 0..i { result[j].tag != result[i].tag }
   }
 
-  this_year = state.policy.year_end.year_of(today)
+  this_year = state.school_year_of(today)
   var laptops = List<Pickup>()
   for row in state.students.all_with_key(it => it.school, school) {
     invariant every pickup in laptops {

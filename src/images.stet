@@ -8,6 +8,7 @@ import ./access { Technician }
 import ./ids { Name }
 import ./inputs { NoFields, NoQuery }
 import ./readiness { Staleness }
+import ./refusals
 import ./sizes { Tags }
 import ./state { database, Image, Installation, Policy, State }
 
@@ -50,7 +51,7 @@ fn save(
     // A mistyped year would keep the image fresh for years. The one day allows for time zones.
     today = time.date(tx.now)
     if time.days_between(today, form.released) > 1 {
-      fail error.with_field(error.bad_request("that date is in the future"), "released")
+      fail refusals.bad_field("released", "that date is in the future")
     }
 
     // A new release under an old name would make the laptops that have the old one look fresh.
@@ -58,11 +59,11 @@ fn save(
     if earlier is some(known)
         and time.days_between(known.released, form.released) > 0
         and is_installed(state, image) {
-      refusal = error.conflict(
+      fail refusals.conflict_at(
+        "released",
         "a laptop has that image, so give the new release its own name",
         code: "installed_earlier",
       )
-      fail error.with_field(refusal, "released")
     }
 
     saved = Image { released: form.released, is_withdrawn: earlier?.is_withdrawn else false }
@@ -118,7 +119,7 @@ fn install(
     installation = Installation { image, date: today }
     for at, tag in form.tags {
       if not state.laptops.update(tag, laptop => { laptop.software = installation }) {
-        fail error.with_field(error.bad_request("that laptop isn't recorded"), "tags[{at}]")
+        fail refusals.bad_field("tags[{at}]", "that laptop isn't recorded")
       }
     }
 

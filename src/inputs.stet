@@ -1,10 +1,10 @@
 // Refuses what the library would ignore: a query's unknown names, and a body that the handler
 // doesn't read. A caller who misspelt something would get what they didn't ask for.
-import error
 import format
 import json { Json }
 import url
 import server/http { Request }
+import ./refusals
 
 // Refuses a query that has a name that isn't one of Q's fields. A handler takes it ahead of its Q.
 pub data OnlyNamesOf<Q> {}
@@ -15,8 +15,7 @@ pub OnlyNamesOf<Q: http.Query> is http.Input {
     (_, query) = request.target().cut('?')
     for param in url.parse_query(query else "") {
       if not names_in<Q>.has(param.name) {
-        refusal = error.bad_request("isn't a known field", code: "unknown_name")
-        fail error.with_field(refusal, param.name)
+        fail refusals.bad_field(param.name, "isn't a known field", code: "unknown_name")
       }
     }
 

@@ -8,6 +8,7 @@ import ./access { Technician }
 import ./ids { Name, Tag }
 import ./inputs { NoQuery, OnlyNamesOf }
 import ./readiness { Defect, Staleness }
+import ./refusals
 import ./sizes { PageSize, Tags }
 import ./state { database, Laptop, State, Status, Wear }
 
@@ -87,7 +88,7 @@ fn add(by: Technician, request: Request, _query: NoQuery, delivery: Delivery) ->
     check_model(state, delivery.model)
     for at, tag in delivery.tags {
       if state.laptops.has(tag) {
-        fail error.with_field(error.conflict("that tag is in use", code: "tag_taken"), "tags[{at}]")
+        fail refusals.conflict_at("tags[{at}]", "that tag is in use", code: "tag_taken")
       }
 
       state.laptops.insert(tag, Laptop {

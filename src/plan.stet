@@ -56,7 +56,7 @@ fn show(_: Technician, request: Request, _names: OnlyNamesOf<Wanted>, wanted: Wa
 }
 
 fn plan_page(state: State, wanted: Wanted, year: Year, today: Date) -> PlanPage {
-  spec this_year = state.policy.year_end.year_of(today)
+  spec this_year = state.school_year_of(today)
   claim result.needed == changeover.needed_at(state, wanted.school, year)
   claim if wanted.school is none and year >= this_year and purchases.nobody_holds_two(state) {
     result.waiting == max(purchases.cautious_shortfall(state, year, this_year), 0)
@@ -64,7 +64,7 @@ fn plan_page(state: State, wanted: Wanted, year: Year, today: Date) -> PlanPage 
     changeover.is_as_short_as_the_forecast(state, year, this_year)
   }
 
-  plan = changeover.work_out(state, year, state.policy.year_end.year_of(today))
+  plan = changeover.work_out(state, year, state.school_year_of(today))
   proof changeover.queue_has_each_schools_need(plan.queue, state, wanted.school, year)
   var positions = Map<Text, Int>()
   for at, (number, student) in plan.queue {

@@ -42,7 +42,7 @@ fn show(
 }
 
 fn forecast(state: State, today: Date, assumptions: Assumptions) -> Forecast {
-  spec this_year = state.policy.year_end.year_of(today)
+  spec this_year = state.school_year_of(today)
   claim result.years.size == assumptions.years
   claim every ahead, plan in result.years {
     plan.school_year == this_year + ahead
@@ -83,7 +83,7 @@ fn forecast(state: State, today: Date, assumptions: Assumptions) -> Forecast {
     sound_laptops_can_serve(state, today, this_year)
   }
 
-  this_year = state.policy.year_end.year_of(today)
+  this_year = state.school_year_of(today)
   students = head_counts(state, this_year, assumptions)
   stock = stock_of(state, this_year)
   doubtful = List.filled_by(assumptions.years, ahead => {
@@ -224,7 +224,7 @@ pub spec fn is_usable(state: State, laptop: Laptop, year: Int) -> Bool {
 
 // The shelf falls short of those who wait by no more than the sound laptops do of all the students.
 proof fn sound_laptops_can_serve(state: State, today: Date, this_year: Int) {
-  require this_year == state.policy.year_end.year_of(today)
+  require this_year == state.school_year_of(today)
   require nobody_holds_two(state)
 
   claim waiting_in(state, this_year) - spares_to_give(state, today)

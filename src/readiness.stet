@@ -21,9 +21,7 @@ pub fn fresh_through(policy: Policy, image: Image) -> Date? {
 pub type Defect = support_too_short | battery_worn
 
 pub fn defect(state: State, laptop: Laptop, today: Date) -> Defect? {
-  if state.last_full_year(laptop) < state.policy.year_end.year_of(today) {
-    return :support_too_short
-  }
+  if state.last_full_year(laptop) < state.school_year_of(today) { return :support_too_short }
 
   if state.is_worn(laptop) { :battery_worn } else { none }
 }

@@ -129,6 +129,13 @@ pub State is store.Tables
 
 pub const database = saved_state.Database<State>.new()
 
+// Returns the school year that the date is in, which is the first that isn't over by then.
+pub fn State.school_year_of(self, date: Date) -> Int {
+  claim every year: Int { (year < result) == @policy.year_end.ends_before(year, date) }
+
+  @policy.year_end.year_of(date)
+}
+
 pub fn State.support_ends(self, laptop: Laptop) -> Date {
   model = @models.get(laptop.model) else panic("a laptop's model is recorded")
   model.support_ends
@@ -206,7 +213,7 @@ pub State is saved_state.Stored {
   // function, and not in a helper, for `stet prove` to ask it of every route.
   fn rules(before: State, after: State, edit tx: Tx) {
     today = time.date(tx.now)
-    this_year = before.policy.year_end.year_of(today)
+    this_year = before.school_year_of(today)
 
     // Records
     models_stay = tx.keeps_rule("a model is never removed", records.models_stay(before, after))

@@ -8,6 +8,7 @@ import ./access
 import ./calendar { Year }
 import ./ids { Name, StudentNumber }
 import ./inputs { NoFields, NoQuery, OnlyNamesOf }
+import ./refusals
 import ./room
 import ./sizes { PageSize }
 import ./state { State, database, Student }
@@ -99,7 +100,7 @@ fn save(
 ) -> Response {
   database.write(request, caller, (state, tx) => {
     access.permit(state, tx.user_id, tx.role, school, :change_roll)
-    this_year = state.policy.year_end.year_of(time.date(tx.now))
+    this_year = state.school_year_of(time.date(tx.now))
     adds_someone = form.students.any(entry => room.is_new_to_roll(state, school, entry.number))
     save_entries(edit state, school, form.students, this_year)
     if adds_someone { room.permit_enrolling(state, tx.user_id, school) }
@@ -160,21 +161,23 @@ fn save_entries(edit state: State, school: Str, entries: [Entry], this_year: Int
     }
 
     if entry.enters_after_graduating() {
-      refusal = error.bad_request("can't be after graduation_year")
-      fail error.with_field(refusal, "students[{at}].entry_year")
+      fail refusals.bad_field("students[{at}].entry_year", "can't be after graduation_year")
     }
 
     (number, student) = (entry.number, entry.at(state, school))
     if seen.has(number) {
-      fail error.with_field(error.bad_request("that student is listed twice"), "students[{at}]")
+      fail refusals.bad_field("students[{at}]", "that student is listed twice")
     }
 
     check_not_elsewhere(state, number, school, this_year, at)
     if not student.attends(this_year)
         and state.students.get(number)?.school != school
         and state.laptop_of(number) is not none {
-      refusal = error.conflict("that student owes another school a laptop", code: "has_laptop")
-      fail error.with_field(refusal, "students[{at}]")
+      fail refusals.conflict_at(
+        "students[{at}]",
+        "that student owes another school a laptop",
+        code: "has_laptop",
+      )
     }
 
     seen.add(number)
@@ -189,8 +192,11 @@ fn check_not_elsewhere(state: State, number: Str, school: Str, this_year: Int, a
   if state.students.get(number) is some(known)
       and known.school != school
       and known.stays_for(this_year) {
-    refusal = error.conflict("that student attends another school", code: "enrolled_elsewhere")
-    fail error.with_field(refusal, "students[{at}]")
+    fail refusals.conflict_at(
+      "students[{at}]",
+      "that student attends another school",
+      code: "enrolled_elsewhere",
+    )
   }
 }
 

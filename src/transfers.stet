@@ -7,6 +7,7 @@ import server/verbs { Verbs }
 import ./access
 import ./ids { Name, StudentNumber }
 import ./inputs { NoQuery }
+import ./refusals
 import ./room
 import ./sizes
 import ./state { database, State, Student }
@@ -27,7 +28,7 @@ fn transfer(
 ) -> Response {
   database.write(request, caller, (state, tx) => {
     access.permit(state, tx.user_id, tx.role, school, :change_roll)
-    this_year = state.policy.year_end.year_of(time.date(tx.now))
+    this_year = state.school_year_of(time.date(tx.now))
     sent_before = room.sent_count(state, school)
     send_on(edit state, school, form.to, form.students, this_year)
     room.permit_sending(state, tx.user_id, school, sent_before)
@@ -57,16 +58,17 @@ fn send_on(edit state: State, school: Str, to: Str, numbers: [StudentNumber], th
   }
 
   _ = error.check_field("to", state.schools.get(to), "isn't recorded")
-  if to == school {
-    fail error.with_field(error.bad_request("must be another school"), "to")
-  }
+  if to == school { fail refusals.bad_field("to", "must be another school") }
 
   students = find_on_roll(state, school, numbers)
   for at, student in students {
     // A laptop moves only to the list of a school that its holder attends.
     if not student.attends(this_year) and state.laptop_of(numbers[at]) is not none {
-      refusal = error.conflict("that student has a laptop, and isn't attending", code: "has_laptop")
-      fail error.with_field(refusal, "students[{at}]")
+      fail refusals.conflict_at(
+        "students[{at}]",
+        "that student has a laptop, and isn't attending",
+        code: "has_laptop",
+      )
     }
   }
 
@@ -93,13 +95,13 @@ fn find_on_roll(state: State, school: Str, numbers: [StudentNumber]) -> List<Stu
     }
 
     if seen.has(number) {
-      fail error.with_field(error.bad_request("that student is listed twice"), "students[{at}]")
+      fail refusals.bad_field("students[{at}]", "that student is listed twice")
     }
 
     seen.add(number)
     match state.students.get(number) {
       some(student) if student.school == school => students.push(student)
-      else => fail error.with_field(error.bad_request("isn't on this roll"), "students[{at}]")
+      else => fail refusals.bad_field("students[{at}]", "isn't on this roll")
     }
   }
 
