@@ -197,6 +197,14 @@ pub spec fn State.has_laptop(self, number: Str) -> Bool {
   any tag: Text { @holds(number, tag) }
 }
 
+// Whether saving `student` under this number would move a laptop to the list of a school that its
+// holder doesn't attend. Rule 8 in NOTES.md forbids that, both to a takeover and to a transfer.
+pub spec fn State.strands_laptop(self, number: Str, student: Student, this_year: Int) -> Bool {
+  @has_laptop(number)
+    and @students.row(number)?.school != student.school
+    and not student.is_present_in(this_year)
+}
+
 // A newcomer is enrolled, but isn't attending.
 pub spec fn State.is_enrolled(self, number: Str, school_year: Int) -> Bool {
   @students.row(number) is some(student) and not student.is_gone_by(school_year)

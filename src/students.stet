@@ -71,7 +71,7 @@ fn Entry.enters_after_graduating(self) -> Bool {
 }
 
 // Returns the student to save. One who is already on this roll keeps a `has_left` that isn't given.
-fn Entry.at(self, state: State, school: Str) -> Student {
+fn Entry.to_student(self, state: State, school: Str) -> Student {
   had_left =
     state.students.get(@number) is some(known) and known.school == school and known.has_left
   Student {
@@ -108,6 +108,7 @@ fn save(
   })
 }
 
+// Checks and saves each entry in turn, so a batch gets the first refusal of its first bad entry.
 fn save_entries(edit state: State, school: Str, entries: [Entry], this_year: Int) {
   claim changes_only_roll(old state, state, school, this_year)
   claim room.exact_sent_count(state, school) <= room.exact_sent_count(old state, school)
@@ -135,10 +136,9 @@ fn save_entries(edit state: State, school: Str, entries: [Entry], this_year: Int
     any i in 0..entries.size {
       entries[i].enters_after_graduating()
         or is_elsewhere(old state, entries[i].number, school, this_year)
-        or takes_laptop_away(
-          old state,
+        or (old state).strands_laptop(
           entries[i].number,
-          entries[i].at(old state, school),
+          entries[i].to_student(old state, school),
           this_year,
         )
         or any j in 0..i { entries[j].number == entries[i].number }
@@ -160,32 +160,35 @@ fn save_entries(edit state: State, school: Str, entries: [Entry], this_year: Int
       }
     }
 
-    if entry.enters_after_graduating() {
-      fail refusals.bad_field("students[{at}].entry_year", "can't be after graduation_year")
-    }
-
-    (number, student) = (entry.number, entry.at(state, school))
-    if seen.has(number) {
-      fail refusals.bad_field("students[{at}]", "that student is listed twice")
-    }
-
+    check_years(entry, at)
+    (number, student) = (entry.number, entry.to_student(state, school))
+    check_listed_once(seen, number, at)
     check_not_elsewhere(state, number, school, this_year, at)
-    if not student.attends(this_year)
-        and state.students.get(number)?.school != school
-        and state.laptop_of(number) is not none {
-      fail refusals.conflict_at(
-        "students[{at}]",
-        "that student owes another school a laptop",
-        code: "has_laptop",
-      )
-    }
+    check_laptop_may_move(state, number, student, this_year, at)
 
     seen.add(number)
     state.students.put(number, student)
   }
 }
 
-// Refuses the entry at position `at` of a batch, if another school still has its student.
+// Each of these four checks refuses the entry at position `at` of a batch.
+
+fn check_years(entry: Entry, at: Int) {
+  claim fails == entry.enters_after_graduating()
+
+  if entry.enters_after_graduating() {
+    fail refusals.bad_field("students[{at}].entry_year", "can't be after graduation_year")
+  }
+}
+
+fn check_listed_once(seen: Set<Text>, number: Text, at: Int) {
+  claim fails == seen.has(number)
+
+  if seen.has(number) {
+    fail refusals.bad_field("students[{at}]", "that student is listed twice")
+  }
+}
+
 fn check_not_elsewhere(state: State, number: Str, school: Str, this_year: Int, at: Int) {
   claim fails == is_elsewhere(state, number, school, this_year)
 
@@ -200,6 +203,21 @@ fn check_not_elsewhere(state: State, number: Str, school: Str, this_year: Int, a
   }
 }
 
+fn check_laptop_may_move(state: State, number: Str, student: Student, this_year: Int, at: Int) {
+  claim fails == state.strands_laptop(number, student, this_year)
+
+  if not student.attends(this_year)
+      and state.students.get(number)?.school != student.school
+      and state.laptop_of(number) is not none {
+    fail refusals.conflict_at(
+      "students[{at}]",
+      "that student owes another school a laptop",
+      code: "has_laptop",
+    )
+  }
+}
+
+// This is only for `refusal_tells_no_more`, whose claim can compare results but not failures.
 fn refusal_of(state: State, number: Str, school: Str, this_year: Int, at: Int) -> error.Error? {
   check_not_elsewhere(state, number, school, this_year, at) catch refusal { return refusal }
   none
@@ -227,15 +245,8 @@ spec fn changes_only_roll(before: State, after: State, school: Str, this_year: I
         and student.school == school
         and student.sent_by is none
         and not is_elsewhere(before, number, school, this_year)
-        and not takes_laptop_away(before, number, student, this_year))
+        and not before.strands_laptop(number, student, this_year))
   }
-}
-
-// Whether saving this would move a laptop to the list of a school that its holder doesn't attend.
-spec fn takes_laptop_away(state: State, number: Str, student: Student, this_year: Int) -> Bool {
-  state.has_laptop(number)
-    and state.students.row(number)?.school != student.school
-    and not student.is_present_in(this_year)
 }
 
 spec fn is_leaver_at(state: State, number: Str, school: Str) -> Bool {

@@ -41,7 +41,7 @@ fn send_on(edit state: State, school: Str, to: Str, numbers: [StudentNumber], th
     == (to != school
       and (old state).schools.row(to) is not none
       and are_on_roll_once(old state, school, numbers)
-      and every number in numbers { not strands_laptop(old state, number, this_year) })
+      and every number in numbers { may_move(old state, number, to, this_year) })
 
   claim if fails { identical(state, old state) }
   claim identical(state, State { ..old state, students: state.students })
@@ -62,7 +62,7 @@ fn send_on(edit state: State, school: Str, to: Str, numbers: [StudentNumber], th
 
   students = find_on_roll(state, school, numbers)
   for at, student in students {
-    // A laptop moves only to the list of a school that its holder attends.
+    // A laptop moves only to the list of a school that its holder attends (rule 8).
     if not student.attends(this_year) and state.laptop_of(numbers[at]) is not none {
       fail refusals.conflict_at(
         "students[{at}]",
@@ -115,9 +115,9 @@ spec fn are_on_roll_once(state: State, school: Str, numbers: [StudentNumber]) ->
   }
 }
 
-// Whether sending this student would put a laptop on the list of a school that they don't attend.
-spec fn strands_laptop(state: State, number: Str, this_year: Int) -> Bool {
-  state.has_laptop(number) and not state.is_attending(number, this_year)
+spec fn may_move(state: State, number: Str, to: Str, this_year: Int) -> Bool {
+  state.students.row(number) is some(student)
+    and not state.strands_laptop(number, Student { ..student, school: to }, this_year)
 }
 
 spec fn has_moved(before: State, after: State, number: Str, school: Str, to: Str) -> Bool {

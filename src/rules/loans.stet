@@ -3,6 +3,7 @@ import time { Date }
 import ../readiness
 import ../state { State }
 
+// This is rule 8 in NOTES.md. The routes' claims state it with `State.strands_laptop`.
 pub fn moves_only_to_attend(before: State, after: State, this_year: Int) -> Bool {
   after.students.all_changes(before.students, (number, old_student, new_student) => {
     (some(earlier), some(later)) = (old_student, new_student) else return true
