@@ -54,7 +54,7 @@ spec fn Term.is_open(self, state: State, today: Date) -> Bool {
 // Only the district's handout gives `school`.
 data Assignment is Json {
   student: Text,
-  school: Text? = none,
+  school: Text?,
   tag: Text,
   first_year: Int,
   last_year: Int,
@@ -75,12 +75,19 @@ spec fn Assignment.is_true_of(self, state: State) -> Bool {
 }
 
 // Describes a loan that has just been made.
-fn assignment(state: State, number: Str, tag: Str, first_year: Int) -> Assignment {
+fn assignment(
+  state: State,
+  number: Str,
+  tag: Str,
+  first_year: Int,
+  names_school: Bool,
+) -> Assignment {
   student = state.students.get(number) else panic("a laptop's holder is recorded")
   laptop = state.laptops.get(tag) else panic("an issued laptop is recorded")
   last_year = min(student.graduation_year, state.last_full_year(laptop))
   Assignment {
     student: number,
+    school: if names_school { student.school } else { none },
     tag,
     first_year,
     last_year,
@@ -123,7 +130,7 @@ fn serve(edit state: State, number: Str, term: Term, today: Date) -> Assignment 
   year = term.year(state, today)
   var shelf = matching.ready_shelf(state, today)
   match matching.issue(edit state, edit shelf, number, year, today) {
-    :issued(tag) => assignment(state, number, tag, year)
+    :issued(tag) => assignment(state, number, tag, year, names_school: false)
     :not_attending =>
       fail error.conflict("the student doesn't attend in {year}", code: "not_attending")
     :has_laptop => fail error.conflict("the student already has a laptop", code: "has_laptop")
@@ -145,12 +152,7 @@ fn assign_school(
   fields: http.Later<NoFields>,
 ) -> Response {
   inputs.require_no_fields(body, fields)
-  database.write(request, by.caller, (state, tx) => {
-    if not state.schools.has(school) { fail error.not_found() }
-    today = time.date(tx.now)
-    year = term.year(state, today)
-    http.json_of(200, hand_out(edit state, school, year, today, sizes.max_batch))
-  })
+  run_handout(by, request, school, term)
 }
 
 fn assign_district(
@@ -162,10 +164,15 @@ fn assign_district(
   fields: http.Later<NoFields>,
 ) -> Response {
   inputs.require_no_fields(body, fields)
+  run_handout(by, request, none, term)
+}
+
+fn run_handout(by: Technician, request: Request, school: Text?, term: Term) -> Response {
   database.write(request, by.caller, (state, tx) => {
+    if school is some(name) and not state.schools.has(name) { fail error.not_found() }
     today = time.date(tx.now)
     year = term.year(state, today)
-    http.json_of(200, hand_out(edit state, none, year, today, sizes.max_batch))
+    http.json_of(200, hand_out(edit state, school, year, today, sizes.max_batch))
   })
 }
 
@@ -200,18 +207,17 @@ fn hand_out(edit state: State, school: Text?, year: Year, today: Date, limit: In
   // It asks only after a full batch, so a client that repeats while `has_more` gets to the end.
   claim if result.has_more { result.assigned.size == limit and result.waiting > 0 }
 
-  queue = queue_of(state, school, year)
+  is_district_wide = school is none
+  queue = handout_queue(state, school, year)
   var shelf = matching.ready_shelf(state, today), assigned = List<Assignment>()
-  for at, (number, student) in queue.first_items(limit) {
+  for at, (number, _) in queue.first_items(limit) {
     invariant matching.only_lends(old state, state, year, today)
     invariant matching.new_loans_are_best(old state, state, today)
     invariant assigned.size == at and every i in 0..at { assigned[i].student == queue[i].0 }
 
     match matching.issue(edit state, edit shelf, number, year, today) {
-      :issued(tag) => assigned.push(Assignment {
-        ..assignment(state, number, tag, year),
-        school: if school is none { student.school } else { none },
-      })
+      :issued(tag) =>
+        assigned.push(assignment(state, number, tag, year, names_school: is_district_wide))
       :none_ready => break
       :not_attending | :has_laptop => panic("everyone in the queue needs a laptop")
     }
@@ -222,7 +228,9 @@ fn hand_out(edit state: State, school: Text?, year: Year, today: Date, limit: In
   Handout { assigned, waiting, has_more }
 }
 
-fn queue_of(state: State, school: Text?, year: Year) -> List<(Text, Student)> {
+// Returns the attending students who hold no laptop, in the order that they're served. The plan's
+// queue also has those who have one to return first.
+fn handout_queue(state: State, school: Text?, year: Year) -> List<(Text, Student)> {
   claim every (number, student) in result { state.students.row(number) == some(student) }
   claim every number: Text {
     needs_laptop(state, number, school, year) == any row in result { row.0 == number }

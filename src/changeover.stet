@@ -34,7 +34,7 @@ pub fn work_out(state: State, year: Int, this_year: Int) -> Changeover {
     }
   }
 
-  queue = queue_of(state, year)
+  queue = plan_queue(state, year)
   pool = pool_of(state, year, this_year)
   positions = share_out(
     pool.map(spare => state.policy.year_end.last_full_year(spare.support_ends)),
@@ -63,8 +63,9 @@ pub fn count_at(queue: [(Text, Student)], school: Text?) -> Int {
   queue.count(((_, student)) => is_at(student, school))
 }
 
-// Returns the students who need a laptop, in a handout's order.
-fn queue_of(state: State, year: Int) -> List<(Text, Student)> {
+// Returns the attending students who hold no laptop, or one that's worn or won't last the year.
+// Once those are returned, it's the same as `handout_queue` in assignments.stet.
+fn plan_queue(state: State, year: Int) -> List<(Text, Student)> {
   claim is_queue_for(result, state, year)
 
   var queue = state.students.all().to_list()
