@@ -9,6 +9,7 @@ import ./calendar { Year }
 import ./ids { Name, StudentNumber, Tag }
 import ./inputs { NoFields, NoQuery, OnlyNamesOf }
 import ./matching
+import ./open_years
 import ./refusals
 import ./sizes
 import ./state { database, Laptop, State, Status, Student }
@@ -24,32 +25,8 @@ pub fn add_routes(edit router: http.Router<Text>) {
   })
 }
 
-pub data Term { school_year: Year? }
-Term is http.Query { null_is_none = false }
-
-// Returns the school year to assign for. It's this one, unless the caller asks for the next.
-pub fn Term.year(self, state: State, today: Date) -> Year {
-  claim succeeds == @is_open(state, today)
-  claim if succeeds { result == @asked_for(state, today) }
-
-  this_year = state.school_year_of(today)
-  year = @school_year else this_year
-  if year < this_year or year > this_year + 1 {
-    fail refusals.bad_field("school_year", "must be {this_year} or {this_year + 1}")
-  }
-
-  year
-}
-
-spec fn Term.asked_for(self, state: State, today: Date) -> Int {
-  @school_year else state.school_year_of(today)
-}
-
-// The year isn't over, and the one two before it is.
-spec fn Term.is_open(self, state: State, today: Date) -> Bool {
-  (year_end, year) = (state.policy.year_end, @asked_for(state, today))
-  year_end.ends_before(year - 2, today) and not year_end.ends_before(year, today)
-}
+data Wanted { school_year: Year? }
+Wanted is http.Query { null_is_none = false }
 
 // Only the district's handout gives `school`.
 data Assignment is Json {
@@ -99,35 +76,32 @@ fn assign_student(
   by: Technician,
   request: Request,
   number: StudentNumber,
-  _names: OnlyNamesOf<Term>,
-  term: Term,
+  _names: OnlyNamesOf<Wanted>,
+  wanted: Wanted,
   body: http.Body,
   fields: http.Later<NoFields>,
 ) -> Response {
   inputs.require_no_fields(body, fields)
   database.write(request, by.caller, (state, tx) => {
-    http.json_of(201, serve(edit state, number, term, time.date(tx.now)))
+    http.json_of(201, serve(edit state, number, wanted.school_year, time.date(tx.now)))
   })
 }
 
-fn serve(edit state: State, number: Str, term: Term, today: Date) -> Assignment {
+fn serve(edit state: State, number: Str, school_year: Year?, today: Date) -> Assignment {
+  spec asked = open_years.asked_for(old state, school_year, today)
   claim if succeeds {
-    result.is_true_of(state)
-      and result.student == number
-      and result.first_year == term.asked_for(old state, today)
+    result.is_true_of(state) and result.student == number and result.first_year == asked
   }
 
   // A student who needs a laptop gets one, if any would do.
   claim succeeds
-    == (term.is_open(old state, today)
-      and (old state).is_attending(number, term.asked_for(old state, today))
+    == (open_years.is_open(old state, asked, today)
+      and (old state).is_attending(number, asked)
       and not (old state).has_laptop(number)
-      and any tag: Text {
-        matching.can_serve(old state, tag, term.asked_for(old state, today), today)
-      })
+      and any tag: Text { matching.can_serve(old state, tag, asked, today) })
 
   if not state.students.has(number) { fail error.not_found() }
-  year = term.year(state, today)
+  year = open_years.choose(state, school_year, today)
   var shelf = matching.ready_shelf(state, today)
   match matching.issue(edit state, edit shelf, number, year, today) {
     :issued(tag) => assignment(state, number, tag, year, names_school: false)
@@ -146,32 +120,32 @@ fn assign_school(
   by: Technician,
   request: Request,
   school: Name,
-  _names: OnlyNamesOf<Term>,
-  term: Term,
+  _names: OnlyNamesOf<Wanted>,
+  wanted: Wanted,
   body: http.Body,
   fields: http.Later<NoFields>,
 ) -> Response {
   inputs.require_no_fields(body, fields)
-  run_handout(by, request, school, term)
+  run_handout(by, request, school, wanted.school_year)
 }
 
 fn assign_district(
   by: Technician,
   request: Request,
-  _names: OnlyNamesOf<Term>,
-  term: Term,
+  _names: OnlyNamesOf<Wanted>,
+  wanted: Wanted,
   body: http.Body,
   fields: http.Later<NoFields>,
 ) -> Response {
   inputs.require_no_fields(body, fields)
-  run_handout(by, request, none, term)
+  run_handout(by, request, none, wanted.school_year)
 }
 
-fn run_handout(by: Technician, request: Request, school: Text?, term: Term) -> Response {
+fn run_handout(by: Technician, request: Request, school: Text?, school_year: Year?) -> Response {
   database.write(request, by.caller, (state, tx) => {
     if school is some(name) and not state.schools.has(name) { fail error.not_found() }
     today = time.date(tx.now)
-    year = term.year(state, today)
+    year = open_years.choose(state, school_year, today)
     http.json_of(200, hand_out(edit state, school, year, today, sizes.max_batch))
   })
 }

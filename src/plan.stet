@@ -5,13 +5,12 @@ import time { Date }
 import server/http { Request }
 import server/verbs { Verbs }
 import ./access { Technician }
-import ./assignments { Term }
 import ./calendar { Year }
 import ./changeover
 import ./inputs { OnlyNamesOf }
+import ./open_years
 import ./purchases
 import ./readiness
-import ./reinstalls
 import ./sizes { PageSize }
 import ./state { database, State, Student }
 
@@ -23,16 +22,22 @@ pub fn add_routes(edit router: http.Router<Text>) {
 // This isn't a Name, since one that's misspelt gets 404, as it does in a path.
 type SchoolName = Text where not it.is_empty(), "can't be empty"
 
-// An empty year or school is refused, but `by` may be empty, as on the reinstall list.
+// `?by=` with no date reads as none.
+type DateOrEmpty = Date?
+
 data Wanted {
   school_year: Year?,
   school: SchoolName?,
-  by: Date??,
+  by: DateOrEmpty?,
   from: Text = "",
   limit: PageSize = 100,
 }
 
+// With this option, a field is none only if it's left out, so an empty year or school is refused.
 Wanted is http.Query { null_is_none = false }
+
+// An empty `by` is as if it were left out, as on the reinstall list.
+fn Wanted.by_date(self) -> Date? { @by else none }
 
 data Line {
   student: Text,
@@ -50,7 +55,7 @@ fn show(_: Technician, request: Request, _names: OnlyNamesOf<Wanted>, wanted: Wa
   today = time.date(Clock.now())
   database.read(request, state => {
     if wanted.school is some(school) and not state.schools.has(school) { fail error.not_found() }
-    year = Term { school_year: wanted.school_year }.year(state, today)
+    year = open_years.choose(state, wanted.school_year, today)
     plan_page(state, wanted, year, today)
   })
 }
@@ -58,7 +63,7 @@ fn show(_: Technician, request: Request, _names: OnlyNamesOf<Wanted>, wanted: Wa
 fn plan_page(state: State, wanted: Wanted, year: Year, today: Date) -> PlanPage {
   spec this_year = state.school_year_of(today)
   claim result.needed == changeover.needed_at(state, wanted.school, year)
-  claim if wanted.school is none and year >= this_year and purchases.nobody_holds_two(state) {
+  claim if wanted.school is none and year >= this_year and state.nobody_holds_two() {
     result.waiting == max(purchases.cautious_shortfall(state, year, this_year), 0)
   } by {
     changeover.is_as_short_as_the_forecast(state, year, this_year)
@@ -71,7 +76,7 @@ fn plan_page(state: State, wanted: Wanted, year: Year, today: Date) -> PlanPage 
     if changeover.is_at(student, wanted.school) { positions[number] = at }
   }
 
-  day = reinstalls.day_to_judge(wanted.by else none, today)
+  day = readiness.day_to_judge(wanted.by_date(), today)
   page = state.students.all().page(wanted.from, wanted.limit, (number, student) => {
     positions.get(number)
       .map(at => line_for(state, number, student, plan.laptops.get(at)?.tag, day))

@@ -77,7 +77,7 @@ fn forecast(state: State, today: Date, assumptions: Assumptions) -> Forecast {
 
   // With the doubtful left out, this year's purchases and the spares that need at most a reinstall
   // are enough for all who attend and have no laptop.
-  claim if assumptions.doubtful is :left_out and nobody_holds_two(state) {
+  claim if assumptions.doubtful is :left_out and state.nobody_holds_two() {
     result.years[0].purchases + spares_to_give(state, today) >= waiting_in(state, this_year)
   } by {
     sound_laptops_can_serve(state, today, this_year)
@@ -225,7 +225,7 @@ pub spec fn is_usable(state: State, laptop: Laptop, year: Int) -> Bool {
 // The shelf falls short of those who wait by no more than the sound laptops do of all the students.
 proof fn sound_laptops_can_serve(state: State, today: Date, this_year: Int) {
   require this_year == state.school_year_of(today)
-  require nobody_holds_two(state)
+  require state.nobody_holds_two()
 
   claim waiting_in(state, this_year) - spares_to_give(state, today)
     <= students_in(state, this_year)
@@ -251,16 +251,6 @@ spec fn waiting_in(state: State, year: Int) -> Int {
 
 spec fn spares_to_give(state: State, today: Date) -> Int {
   state.laptops.entries().count(((_, laptop)) => readiness.is_ready_if_fresh(state, laptop, today))
-}
-
-pub spec fn nobody_holds_two(state: State) -> Bool {
-  every number: Text {
-    every tag: Text {
-      every other: Text {
-        if state.holds(number, tag) and state.holds(number, other) { tag == other }
-      }
-    }
-  }
 }
 
 // Returns how many to buy in each year, given how far the laptops owned today fall short in it.

@@ -17,6 +17,17 @@ pub fn fresh_through(policy: Policy, image: Image) -> Date? {
   image.released.plus_days(policy.max_software_age_days)
 }
 
+// Returns the day on which to judge the spares, for a query whose `by` looks ahead to that date.
+pub fn day_to_judge(by: Date?, today: Date) -> Date {
+  if by is some(day) and time.days_between(today, day) > 0 { day } else { today }
+}
+
+// Whatever date is asked for, a spare is due exactly if it's stale today or on that date.
+pub proof fn no_date_hides_a_stale_spare(by: Date?, state: State, laptop: Laptop, today: Date) {
+  claim is_fresh(state, laptop, day_to_judge(by, today))
+    == (is_fresh(state, laptop, today) and is_fresh(state, laptop, by else today))
+}
+
 // What keeps a laptop from being handed out, and wouldn't be cured by reinstalling.
 pub type Defect = support_too_short | battery_worn
 

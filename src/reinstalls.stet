@@ -19,18 +19,6 @@ pub fn add_routes(edit router: http.Router<Text>) {
 // `by` looks ahead, to the spares that will be stale on that date.
 data Wanted is http.Query { by: Date?, from: Text = "", limit: PageSize = 100 }
 
-// Returns the day on which to judge the spares.
-pub fn day_to_judge(by: Date?, today: Date) -> Date {
-  if by is some(day) and time.days_between(today, day) > 0 { day } else { today }
-}
-
-// Whatever date is asked for, a spare is due exactly if it's stale today or on that date.
-pub proof fn no_date_hides_a_stale_spare(by: Date?, state: State, laptop: Laptop, today: Date) {
-  claim readiness.is_fresh(state, laptop, day_to_judge(by, today))
-    == (readiness.is_fresh(state, laptop, today)
-      and readiness.is_fresh(state, laptop, by else today))
-}
-
 data Due {
   tag: Text,
   model: Text,
@@ -43,7 +31,7 @@ data Due {
 data DuePage is Json { spares: List<Due>, next: Text? }
 
 fn list(_: Technician, request: Request, _names: OnlyNamesOf<Wanted>, wanted: Wanted) -> DuePage {
-  day = day_to_judge(wanted.by, time.date(Clock.now()))
+  day = readiness.day_to_judge(wanted.by, time.date(Clock.now()))
   database.read(request, state => due_page(state, wanted, day))
 }
 

@@ -197,6 +197,16 @@ pub spec fn State.has_laptop(self, number: Str) -> Bool {
   any tag: Text { @holds(number, tag) }
 }
 
+pub spec fn State.nobody_holds_two(self) -> Bool {
+  every number: Text {
+    every tag: Text {
+      every other: Text {
+        if @holds(number, tag) and @holds(number, other) { tag == other }
+      }
+    }
+  }
+}
+
 // Whether saving `student` under this number would move a laptop to the list of a school that its
 // holder doesn't attend. Rule 8 in NOTES.md forbids that, both to a takeover and to a transfer.
 pub spec fn State.strands_laptop(self, number: Str, student: Student, this_year: Int) -> Bool {

@@ -4,7 +4,7 @@ part of changeover
 // The forecast also counts the students who keep their laptops, and those laptops, which cancel
 // out.
 pub proof fn is_as_short_as_the_forecast(state: State, year: Int, this_year: Int) {
-  require year >= this_year and purchases.nobody_holds_two(state)
+  require year >= this_year and state.nobody_holds_two()
 
   claim needed_in(state, year) - available_in(state, year, this_year)
     == purchases.cautious_shortfall(state, year, this_year)
@@ -39,7 +39,7 @@ spec fn kept_in(state: State, year: Int) -> [(Text, Laptop)] {
 }
 
 proof fn each_keeper_keeps_one(state: State, year: Int) {
-  require purchases.nobody_holds_two(state)
+  require state.nobody_holds_two()
 
   claim keepers_in(state, year).size == kept_in(state, year).size
 
