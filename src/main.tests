@@ -425,7 +425,7 @@ fn expect_same_reports(ada: TestClient, plain: PlainDistrict) {
   }
 
   expect lines_at(ada.get("/reinstalls/issued"), "laptops", ["tag", "image", "student", "school"])
-    == plain.to_recall()
+    == plain.issued_to_reinstall()
 
   for school in ["north", "south"] {
     roll = ada.get("/schools/{school}/students")
@@ -497,7 +497,7 @@ test "the server agrees with a plain model over many steps" (steps: LongRun) wit
 }
 
 // This goes by what the handouts do, and doesn't look at what makes a laptop doubtful.
-test "no more students are left waiting than the cautious forecast says to buy for" (
+test "no more students are left waiting than the forecast with left_out says to buy for" (
   steps: List<Step>,
 ) with scenarios {
   set_time_limit(5m)
@@ -589,7 +589,7 @@ fn prepare_for(edit ada: TestClient, edit plain: PlainDistrict, plan: Plan) {
 }
 
 // This compares the server's routes with each other, and doesn't look at the model's plan.
-test "the plan is as short as the cautious forecast, and the handout then follows it" (
+test "the plan is as short as the forecast with left_out, and the handout then follows it" (
   steps: LongRun,
 ) with scenarios {
   set_time_limit(5m)

@@ -174,7 +174,7 @@ pub fn PlainDistrict.to_reinstall(self, by: Date) -> List<Text> {
     .map(machine => "{machine.tag} {@software(machine, day)}")
 }
 
-pub fn PlainDistrict.to_recall(self) -> List<Text> {
+pub fn PlainDistrict.issued_to_reinstall(self) -> List<Text> {
   @machines.filter(machine => @withdrawn.has(machine.image)).filter_map(machine => {
     pupil = try @pupils.get(machine.holder)
     some("{machine.tag} {machine.image} {pupil.number} {pupil.school}")

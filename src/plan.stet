@@ -64,7 +64,7 @@ fn plan_page(state: State, wanted: Wanted, year: Year, today: Date) -> PlanPage 
   spec this_year = state.school_year_of(today)
   claim result.needed == changeover.needed_at(state, wanted.school, year)
   claim if wanted.school is none and year >= this_year and state.nobody_holds_two() {
-    result.waiting == max(purchases.cautious_shortfall(state, year, this_year), 0)
+    result.waiting == max(purchases.left_out_shortfall(state, year, this_year), 0)
   } by {
     changeover.is_as_short_as_the_forecast(state, year, this_year)
   }

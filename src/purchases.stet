@@ -28,8 +28,8 @@ data Assumptions is http.Query {
   doubtful: Doubtful = :counted,
 }
 
-data YearPlan { school_year: Int, students: Int, laptops: Int, doubtful: Int, purchases: Int }
-data Forecast is Json { years: List<YearPlan> }
+data ForecastYear { school_year: Int, students: Int, laptops: Int, doubtful: Int, purchases: Int }
+data Forecast is Json { years: List<ForecastYear> }
 
 fn show(
   _: Technician,
@@ -44,35 +44,35 @@ fn show(
 fn forecast(state: State, today: Date, assumptions: Assumptions) -> Forecast {
   spec this_year = state.school_year_of(today)
   claim result.years.size == assumptions.years
-  claim every ahead, plan in result.years {
-    plan.school_year == this_year + ahead
-      and plan.doubtful == doubtful_in(state, plan.school_year, this_year)
+  claim every ahead, year in result.years {
+    year.school_year == this_year + ahead
+      and year.doubtful == doubtful_in(state, year.school_year, this_year)
   }
 
-  claim every plan in result.years {
-    plan.laptops == match assumptions.doubtful {
-      :counted => laptops_in(state, plan.school_year)
-      :left_out => laptops_in(state, plan.school_year) - plan.doubtful
+  claim every year in result.years {
+    year.laptops == match assumptions.doubtful {
+      :counted => laptops_in(state, year.school_year)
+      :left_out => laptops_in(state, year.school_year) - year.doubtful
     }
   }
 
-  claim every plan in result.years {
-    assumptions.enrollment.gives(plan.students, state, this_year, plan.school_year)
+  claim every year in result.years {
+    assumptions.enrollment.gives(year.students, state, this_year, year.school_year)
   }
 
   // This is the figure that the plan's `waiting` is proved to match.
   claim if assumptions.enrollment is :recorded and assumptions.doubtful is :left_out {
-    every plan in result.years {
-      plan.students - plan.laptops == cautious_shortfall(state, plan.school_year, this_year)
+    every year in result.years {
+      year.students - year.laptops == left_out_shortfall(state, year.school_year, this_year)
     }
   }
 
   // There's a laptop for every student, and none to spare in a year when any is bought.
-  claim every ahead, plan in result.years {
+  claim every ahead, year in result.years {
     available =
-      plan.laptops + in_service(result.years.map(year => year.purchases), ahead, assumptions.life)
-    available >= plan.students
-      and (plan.purchases == 0 or (plan.purchases > 0 and available == plan.students))
+      year.laptops + in_service(result.years.map(it => it.purchases), ahead, assumptions.life)
+    available >= year.students
+      and (year.purchases == 0 or (year.purchases > 0 and available == year.students))
   }
 
   // With the doubtful left out, this year's purchases and the spares that need at most a reinstall
@@ -97,7 +97,7 @@ fn forecast(state: State, today: Date, assumptions: Assumptions) -> Forecast {
 
   shortfalls = List.filled_by(assumptions.years, ahead => students[ahead] - laptops[ahead])
   purchases = cover(shortfalls, assumptions.life)
-  years = List.filled_by(assumptions.years, ahead => YearPlan {
+  years = List.filled_by(assumptions.years, ahead => ForecastYear {
     school_year: this_year + ahead,
     students: students[ahead],
     laptops: laptops[ahead],
@@ -108,7 +108,7 @@ fn forecast(state: State, today: Date, assumptions: Assumptions) -> Forecast {
   Forecast { years }
 }
 
-// Returns how many students to plan for in each year.
+// Returns how many students the forecast counts in each year.
 fn head_counts(state: State, this_year: Int, assumptions: Assumptions) -> List<Int> {
   claim result.size == assumptions.years
   claim every ahead, count in result {
@@ -210,7 +210,7 @@ pub spec fn doubtful_in(state: State, year: Int, this_year: Int) -> Int {
   )
 }
 
-pub spec fn cautious_shortfall(state: State, year: Int, this_year: Int) -> Int {
+pub spec fn left_out_shortfall(state: State, year: Int, this_year: Int) -> Int {
   students_in(state, year) - (laptops_in(state, year) - doubtful_in(state, year, this_year))
 }
 

@@ -59,7 +59,7 @@ fn with_three_waiting(scene: fn(TestClient)) {
   })
 }
 
-test "the forecast shows the laptops that can't be handed out, and can plan without them"
+test "the forecast shows the laptops that can't be handed out, and can leave them out"
     with scenarios {
   with_three_waiting(ada => {
     expect figures(ada, "?years=2") == [(4, 4, 3, 0), (3, 4, 3, 0)]

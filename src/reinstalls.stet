@@ -19,7 +19,7 @@ pub fn add_routes(edit router: http.Router<Text>) {
 // `by` looks ahead, to the spares that will be stale on that date.
 data Wanted is http.Query { by: Date?, from: Text = "", limit: PageSize = 100 }
 
-data Due {
+data DueSpare {
   tag: Text,
   model: Text,
   stale: Staleness,
@@ -28,24 +28,24 @@ data Due {
   defect: Defect?,
 }
 
-data DuePage is Json { spares: List<Due>, next: Text? }
+data SparePage is Json { spares: List<DueSpare>, next: Text? }
 
-fn list(_: Technician, request: Request, _names: OnlyNamesOf<Wanted>, wanted: Wanted) -> DuePage {
+fn list(_: Technician, request: Request, _names: OnlyNamesOf<Wanted>, wanted: Wanted) -> SparePage {
   day = readiness.day_to_judge(wanted.by, time.date(Clock.now()))
-  database.read(request, state => due_page(state, wanted, day))
+  database.read(request, state => spare_page(state, wanted, day))
 }
 
 // A proof doesn't know which rows the store puts on which page. So that no stale spare is missed is
-// claimed of the two things that `page` is given, `all_with` and `due`.
-fn due_page(state: State, wanted: Wanted, day: Date) -> DuePage {
+// claimed of the two things that `page` is given, `all_with` and `due_spare`.
+fn spare_page(state: State, wanted: Wanted, day: Date) -> SparePage {
   claim every item in result.spares { state.laptops.row(item.tag)?.status == :spare }
   claim every item in result.spares {
     state.laptops.row(item.tag) is some(laptop) and not readiness.is_fresh(state, laptop, day)
   }
 
   spares = all_with(state, :spare)
-  page = spares.page(wanted.from, wanted.limit, (tag, laptop) => due(state, tag, laptop, day))
-  DuePage { spares: page.items, next: page.next }
+  page = spares.page(wanted.from, wanted.limit, (tag, laptop) => due_spare(state, tag, laptop, day))
+  SparePage { spares: page.items, next: page.next }
 }
 
 fn all_with(
@@ -66,7 +66,7 @@ fn all_with(
   state.laptops.all_with_key(it => it.status, status.name)
 }
 
-fn due(state: State, tag: Str, laptop: Laptop, day: Date) -> Due? {
+fn due_spare(state: State, tag: Str, laptop: Laptop, day: Date) -> DueSpare? {
   claim (result is none) == readiness.is_fresh(state, laptop, day)
   claim if result is some(item) {
     item.tag == tag and item.stale.is_true_of(state, laptop, day)
@@ -74,7 +74,7 @@ fn due(state: State, tag: Str, laptop: Laptop, day: Date) -> Due? {
 
   installed = state.image_on(laptop)
   stale = try readiness.staleness(state.policy, installed, day)
-  Due {
+  DueSpare {
     tag,
     model: laptop.model,
     stale,
@@ -89,21 +89,21 @@ fn due(state: State, tag: Str, laptop: Laptop, day: Date) -> Due? {
 }
 
 data IssuedWanted is http.Query { from: Text = "", limit: PageSize = 100 }
-data Recall { tag: Text, image: Text, student: Text, school: Text }
-data RecallPage is Json { laptops: List<Recall>, next: Text? }
+data DueIssued { tag: Text, image: Text, student: Text, school: Text }
+data IssuedPage is Json { laptops: List<DueIssued>, next: Text? }
 
 fn list_issued(
   _: Technician,
   request: Request,
   _names: OnlyNamesOf<IssuedWanted>,
   wanted: IssuedWanted,
-) -> RecallPage {
-  database.read(request, state => recall_page(state, wanted))
+) -> IssuedPage {
+  database.read(request, state => issued_page(state, wanted))
 }
 
-// As with the spares, the rest is claimed of `all_with` and `recall`. A proof doesn't know that the
-// calls that `page` makes return, so the second claim allows for an image that isn't recorded.
-fn recall_page(state: State, wanted: IssuedWanted) -> RecallPage {
+// As with the spares, the rest is claimed of `all_with` and `due_issued`. A proof doesn't know that
+// the calls that `page` makes return, so the second claim allows for an image that isn't recorded.
+fn issued_page(state: State, wanted: IssuedWanted) -> IssuedPage {
   claim every item in result.laptops { state.laptops.row(item.tag)?.status == :issued }
   claim every item in result.laptops {
     state.laptops.row(item.tag)?.software is some(installation)
@@ -111,11 +111,11 @@ fn recall_page(state: State, wanted: IssuedWanted) -> RecallPage {
   }
 
   issued = all_with(state, :issued)
-  page = issued.page(wanted.from, wanted.limit, (tag, laptop) => recall(state, tag, laptop))
-  RecallPage { laptops: page.items, next: page.next }
+  page = issued.page(wanted.from, wanted.limit, (tag, laptop) => due_issued(state, tag, laptop))
+  IssuedPage { laptops: page.items, next: page.next }
 }
 
-fn recall(state: State, tag: Str, laptop: Laptop) -> Recall? {
+fn due_issued(state: State, tag: Str, laptop: Laptop) -> DueIssued? {
   claim (result is not none) == (laptop.status is :issued and has_withdrawn_image(state, laptop))
   claim if result is some(item) { item.tag == tag and item.is_true_of(state, laptop) }
 
@@ -123,7 +123,7 @@ fn recall(state: State, tag: Str, laptop: Laptop) -> Recall? {
   installation = try laptop.software
   loan = try laptop.loan
   holder = try state.holder_of(laptop)
-  Recall { tag, image: installation.image, student: loan.student, school: holder.school }
+  DueIssued { tag, image: installation.image, student: loan.student, school: holder.school }
 }
 
 spec fn has_withdrawn_image(state: State, laptop: Laptop) -> Bool {
@@ -131,7 +131,7 @@ spec fn has_withdrawn_image(state: State, laptop: Laptop) -> Bool {
     and state.images.row(installation.image)?.is_withdrawn == true
 }
 
-spec fn Recall.is_true_of(self, state: State, laptop: Laptop) -> Bool {
+spec fn DueIssued.is_true_of(self, state: State, laptop: Laptop) -> Bool {
   has_withdrawn_image(state, laptop)
     and laptop.software?.image == @image
     and laptop.loan?.student == @student

@@ -62,7 +62,7 @@ test "the pages have each stale spare once, whatever their size" with scenarios 
     for limit in 1..=5 {
       var listed = List<Text>(), next: Text? = ""
       while next is some(cursor) {
-        page = json.decode<DuePage>(ada.get("/reinstalls?limit={limit}&from={cursor}").body)
+        page = json.decode<SparePage>(ada.get("/reinstalls?limit={limit}&from={cursor}").body)
         expect page.spares.size == min(limit, 4 - listed.size)
         listed += page.spares.map(spare => spare.tag)
         next = page.next

@@ -219,8 +219,8 @@ fn main() {
     panic("this year needs no purchases")
   }
 
-  cautious = timed(api, "GET", "/purchases?years=50&doubtful=left_out").at("years").item(0)
-  if cautious.at("laptops").int() != size or cautious.at("doubtful").int() != 0 {
+  left_out = timed(api, "GET", "/purchases?years=50&doubtful=left_out").at("years").item(0)
+  if left_out.at("laptops").int() != size or left_out.at("doubtful").int() != 0 {
     panic("a sound laptop is left out as doubtful")
   }
 

@@ -7,7 +7,7 @@ pub proof fn is_as_short_as_the_forecast(state: State, year: Int, this_year: Int
   require year >= this_year and state.nobody_holds_two()
 
   claim needed_in(state, year) - available_in(state, year, this_year)
-    == purchases.cautious_shortfall(state, year, this_year)
+    == purchases.left_out_shortfall(state, year, this_year)
 
   prove purchases.students_in(state, year) == needed_in(state, year) + keepers_in(state, year).size
   prove every (_, laptop) in state.laptops.entries() {
