@@ -6,6 +6,7 @@ import server/access_test { Customer }
 import server/request_search
 import server/scenarios { Reply, TestClient, move_clock, served_routes }
 import ./plain_district { Machine, PlainDistrict, Pupil }
+import ./replies { bodies_at, line_of, lines_at, status_and_field }
 import ./samples
 import ./scenes {
   add_laptops, install, put_image, put_model, add_school, add_technician, assign, enroll,
@@ -186,15 +187,6 @@ const loan_fields: [Str; 5] = [
   "student", "tag", "first_year", "last_year", "lasts_until_graduation",
 ]
 
-// Returns some of an object's fields, as the model writes them.
-fn line_at(reply: Reply, prefix: Str, fields: [Str]) -> Text {
-  fields.map(field => reply.json_at("{prefix}{field}").replace(`"`, "")).join(" ")
-}
-
-fn lines_at(reply: Reply, list: Str, fields: [Str]) -> List<Text> {
-  List.filled_by(reply.int_at("{list}.size"), i => line_at(reply, "{list}.{i}.", fields))
-}
-
 // Returns a school year, and the query that asks for it.
 fn term(plain: PlainDistrict, is_next_year: Bool) -> (Int, Text) {
   year = plain.this_year()
@@ -222,12 +214,7 @@ fn send_pupils(
   numbers: List<Text>,
 ) {
   reply = send(ada, school, to, numbers)
-  answer: Text = if reply.status() == 204 {
-    "204"
-  } else {
-    "{reply.status()} {reply.text_at("field")}"
-  }
-
+  answer: Text = if reply.status() == 204 { "204" } else { status_and_field(reply) }
   expect answer == plain.send(school, to, numbers)
 }
 
@@ -250,7 +237,7 @@ fn take_step(edit ada: TestClient, edit plain: PlainDistrict, step: Step) {
     :assign(student, is_for_next_year) => {
       (year, query) = term(plain, is_for_next_year)
       reply = ada.post("/students/{student}/assignment{query}", "")
-      answer = line_at(reply, "", if reply.status() == 201 { loan_fields } else { ["error"] })
+      answer = line_of(reply, if reply.status() == 201 { loan_fields } else { ["error"] })
       expect answer == plain.assign("{student}", year)
     }
     :hand_out(school, is_for_next_year) => {
@@ -543,8 +530,7 @@ fn apart_from_schools(ada: TestClient, this_year: Int) -> List<Text> {
   var lines = List<Text>()
   for school in ["north", "south"] {
     for (path, list) in [("students", "students"), ("collections/{this_year + 1}", "laptops")] {
-      reply = ada.get("/schools/{school}/{path}")
-      lines += List.filled_by(reply.int_at("{list}.size"), i => reply.json_at("{list}.{i}"))
+      lines += bodies_at(ada.get("/schools/{school}/{path}"), list)
     }
   }
 

@@ -1,4 +1,5 @@
 import server/scenarios { Reply }
+import ./replies { bodies_at, lines_at }
 import ./scenes { add_technician, enroll_from, hand_in, install, with_changeover, with_one_loan }
 
 const next_year = "/plan?school_year=2028"
@@ -10,17 +11,13 @@ const next_years_lines: List<Text> = [
   `{"student":"6","school":"south"}`,
 ]
 
-fn lines(reply: Reply) -> List<Text> {
-  List.filled_by(reply.int_at("students.size"), i => reply.json_at("students.{i}"))
-}
-
 fn totals(reply: Reply) -> (Int, Int) { (reply.int_at("needed"), reply.int_at("waiting")) }
 
 test "next year's plan draws on stale spares and on this summer's graduates" with scenarios {
   with_changeover((ada, _) => {
     laptops = ada.get("/laptops").body
     plan = add_technician(ada, "tess").get(next_year)
-    expect lines(plan) == next_years_lines and totals(plan) == (4, 1)
+    expect bodies_at(plan, "students") == next_years_lines and totals(plan) == (4, 1)
     expect ada.get("/purchases?doubtful=left_out").json_at("years.1")
       == `{"school_year":2028,"students":5,"laptops":4,"doubtful":3,"purchases":1}`
     expect ada.get("/laptops").body == laptops
@@ -44,12 +41,12 @@ test "a school's pages have its own totals, and the district's choices" with sce
   with_changeover((ada, _) => {
     first = ada.get("{next_year}&school=north&limit=1")
     second = ada.get("{next_year}&school=north&limit=1&from={first.text_at("next")}")
-    expect lines(first) == next_years_lines[..1] and totals(first) == (2, 0)
-    expect lines(second) == next_years_lines[1..2] and totals(second) == (2, 0)
+    expect bodies_at(first, "students") == next_years_lines[..1] and totals(first) == (2, 0)
+    expect bodies_at(second, "students") == next_years_lines[1..2] and totals(second) == (2, 0)
     expect json.decode<PlanPage>(second.body).next is none
 
     south = ada.get("{next_year}&school=south")
-    expect lines(south) == next_years_lines[2..] and totals(south) == (2, 1)
+    expect bodies_at(south, "students") == next_years_lines[2..] and totals(south) == (2, 1)
   })
 }
 
@@ -74,7 +71,7 @@ test "this year's plan replaces a worn laptop, and takes none from a student who
   with_changeover((ada, _) => {
     plan = ada.get("/plan")
     expect totals(plan) == (2, 0)
-    expect lines(plan) == [
+    expect bodies_at(plan, "students") == [
       `{"student":"3","school":"north","returns":"C","tag":"F","lasts_until_graduation":false,"reinstall":false}`,
       `{"student":"5","school":"south","tag":"E","lasts_until_graduation":true,"reinstall":true}`,
     ]
@@ -90,13 +87,10 @@ test "once the plan's laptops are back and reinstalled, the handout follows it" 
     _ = install(ada, "fresh", ["E"])
 
     handout = ada.post("/assignments?school_year=2028", "")
-    loans = List.filled_by(handout.int_at("assigned.size"), i => {
-      ["tag", "student", "school"].map(field => handout.text_at("assigned.{i}.{field}")).join(" ")
-    })
-
+    loans = lines_at(handout, "assigned", ["tag", "student", "school"])
     expect loans == ["E 5 south", "J 2 north", "A 3 north"]
     expect handout.int_at("waiting") == 1 and handout.json_at("has_more") == "false"
-    expect lines(ada.get(next_year)) == next_years_lines[3..]
+    expect bodies_at(ada.get(next_year), "students") == next_years_lines[3..]
     expect ada.get("/counts").body == `{"issued":5,"spare":3,"in_repair":1,"retired":0,"total":9}`
   })
 }
@@ -107,13 +101,12 @@ test "a laptop whose holder's entry is put off is in no plan or forecast until t
     expect enroll_from(middle, "middle", "1", 2029, 2031).status() == 204
     plan = ada.get(next_year)
     expect totals(plan) == (2, 1)
-    expect lines(plan) == [
+    expect bodies_at(plan, "students") == [
       `{"student":"2","school":"middle"}`,
       `{"student":"3","school":"high","tag":"B","lasts_until_graduation":true,"reinstall":false}`,
     ]
 
-    forecast = ada.get("/purchases?years=3")
-    expect List.filled_by(forecast.int_at("years.size"), i => forecast.json_at("years.{i}")) == [
+    expect bodies_at(ada.get("/purchases?years=3"), "years") == [
       `{"school_year":2027,"students":2,"laptops":1,"doubtful":0,"purchases":1}`,
       `{"school_year":2028,"students":2,"laptops":1,"doubtful":0,"purchases":0}`,
       `{"school_year":2029,"students":3,"laptops":2,"doubtful":0,"purchases":0}`,

@@ -1,4 +1,5 @@
 import server/scenarios { TestClient, move_clock }
+import ./replies { items_at }
 import ./scenes {
   assign, enroll, hand_in, logged_in, mark_left, post_roll, RollEntry, shelve, with_district,
   with_two_newcomers,
@@ -31,15 +32,13 @@ test "purchases replace laptops in the year that their support would run out" wi
 
 // Returns each year's students, laptops, doubtful laptops and purchases.
 fn figures(client: TestClient, query: Str) -> List<(Int, Int, Int, Int)> {
-  reply = client.get("/purchases{query}")
-  List.filled_by(
-    reply.int_at("years.size"),
-    i => (
-      reply.int_at("years.{i}.students"),
-      reply.int_at("years.{i}.laptops"),
-      reply.int_at("years.{i}.doubtful"),
-      reply.int_at("years.{i}.purchases"),
-    ),
+  items_at(client.get("/purchases{query}"), "years").map(
+    year => (
+      year.int_at("students"),
+      year.int_at("laptops"),
+      year.int_at("doubtful"),
+      year.int_at("purchases"),
+    )
   )
 }
 

@@ -3,6 +3,7 @@
 import json
 import server/scenarios { Reply, TestClient, anonymous, as_user }
 import ./main
+import ./replies { items_at, line_of }
 
 pub fn with_server(scene: fn()) {
   scenarios.run(main.main, settings: ["ADMIN_NAME=ada", "ADMIN_PASSWORD=ada password"], scene)
@@ -88,12 +89,10 @@ pub fn send(client: TestClient, school: Str, to: Str, numbers: List<Text>) -> Re
 
 // Returns a school's collection list for a summer, as one line.
 pub fn pickups(client: TestClient, school: Str, year: Int) -> Text {
-  collection = json.parse(client.get("/schools/{school}/collections/{year}").body)
-  var lines = List<Text>()
-  for pickup in collection.at("laptops").items() {
-    line = ["student", "tag", "reason"].map(field => pickup.at(field).text()).join(" ")
-    lines.push(if pickup.at("is_overdue").bool() { "{line} overdue" } else { line })
-  }
+  lines = items_at(client.get("/schools/{school}/collections/{year}"), "laptops").map(pickup => {
+    line = line_of(pickup, ["student", "tag", "reason"])
+    if json.decode<Bool>(pickup.json_at("is_overdue")) { "{line} overdue" } else { line }
+  })
 
   lines.join(", ")
 }

@@ -1,5 +1,6 @@
 import tasks
 import server/scenarios { Reply, TestClient, kill, start }
+import ./replies { lines_at, status_and_field }
 import ./scenes {
   add_school, add_technician, assign, enroll, enroll_from, hand_in, logged_in, mark_left, pickups,
   post_roll, RollEntry, send, shelve, with_server,
@@ -25,11 +26,8 @@ fn with_two_schools(scene: fn(TestClient, TestClient, TestClient)) {
 }
 
 fn roll(client: TestClient, school: Str) -> List<Text> {
-  page = client.get("/schools/{school}/students")
-  List.filled_by(page.int_at("students.size"), i => page.text_at("students.{i}.number"))
+  lines_at(client.get("/schools/{school}/students"), "students", ["number"])
 }
-
-fn refusal(reply: Reply) -> Text { "{reply.status()} {reply.text_at("field")}" }
 
 test "students move at once, and their laptops go on the new school's list" with scenarios {
   with_two_schools((ada, middle, high) => {
@@ -50,7 +48,7 @@ test "students move at once, and their laptops go on the new school's list" with
 test "a school can't send or enroll a student that it has sent on" with scenarios {
   with_two_schools((_, middle, _) => {
     _ = send(middle, "middle", "high", ["1", "3"])
-    expect refusal(send(middle, "middle", "high", ["1"])) == "400 students[0]"
+    expect status_and_field(send(middle, "middle", "high", ["1"])) == "400 students[0]"
     reply = enroll(middle, "middle", [("1", 2031)])
     expect reply.status() == 409 and reply.text_at("error") == "enrolled_elsewhere"
   })
@@ -59,16 +57,16 @@ test "a school can't send or enroll a student that it has sent on" with scenario
 test "if a number or the other school is refused, nobody moves" with scenarios {
   with_two_schools((_, middle, high) => {
     for second in ["5", "99", "2", "not a number"] {
-      expect refusal(send(middle, "middle", "high", ["2", second])) == "400 students[1]"
+      expect status_and_field(send(middle, "middle", "high", ["2", second])) == "400 students[1]"
     }
 
     for to in ["west", "middle", "Not A Name"] {
-      expect refusal(send(middle, "middle", to, ["2"])) == "400 to"
+      expect status_and_field(send(middle, "middle", to, ["2"])) == "400 to"
     }
 
     for count in [0, 1001] {
       numbers = List.filled_by(count, i => "{i + 1}")
-      expect refusal(send(middle, "middle", "high", numbers)) == "400 students"
+      expect status_and_field(send(middle, "middle", "high", numbers)) == "400 students"
     }
 
     expect roll(middle, "middle") == ["1", "2", "3", "4"] and roll(high, "high") == ["5"]
@@ -119,9 +117,9 @@ test "a student who isn't attending is sent on only without a laptop" with scena
     }
 
     reply = send(middle, "middle", "high", ["1", "2"])
-    expect refusal(reply) == "409 students[1]" and reply.text_at("error") == "has_laptop"
-    expect refusal(send(ada, "middle", "high", ["2"])) == "409 students[0]"
-    expect refusal(send(middle, "middle", "high", ["2", "99"])) == "400 students[1]"
+    expect status_and_field(reply) == "409 students[1]" and reply.text_at("error") == "has_laptop"
+    expect status_and_field(send(ada, "middle", "high", ["2"])) == "409 students[0]"
+    expect status_and_field(send(middle, "middle", "high", ["2", "99"])) == "400 students[1]"
     expect roll(high, "high") == ["5"]
 
     _ = hand_in(ada, "B", "2", "spare")
@@ -142,9 +140,9 @@ test "of two transfers at once that share a student, one moves all and the other
 
     rolls = [roll(middle, "middle"), roll(high, "high"), roll(west, "west")].map(it => it.join(" "))
     if replies[0].status() == 204 {
-      expect refusal(replies[1]) == "400 students[1]" and rolls == ["3 4", "1 2 5", ""]
+      expect status_and_field(replies[1]) == "400 students[1]" and rolls == ["3 4", "1 2 5", ""]
     } else {
-      expect refusal(replies[0]) == "400 students[1]" and replies[1].status() == 204
+      expect status_and_field(replies[0]) == "400 students[1]" and replies[1].status() == 204
       expect rolls == ["1 4", "5", "2 3"]
     }
   })
