@@ -1,9 +1,9 @@
 import tasks
-import server/scenarios { move_clock }
+import server/scenarios
 import ./samples
 import ./scenes {
-  add_school, assign, enroll, enroll_from, logged_in, mark_left, hand_in, with_district,
-  with_one_loan,
+  add_school, assign, assign_for, enroll, enroll_from, hand_in, logged_in, mark_left, move_clock_to,
+  with_district, with_one_loan,
 }
 
 test "a laptop is issued, stays its student's, and is returned" with scenarios {
@@ -57,9 +57,9 @@ test "nothing is issued to a student who has gone, or for a year that's over" wi
     }
 
     expect assign(ada, "9").status() == 404
-    expect ada.post("/students/3/assignment?school_year=2026", "").status() == 400
-    expect ada.post("/students/3/assignment?school_year=2029", "").status() == 400
-    expect ada.post("/students/3/assignment?school_year=2028", "").int_at("first_year") == 2028
+    expect assign_for(ada, "3", 2026).status() == 400
+    expect assign_for(ada, "3", 2029).status() == 400
+    expect assign_for(ada, "3", 2028).int_at("first_year") == 2028
   })
 }
 
@@ -80,7 +80,7 @@ test "a year that's misplaced, misspelt or empty is refused, and isn't taken for
 
     expect ada.get("/laptops/A").text_at("status") == "spare"
 
-    next_year = ada.post("/students/1/assignment?school_year=2028", "")
+    next_year = assign_for(ada, "1", 2028)
     expect next_year.status() == 409 and next_year.text_at("error") == "none_ready"
     loan = ada.post("/students/1/assignment", `{}`)
     expect loan.status() == 201 and loan.text_at("tag") == "A" and loan.int_at("first_year") == 2027
@@ -107,7 +107,7 @@ test "an assignment's body can only be empty, or an object with no fields" with 
 test "in July, a laptop that expires in the winter is no longer issued" with scenarios {
   with_district([("A", "2028-01-31")], ada => {
     _ = enroll(ada, "north", [("1", 2028)])
-    move_clock(24h * 122)
+    move_clock_to("2027-07-01")
     expect assign(logged_in("ada"), "1").text_at("error") == "none_ready"
   })
 }

@@ -1,7 +1,8 @@
-import server/scenarios { TestClient, move_clock }
+import server/scenarios { TestClient }
 import ./scenes {
-  add_school, assign, enroll, enroll_from, hand_in, logged_in, mark_left, pickups, post_roll,
-  put_model, RollEntry, set_year_end, with_changeover, with_district, with_one_old_spare,
+  add_school, assign, assign_for, enroll, enroll_from, hand_in, logged_in, mark_left, move_clock_to,
+  pickups, post_roll, put_model, RollEntry, set_year_end, with_changeover, with_district,
+  with_two_loans,
 }
 
 // Student 1 graduates in 2027 with A. The others graduate in 2030: 2 has C, which lasts, and 3 has
@@ -24,7 +25,7 @@ test "a laptop is collected at graduation, or the summer before its support ends
 
 test "a laptop that wasn't collected is overdue until it's returned" with scenarios {
   with_three_loans(_ => {
-    move_clock(24h * 122)
+    move_clock_to("2027-07-01")
     ada = logged_in("ada")
     expect pickups(ada, "north", 2027) == "1 A graduation overdue"
     _ = hand_in(ada, "A", "1", "retired")
@@ -81,7 +82,7 @@ test "the list follows the year's end when it moves to before today" with scenar
 test "a loan for next year is collected this summer if its support is cut" with scenarios {
   with_district([("A", "2028-06-30")], ada => {
     _ = enroll(ada, "north", [("1", 2028)])
-    expect ada.post("/students/1/assignment?school_year=2028", "").status() == 201
+    expect assign_for(ada, "1", 2028).status() == 201
     expect pickups(ada, "north", 2027) == ""
     _ = put_model(ada, "2028-06-30", "2028-06-29")
     expect pickups(ada, "north", 2027) == "1 A support_ends"
@@ -136,7 +137,7 @@ test "a worn laptop is collected from this summer on, and any other reason comes
 
 test "a laptop is collected if its holder enters after next year, and any other reason comes first"
     with scenarios {
-  with_one_old_spare((ada, middle, _) => {
+  with_two_loans((ada, middle, _) => {
     _ = enroll_from(middle, "middle", "2", 2029, 2034)
     for summer in [2026, 2027, 2030] {
       expect pickups(middle, "middle", summer) == "2 B enters_later"
@@ -156,11 +157,11 @@ test "a laptop is collected if its holder enters after next year, and any other 
 }
 
 test "whether a holder enters after next year is judged today" with scenarios {
-  with_one_old_spare((_, middle, _) => {
+  with_two_loans((_, middle, _) => {
     _ = enroll_from(middle, "middle", "2", 2029, 2034)
-    move_clock(24h * 121)  // to the last day of the school year
+    move_clock_to("2027-06-30")  // the last day of the school year
     expect pickups(logged_in("middle"), "middle", 2027) == "2 B enters_later"
-    move_clock(24h)
+    move_clock_to("2027-07-01")
     expect pickups(logged_in("middle"), "middle", 2027) == ""
   })
 }

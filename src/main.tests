@@ -4,14 +4,14 @@ import tasks
 import time { Date }
 import server/access_test { Customer }
 import server/request_search
-import server/scenarios { Reply, TestClient, move_clock, served_routes }
+import server/scenarios { move_clock, Reply, served_routes, TestClient }
 import ./plain_district { Machine, PlainDistrict, Pupil }
 import ./replies { bodies_at, line_of, lines_at, status_and_field }
 import ./samples
 import ./scenes {
-  add_laptops, install, put_image, put_model, add_school, add_technician, assign, enroll,
-  enroll_from, hand_in, logged_in, post_roll, RollEntry, send, set_year_end, shelve, staff_form,
-  with_district, with_server,
+  add_laptops, add_school, add_technician, assign, assign_for, enroll, enroll_from, hand_in,
+  install, logged_in, post_roll, put_image, put_model, RollEntry, send, set_year_end, shelve,
+  staff_form, with_district, with_server,
 }
 
 fn assign_with_key(client: TestClient, number: Int) -> Reply {
@@ -84,7 +84,7 @@ fn set_up_school(name: Str) -> Customer {
   code = name.upper_ascii()
   _ = enroll(office, name, [("{code}-S1", 2027), ("{code}-S2", 2031)])
   _ = enroll_from(office, name, "{code}-S3", 2028, 2031)
-  tag = technician.post("/students/{code}-S1/assignment?school_year=2027", "").text_at("tag")
+  tag = assign_for(technician, "{code}-S1", 2027).text_at("tag")
   _ = technician.post("/schools/{name}/assignments", "")
   _ = hand_in(technician, tag, "{code}-S1", "spare")
   _ = technician.patch("/laptops/{tag}", `{"model":"2030-01-31","battery_wear":5}`)
@@ -153,7 +153,8 @@ const year_ends: [(Int, Int); 5] = [(1, 31), (3, 1), (6, 29), (7, 1), (12, 31)]
 const entries: [Int; 5] = [-1, 0, 1, 1, 2]
 const ages: [Int; 5] = [0, 179, 181, 302, 2000]
 
-// From the first day, 121 days lead to the last day of the school year.
+// From the first day, these lead to the next day, to the last day of the school year, to the first
+// of the next, to New Year's Day and to the same date in 2028.
 const pauses: [Int; 5] = [1, 121, 122, 306, 366]
 
 type Step =

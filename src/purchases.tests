@@ -1,7 +1,7 @@
-import server/scenarios { TestClient, move_clock }
+import server/scenarios { TestClient }
 import ./replies { items_at }
 import ./scenes {
-  assign, enroll, hand_in, logged_in, mark_left, post_roll, RollEntry, shelve, with_district,
+  assign, assign_for, enroll, hand_in, logged_in, mark_left, move_clock_to, shelve, with_district,
   with_two_newcomers,
 }
 
@@ -18,7 +18,7 @@ test "purchases replace laptops in the year that their support would run out" wi
   with_district([("A", "2028-06-29"), ("B", "2028-06-30"), ("C", "2035-06-30")], ada => {
     _ = ada.patch("/laptops/B", `{"status":"in_repair"}`)
     _ = ada.patch("/laptops/C", `{"status":"retired"}`)
-    _ = enroll(ada, "north", [("1", 2026), ("2", 2027), ("3", 2030), ("4", 2030)])
+    _ = enroll(ada, "north", [("1", 2026), ("2", 2027), ("3", 2030), ("4", 2030), ("5", 2030)])
     mark_left(ada, "north", "5")
 
     expect ada.get("/purchases").json_at("years.1")
@@ -98,9 +98,9 @@ test "a laptop is doubtful from the day after its holder's last school year" wit
   with_district([("A", "2031-06-30")], ada => {
     _ = enroll(ada, "north", [("1", 2027), ("2", 2030)])
     expect assign(ada, "1").status() == 201
-    move_clock(24h * 121)
+    move_clock_to("2027-06-30")  // the last day of the school year
     expect figures(logged_in("ada"), "?years=1&doubtful=left_out") == [(2, 1, 0, 1)]
-    move_clock(24h)
+    move_clock_to("2027-07-01")
     expect figures(logged_in("ada"), "?years=1&doubtful=left_out") == [(1, 0, 1, 1)]
   })
 }
@@ -117,7 +117,7 @@ test "a newcomer's laptop is for their entry year, and isn't due or counted befo
   with_two_newcomers(ada => {
     too_early = assign(ada, "3")
     expect too_early.status() == 409 and too_early.text_at("error") == "not_attending"
-    expect ada.post("/students/3/assignment?school_year=2028", "").text_at("tag") == "A"
+    expect assign_for(ada, "3", 2028).text_at("tag") == "A"
     expect ada.get("/schools/north/collections/2027").int_at("laptops.size") == 0
     expect figures(ada, "?years=2") == [(2, 1, 0, 1), (3, 2, 0, 0)]
 
@@ -128,15 +128,12 @@ test "a newcomer's laptop is for their entry year, and isn't due or counted befo
 
 test "a newcomer's worn laptop is doubtful once they start, and a leaver's at once" with scenarios {
   with_two_newcomers(ada => {
-    for number in ["3", "4"] {
-      _ = ada.post("/students/{number}/assignment?school_year=2028", "")
-    }
+    for number in ["3", "4"] { _ = assign_for(ada, number, 2028) }
 
     _ = ada.patch("/laptops/A", `{"battery_wear":31}`)
     expect figures(ada, "?years=2") == [(2, 0, 0, 2), (3, 2, 1, 0)]
 
-    leaver = RollEntry { number: "4", entry_year: 2028, graduation_year: 2031, has_left: true }
-    _ = post_roll(ada, "north", [leaver])
+    mark_left(ada, "north", "4")
     expect figures(ada, "?years=2") == [(2, 1, 1, 1), (2, 2, 2, 0)]
   })
 }

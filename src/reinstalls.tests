@@ -1,7 +1,7 @@
-import server/scenarios { TestClient, move_clock, wait }
+import server/scenarios { TestClient, wait }
 import ./scenes {
-  add_laptops, add_technician, assign, enroll, install, logged_in, mark_left, put_image, put_model,
-  with_one_old_spare, with_server,
+  add_laptops, add_technician, assign, enroll, install, logged_in, mark_left, move_clock_to,
+  put_image, put_model, shelve_with_old_image, with_server, with_two_loans,
 }
 
 // Shelves A and B, with software that's 180 days old today.
@@ -85,7 +85,7 @@ test "a future release or an unknown laptop is refused" with scenarios {
 
 test "a new release under an old name doesn't make the shelved spares fresh" with scenarios {
   with_two_spares(_ => {
-    move_clock(24h * 366)
+    move_clock_to("2028-03-01")
     ada = logged_in("ada")
     reply = put_image(ada, "fall", "2028-03-01")
     expect ada.get("/reinstalls").int_at("spares.size") == 2
@@ -108,7 +108,8 @@ test "a date in the past doesn't hide the spares that are stale today" with scen
 }
 
 test "an image can't be given a later date until no laptop has it" with scenarios {
-  with_one_old_spare((ada, _, _) => {
+  with_two_loans((ada, _, _) => {
+    shelve_with_old_image(ada)
     for released in ["2027-03-01", "2025-01-02"] {
       refusal = put_image(ada, "old", released)
       expect refusal.status() == 409 and refusal.text_at("error") == "installed_earlier"
@@ -126,7 +127,8 @@ test "an image can't be given a later date until no laptop has it" with scenario
 }
 
 test "a laptop of any status keeps its image from getting a later date" with scenarios {
-  with_one_old_spare((ada, _, _) => {
+  with_two_loans((ada, _, _) => {
+    shelve_with_old_image(ada)
     expect put_image(ada, "v1", "2027-03-02").status() == 409  // Only issued laptops have it.
     for change in [`{"status":"in_repair"}`, `{"status":"retired"}`] {
       expect ada.patch("/laptops/C", change).status() == 200
@@ -136,7 +138,8 @@ test "a laptop of any status keeps its image from getting a later date" with sce
 }
 
 test "an issued laptop whose image is withdrawn is listed until it's reinstalled" with scenarios {
-  with_one_old_spare((ada, middle, high) => {
+  with_two_loans((ada, middle, high) => {
+    shelve_with_old_image(ada)
     tess = add_technician(ada, "tess")
     mark_left(middle, "middle", "1")
     _ = enroll(high, "high", [("1", 2032)])
@@ -164,7 +167,8 @@ test "an issued laptop whose image is withdrawn is listed until it's reinstalled
 }
 
 test "an issued laptop whose software is merely old isn't listed" with scenarios {
-  with_one_old_spare((ada, _, _) => {
+  with_two_loans((ada, _, _) => {
+    shelve_with_old_image(ada)
     expect install(ada, "old", ["A"]).text_at("stale") == "aged"
     expect ada.get("/reinstalls/issued").body == `{"laptops":[]}`
   })

@@ -1,12 +1,19 @@
 // Helpers for the tests that run the real server on a simulated network, disk and clock. Each scene
 // starts on 2027-03-01.
 import json
-import server/scenarios { Reply, TestClient, anonymous, as_user }
+import time
+import server/scenarios { Reply, TestClient, anonymous, as_user, move_clock }
 import ./main
 import ./replies { items_at, line_of }
+import ./samples
 
 pub fn with_server(scene: fn()) {
   scenarios.run(main.main, settings: ["ADMIN_NAME=ada", "ADMIN_PASSWORD=ada password"], scene)
+}
+
+// Moves the clock on to this date. That may end a session, so sign in again afterward.
+pub fn move_clock_to(day: Str) {
+  move_clock(24h * time.days_between(time.date(Clock.now()), samples.date(day)))
 }
 
 pub fn logged_in(name: Str) -> TestClient {
@@ -77,9 +84,11 @@ pub fn enroll_from(
   post_roll(client, school, [RollEntry { number, entry_year, graduation_year }])
 }
 
+// Marks a student on the roll's first page as having left, and keeps their years as they are.
 pub fn mark_left(client: TestClient, school: Str, number: Str) {
-  entry = RollEntry { number, graduation_year: 2030, has_left: true }
-  expect post_roll(client, school, [entry]).status() == 204
+  roll = json.decode<List<RollEntry>>(client.get("/schools/{school}/students").json_at("students"))
+  entry = roll.first_where(it => it.number == number) else panic("the student is on the roll")
+  expect post_roll(client, school, [RollEntry { ..entry, has_left: true }]).status() == 204
 }
 
 pub fn send(client: TestClient, school: Str, to: Str, numbers: List<Text>) -> Reply {
@@ -103,6 +112,13 @@ pub fn shelve(client: TestClient, tag: Str, support_ends: Str) {
   _ = put_image(client, "fresh", "2027-03-01")
   expect add_laptops(client, support_ends, [tag]).status() == 201
   expect install(client, "fresh", [tag]).status() == 200
+}
+
+// Adds the spare C to a `with_two_loans` scene, and installs the two-year-old image "old" on it.
+pub fn shelve_with_old_image(client: TestClient) {
+  expect add_laptops(client, "c736", ["C"]).status() == 201
+  expect put_image(client, "old", "2025-01-01").status() == 201
+  expect install(client, "old", ["C"]).status() == 200
 }
 
 // Runs a scene as the admin of a district that has the school "north", and these spares.
@@ -179,31 +195,21 @@ pub fn with_one_loan(scene: fn(TestClient, TestClient, TestClient)) {
   })
 }
 
-// Runs a scene as the admin and the offices of middle and high. Students 1 and 2 are at middle,
-// where 2 enters in 2028, and hold A and B, which have today's image "v1". Student 3 is at high.
-// The only spare is C, on which the two-year-old image "old" was installed today.
-pub fn with_one_old_spare(scene: fn(TestClient, TestClient, TestClient)) {
-  with_server(() => {
-    ada = logged_in("ada")
-    (middle, high) = (add_school(ada, "middle"), add_school(ada, "high"))
-    _ = enroll(middle, "middle", [("1", 2031)])
+// The same, once student 2 has become a newcomer who enters in 2028, and holds B for that year.
+pub fn with_two_loans(scene: fn(TestClient, TestClient, TestClient)) {
+  with_one_loan((ada, middle, high) => {
     _ = enroll_from(middle, "middle", "2", 2028, 2034)
-    _ = enroll(high, "high", [("3", 2030)])
-
-    _ = put_model(ada, "c736", "2035-06-30")
-    _ = add_laptops(ada, "c736", ["A", "B", "C"])
-    _ = put_image(ada, "v1", "2027-03-01")
-    _ = put_image(ada, "old", "2025-01-01")
-    _ = install(ada, "v1", ["A", "B"])
-    _ = install(ada, "old", ["C"])
-    expect assign(ada, "1").text_at("tag") == "A"
-    expect ada.post("/students/2/assignment?school_year=2028", "").text_at("tag") == "B"
+    expect assign_for(ada, "2", 2028).text_at("tag") == "B"
     scene(ada, middle, high)
   })
 }
 
 pub fn assign(client: TestClient, number: Str) -> Reply {
   client.post("/students/{number}/assignment", "")
+}
+
+pub fn assign_for(client: TestClient, number: Str, school_year: Int) -> Reply {
+  client.post("/students/{number}/assignment?school_year={school_year}", "")
 }
 
 pub fn hand_in(client: TestClient, tag: Str, student: Str, status: Str) -> Reply {

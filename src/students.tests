@@ -1,8 +1,8 @@
-import server/scenarios { Reply, TestClient, anonymous }
+import server/scenarios { anonymous, TestClient }
 import server/two_worlds
 import ./scenes {
   add_school, add_technician, assign, enroll, enroll_from, hand_in, logged_in, mark_left, pickups,
-  post_roll, RollEntry, send, shelve, with_one_loan, with_one_old_spare, with_server,
+  post_roll, RollEntry, send, shelve, with_one_loan, with_server, with_two_loans,
   with_two_newcomers,
 }
 
@@ -67,7 +67,7 @@ test "a batch gets the refusal of its first bad entry" with scenarios {
 }
 
 test "an entry with no has_left doesn't bring back a student who has left" with scenarios {
-  with_one_old_spare((_, middle, _) => {
+  with_two_loans((_, middle, _) => {
     mark_left(middle, "middle", "1")
     roll = each(
       `{"students":[{"number":"1","graduation_year":2032}]}`,
@@ -85,7 +85,7 @@ test "an entry with no has_left doesn't bring back a student who has left" with 
 }
 
 test "a leaver who is taken over with no has_left attends the new school" with scenarios {
-  with_one_old_spare((_, middle, high) => {
+  with_two_loans((_, middle, high) => {
     mark_left(middle, "middle", "1")
     expect enroll(high, "high", [("1", 2032)]).status() == 204
     expect high.get("/schools/high/students").json_at("students.0")
@@ -94,7 +94,7 @@ test "a leaver who is taken over with no has_left attends the new school" with s
 }
 
 test "a leaver who was sent to a school is already on its roll, and stays a leaver" with scenarios {
-  with_one_old_spare((_, middle, high) => {
+  with_two_loans((_, middle, high) => {
     mark_left(high, "high", "3")
     expect send(high, "high", "middle", ["3"]).status() == 204
     expect enroll(middle, "middle", [("3", 2032)]).status() == 204
@@ -219,7 +219,9 @@ test "a former student of another school looks like a new one, if they hold no l
   two_worlds.run(with_server, worlds => {
     (_, north, south) = neighbors()
     _ = worlds.secretly(owner: north, outsiders: [south], () => {
-      mark_left(north, "north", "2")
+      _ = post_roll(north, "north", [
+        RollEntry { number: "2", graduation_year: 2030, has_left: true },
+      ])
       enroll(north, "north", [("4", 2026), ("6", 2026)])
     })
 
