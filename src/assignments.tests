@@ -1,5 +1,5 @@
 import tasks
-import server/scenarios
+import server/scenarios { Reply, TestClient }
 import ./samples
 import ./scenes {
   add_school, assign, assign_for, enroll, enroll_from, hand_in, logged_in, mark_left, move_clock_to,
@@ -63,47 +63,6 @@ test "nothing is issued to a student who has gone, or for a year that's over" wi
   })
 }
 
-test "a year that's misplaced, misspelt or empty is refused, and isn't taken for this one"
-    with scenarios {
-  with_district([("A", "2027-06-30")], ada => {
-    _ = enroll(ada, "north", [("1", 2028)])
-    for path in ["/students/1/assignment", "/schools/north/assignments", "/assignments"] {
-      for (query, body, field) in [
-        ("", `{"school_year":2028}`, "school_year"),
-        ("?year=2028", "", "year"),
-        ("?school_year=", "", "school_year"),
-      ] {
-        refusal = ada.post("{path}{query}", body)
-        expect refusal.status() == 400 and refusal.text_at("field") == field
-      }
-    }
-
-    expect ada.get("/laptops/A").text_at("status") == "spare"
-
-    next_year = assign_for(ada, "1", 2028)
-    expect next_year.status() == 409 and next_year.text_at("error") == "none_ready"
-    loan = ada.post("/students/1/assignment", `{}`)
-    expect loan.status() == 201 and loan.text_at("tag") == "A" and loan.int_at("first_year") == 2027
-  })
-}
-
-test "an assignment's body can only be empty, or an object with no fields" with scenarios {
-  with_district([("A", "2030-06-30"), ("B", "2030-06-30")], ada => {
-    _ = enroll(ada, "north", [("1", 2030), ("2", 2030)])
-    for path in ["/students/1/assignment", "/schools/north/assignments", "/assignments"] {
-      for body in [" ", "null", "[]", "2028", `""`, `{"school_year":null}`, `{}{}`, `{`] {
-        expect ada.post(path, body).status() == 400
-      }
-
-      expect ada.post(path, "school_year=2028", :form).status() == 400
-    }
-
-    expect ada.get("/counts").int_at("issued") == 0
-    expect ada.post("/students/1/assignment", "\{ }\n").status() == 201
-    expect ada.post("/schools/north/assignments", `{}`).int_at("assigned.size") == 1
-  })
-}
-
 test "in July, a laptop that expires in the winter is no longer issued" with scenarios {
   with_district([("A", "2028-01-31")], ada => {
     _ = enroll(ada, "north", [("1", 2028)])
@@ -120,6 +79,27 @@ test "requests at the same time never share a laptop or give a student two" with
     expect issued.size == 2 and replies.count(reply => reply.status() == 409) == 4
     expect issued[0].text_at("tag") != issued[1].text_at("tag")
     expect issued[0].text_at("student") != issued[1].text_at("student")
+  })
+}
+
+fn assign_with_key(client: TestClient, number: Int) -> Reply {
+  assign(client.with_header("idempotency-key", "key-{number}"), "{number}")
+}
+
+// Each run has a different fault inside `simulate`, such as a crash, a power loss or a full disk.
+test "whatever fails, an acknowledged loan is kept and a retry doesn't make another"
+    with scenarios {
+  with_district([("A", "2030-06-30"), ("B", "2031-06-30"), ("C", "2032-06-30")], ada => {
+    _ = enroll(ada, "north", [("0", 2030), ("1", 2030)])
+    replies = simulate(() => tasks.map_index(2, number => assign_with_key(ada, number)))
+    for number, reply in replies {
+      if reply.end is :status(201) {
+        expect ada.get("/laptops/{reply.text_at("tag")}").text_at("student") == "{number}"
+      }
+    }
+
+    for number in 0..2 { expect assign_with_key(ada, number).status() == 201 }
+    expect ada.get("/counts").body == `{"issued":2,"spare":1,"in_repair":0,"retired":0,"total":3}`
   })
 }
 

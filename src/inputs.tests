@@ -1,7 +1,10 @@
-// Tests that no route acts on a request while ignoring a part of it.
+// Tests of bad queries and bodies. No route may act on a request while ignoring a part of it.
 import json
-import server/scenarios { TestClient, fill_in_path, served_routes }
-import ./scenes { assign, enroll, with_district, with_one_loan }
+import server/scenarios { fill_in_path, served_routes, TestClient }
+import ./replies { lines_at }
+import ./scenes {
+  add_laptops, assign, assign_for, enroll, with_changeover, with_district, with_one_loan,
+}
 
 type Scope = student | school | district
 type Name = school_year | other(Text)
@@ -212,5 +215,85 @@ test "an unknown school is refused ahead of a year that's too far off" with scen
     expect ada.get("/plan?school=nowhere&school_year=2030").status() == 404
     too_far = ada.post("/schools/middle/assignments?school_year=2030", "")
     expect too_far.status() == 400 and too_far.text_at("field") == "school_year"
+  })
+}
+
+test "a year that's misplaced, misspelt or empty is refused, and isn't taken for this one"
+    with scenarios {
+  with_district([("A", "2027-06-30")], ada => {
+    _ = enroll(ada, "north", [("1", 2028)])
+    for path in ["/students/1/assignment", "/schools/north/assignments", "/assignments"] {
+      for (query, body, field) in [
+        ("", `{"school_year":2028}`, "school_year"),
+        ("?year=2028", "", "year"),
+        ("?school_year=", "", "school_year"),
+      ] {
+        refusal = ada.post("{path}{query}", body)
+        expect refusal.status() == 400 and refusal.text_at("field") == field
+      }
+    }
+
+    expect ada.get("/laptops/A").text_at("status") == "spare"
+
+    next_year = assign_for(ada, "1", 2028)
+    expect next_year.status() == 409 and next_year.text_at("error") == "none_ready"
+    loan = ada.post("/students/1/assignment", `{}`)
+    expect loan.status() == 201 and loan.text_at("tag") == "A" and loan.int_at("first_year") == 2027
+  })
+}
+
+test "an assignment's body can only be empty, or an object with no fields" with scenarios {
+  with_district([("A", "2030-06-30"), ("B", "2030-06-30")], ada => {
+    _ = enroll(ada, "north", [("1", 2030), ("2", 2030)])
+    for path in ["/students/1/assignment", "/schools/north/assignments", "/assignments"] {
+      for body in [" ", "null", "[]", "2028", `""`, `{"school_year":null}`, `{}{}`, `{`] {
+        expect ada.post(path, body).status() == 400
+      }
+
+      expect ada.post(path, "school_year=2028", :form).status() == 400
+    }
+
+    expect ada.get("/counts").int_at("issued") == 0
+    expect ada.post("/students/1/assignment", "\{ }\n").status() == 201
+    expect ada.post("/schools/north/assignments", `{}`).int_at("assigned.size") == 1
+  })
+}
+
+test "a misspelt name in a report's query is refused" with scenarios {
+  with_district([("A", "2027-06-30")], ada => {
+    for (path, field) in [
+      ("/purchases?enrolment=steady", "enrolment"),
+      ("/reinstalls?date=2028-01-01", "date"),
+      ("/laptops?state=spare", "state"),
+      ("/schools/north/students?limt=5", "limt"),
+    ] {
+      refusal = ada.get(path)
+      expect refusal.status() == 400 and refusal.text_at("field") == field
+    }
+  })
+}
+
+test "an empty cursor, status or date in a query is as if it were left out" with scenarios {
+  with_district([("A", "2027-06-30")], ada => {
+    _ = add_laptops(ada, "2027-06-30", ["B"])
+    expect lines_at(ada.get("/laptops?from="), "laptops", ["tag"]) == ["A", "B"]
+    expect lines_at(ada.get("/laptops?status="), "laptops", ["tag"]) == ["A", "B"]
+    expect lines_at(ada.get("/reinstalls?by=&from="), "spares", ["tag"]) == ["B"]
+  })
+}
+
+test "the plan and the forecast refuse a bad query" with scenarios {
+  with_changeover((ada, _) => {
+    for query in [
+      "school_year=2026", "school_year=2029", "year=2028", "school_year=", "school=", "by=soon",
+      "limit=0",
+    ] {
+      refusal = ada.get("/plan?{query}")
+      expect refusal.status() == 400 and refusal.text_at("field") == query.cut('=').0
+    }
+
+    for query in ["life=0", "doubtful=no", "doubtful="] {
+      expect ada.get("/purchases?{query}").status() == 400
+    }
   })
 }

@@ -50,17 +50,9 @@ test "a school's pages have its own totals, and the district's choices" with sce
   })
 }
 
-test "the plan refuses an unknown school, a bad query and an office" with scenarios {
+test "the plan refuses an unknown school and an office" with scenarios {
   with_changeover((ada, north) => {
     for school in ["west", "North"] { expect ada.get("/plan?school={school}").status() == 404 }
-    for query in [
-      "school_year=2026", "school_year=2029", "year=2028", "school_year=", "school=", "by=soon",
-      "limit=0",
-    ] {
-      refusal = ada.get("/plan?{query}")
-      expect refusal.status() == 400 and refusal.text_at("field") == query.cut('=').0
-    }
-
     for path in ["/plan", "/plan?school=north"] { expect north.get(path).status() == 403 }
     expect north.post("/assignments", "").status() == 403
   })

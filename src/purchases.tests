@@ -26,7 +26,6 @@ test "purchases replace laptops in the year that their support would run out" wi
     expect to_buy(ada, "") == [1, 0, 1, 0, 0]
     expect to_buy(ada, "?enrollment=steady") == [1, 1, 1, 0, 0]
     expect to_buy(ada, "?years=3&life=1") == [1, 1, 2]
-    expect ada.get("/purchases?life=0").status() == 400
   })
 }
 
@@ -68,10 +67,6 @@ test "the forecast shows the laptops that can't be handed out, and can leave the
     expect figures(ada, left_out) == [(4, 1, 3, 3), (3, 1, 3, 0)]
     expect figures(ada, "{left_out}&life=1") == [(4, 1, 3, 3), (3, 1, 3, 2)]
     expect figures(ada, "{left_out}&life=1&enrollment=steady") == [(4, 1, 3, 3), (4, 1, 3, 3)]
-
-    for value in ["no", ""] {
-      expect ada.get("/purchases?doubtful={value}").status() == 400
-    }
   })
 }
 
