@@ -2,9 +2,9 @@
 // starts on 2027-03-01.
 import json
 import time
-import server/scenarios { Reply, TestClient, anonymous, as_user, move_clock }
+import server/scenarios { anonymous, as_user, move_clock, Reply, TestClient }
 import ./main
-import ./replies { items_at, line_of }
+import ./replies { items_at, line_of, lines_at }
 import ./samples
 
 pub fn with_server(scene: fn()) {
@@ -86,14 +86,20 @@ pub fn enroll_from(
 
 // Marks a student on the roll's first page as having left, and keeps their years as they are.
 pub fn mark_left(client: TestClient, school: Str, number: Str) {
-  roll = json.decode<List<RollEntry>>(client.get("/schools/{school}/students").json_at("students"))
-  entry = roll.first_where(it => it.number == number) else panic("the student is on the roll")
+  listed =
+    json.decode<List<RollEntry>>(client.get("/schools/{school}/students").json_at("students"))
+  entry = listed.first_where(it => it.number == number) else panic("the student is on the roll")
   expect post_roll(client, school, [RollEntry { ..entry, has_left: true }]).status() == 204
 }
 
 pub fn send(client: TestClient, school: Str, to: Str, numbers: List<Text>) -> Reply {
   form = json.object().put("to", to).put("students", numbers).finish()
   client.post("/schools/{school}/transfers", form)
+}
+
+// Returns the numbers on the first page of a school's roll.
+pub fn roll(client: TestClient, school: Str) -> List<Text> {
+  lines_at(client.get("/schools/{school}/students"), "students", ["number"])
 }
 
 // Returns a school's collection list for a summer, as one line.
@@ -127,6 +133,18 @@ pub fn with_district(spares: [(Str, Str)], scene: fn(TestClient)) {
     ada = logged_in("ada")
     expect ada.put("/schools/north", `{"title":"North"}`).status() == 201
     for (tag, support_ends) in spares { shelve(ada, tag, support_ends) }
+    scene(ada)
+  })
+}
+
+// Shelves A and B, with software that's 180 days old today.
+pub fn with_two_spares(scene: fn(TestClient)) {
+  with_server(() => {
+    ada = logged_in("ada")
+    _ = put_model(ada, "c734", "2030-06-30")
+    _ = add_laptops(ada, "c734", ["A", "B"])
+    expect put_image(ada, "fall", "2026-09-02").status() == 201
+    expect install(ada, "fall", ["A", "B"]).status() == 200
     scene(ada)
   })
 }
@@ -200,6 +218,25 @@ pub fn with_two_loans(scene: fn(TestClient, TestClient, TestClient)) {
   with_one_loan((ada, middle, high) => {
     _ = enroll_from(middle, "middle", "2", 2028, 2034)
     expect assign_for(ada, "2", 2028).text_at("tag") == "B"
+    scene(ada, middle, high)
+  })
+}
+
+// Runs a scene as the admin and the offices of middle and high. Students 1 to 4 are at middle,
+// where 4 enters in 2028, and 5 is at high. Students 1 and 2 hold A and B, and C is a spare.
+pub fn with_two_schools(scene: fn(TestClient, TestClient, TestClient)) {
+  with_server(() => {
+    ada = logged_in("ada")
+    (middle, high) = (add_school(ada, "middle"), add_school(ada, "high"))
+    _ = enroll(middle, "middle", [("1", 2031), ("2", 2031), ("3", 2032)])
+    _ = enroll_from(middle, "middle", "4", 2028, 2034)
+    _ = enroll(high, "high", [("5", 2028)])
+    for (number, tag, last_year) in [("1", "A", 2029), ("2", "B", 2031)] {
+      shelve(ada, tag, "{last_year}-06-30")
+      expect assign(ada, number).text_at("tag") == tag
+    }
+
+    shelve(ada, "C", "2032-06-30")
     scene(ada, middle, high)
   })
 }
