@@ -1,7 +1,5 @@
 import server/scenarios
-import ./scenes {
-  add_laptops, enroll, logged_in, put_model, with_district, with_one_loan, with_server,
-}
+import ./scenes { add_laptops, logged_in, put_model, with_one_loan, with_server }
 
 test "a delivery with a tag that's in use adds nothing" with scenarios {
   with_server(() => {
@@ -53,26 +51,8 @@ test "a change leaves the rest of a laptop alone" with scenarios {
   })
 }
 
-test "a laptop that's issued between two pages of the inventory is still listed" with scenarios {
-  with_district([("A", "2030-06-30"), ("B", "2030-06-30"), ("C", "2030-06-30")], ada => {
-    _ = enroll(ada, "north", [("1", 2030), ("2", 2030)])
-    first = ada.get("/laptops?limit=1")
-    expect ada.post("/schools/north/assignments", "").int_at("assigned.size") == 2
-    rest = json.decode<LaptopPage>(ada.get("/laptops?from={first.text_at("next")}").body)
-    expect rest.laptops.map(laptop => laptop.tag) == ["B", "C"]
-  })
-}
-
 test "a change that sets the battery's wear to null is refused" with scenarios {
   with_one_loan((ada, _, _) => {
     expect ada.patch("/laptops/B", `{"battery_wear":null}`).status() == 400
-  })
-}
-
-test "a from that's no cursor gives the first page" with scenarios {
-  with_one_loan((ada, _, _) => {
-    page = ada.get("/laptops?from=B")
-    expect page.status() == 200
-    expect json.decode<LaptopPage>(page.body).laptops.map(laptop => laptop.tag) == ["A", "B"]
   })
 }

@@ -1,6 +1,8 @@
-import server/scenarios { Reply }
+import server/scenarios { Reply, TestClient }
+import ./plain_district { PlainDistrict }
 import ./replies { bodies_at, lines_at }
 import ./scenes { add_technician, enroll_from, hand_in, install, with_changeover, with_one_loan }
+import ./steps { install_on, LongRun, release, Slot, take_step, term, with_plain_district }
 
 const next_year = "/plan?school_year=2028"
 
@@ -103,5 +105,54 @@ test "a laptop whose holder's entry is put off is in no plan or forecast until t
       `{"school_year":2028,"students":2,"laptops":1,"doubtful":0,"purchases":0}`,
       `{"school_year":2029,"students":3,"laptops":2,"doubtful":0,"purchases":0}`,
     ]
+  })
+}
+
+fn slot_of(tag: Str) -> Slot {
+  Slot.of(tag[1..].to_int() else -1) else panic("the tags are L0 to L4")
+}
+
+// Takes back and reinstalls just the laptops that the plan says to.
+fn prepare_for(edit ada: TestClient, edit plain: PlainDistrict, plan: PlanPage) {
+  image = "{plain.today}"
+  release(ada, edit plain, image)
+  for line in plan.students {
+    if line.returns is some(held) {
+      take_step(edit ada, edit plain, :shelve(slot_of(held), :spare))
+    }
+
+    laptop = slot_of(line.tag else continue)
+    if line.collect_from is not none { take_step(edit ada, edit plain, :shelve(laptop, :spare)) }
+    if line.reinstall == true { install_on(ada, edit plain, laptop, image) }
+  }
+}
+
+// This compares the server's routes with each other, and doesn't look at the model's plan.
+test "the plan is as short as the forecast with left_out, and the handout then follows it" (
+  steps: LongRun,
+) with scenarios {
+  set_time_limit(5m)
+  with_plain_district((ada, plain) => {
+    var is_for_next_year = false
+    for chunk in steps.chunks(8) {
+      for step in chunk { take_step(edit ada, edit plain, step) }
+      (year, query) = term(plain, is_for_next_year)
+      plan = json.decode<PlanPage>(ada.get("/plan{query}").body)
+
+      forecast = ada.get("/purchases?doubtful=left_out")
+      ahead = year - plain.this_year()
+      shortfall =
+        forecast.int_at("years.{ahead}.students") - forecast.int_at("years.{ahead}.laptops")
+      expect plan.waiting == max(shortfall, 0)
+
+      prepare_for(edit ada, edit plain, plan)
+      handout = ada.post("/assignments{query}", "")
+      expect lines_at(handout, "assigned", ["student", "tag"]).sorted()
+        == plan.students.filter_map(line => line.tag.map(tag => "{line.student} {tag}"))
+      expect handout.int_at("waiting") == plan.waiting
+
+      _ = plain.hand_out(none, year)
+      is_for_next_year = not is_for_next_year
+    }
   })
 }

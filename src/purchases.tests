@@ -1,9 +1,10 @@
 import server/scenarios { TestClient }
-import ./replies { items_at }
+import ./replies { items_at, lines_at }
 import ./scenes {
-  assign, assign_for, enroll, hand_in, logged_in, mark_left, move_clock_to, shelve, with_district,
-  with_two_newcomers,
+  assign, assign_for, enroll, hand_in, install, logged_in, mark_left, move_clock_to, put_image,
+  shelve, with_district, with_two_newcomers,
 }
+import ./steps { Step, take_step, with_plain_district }
 
 expect cover([], 5) == []
 expect cover([-3, 2, 2, 5, 1], 5) == [0, 2, 0, 3, 0]
@@ -130,5 +131,24 @@ test "a newcomer's worn laptop is doubtful once they start, and a leaver's at on
 
     mark_left(ada, "north", "4")
     expect figures(ada, "?years=2") == [(2, 1, 1, 1), (2, 2, 2, 0)]
+  })
+}
+
+// This goes by what the handouts do, and doesn't look at what makes a laptop doubtful.
+test "no more students are left waiting than the forecast with left_out says to buy for" (
+  steps: List<Step>,
+) with scenarios {
+  set_time_limit(5m)
+  with_plain_district((ada, plain) => {
+    for step in steps { take_step(edit ada, edit plain, step) }
+    to_buy = ada.get("/purchases?doubtful=left_out").int_at("years.0.purchases")
+
+    _ = put_image(ada, "newest", "{plain.today}")
+    for tag in lines_at(ada.get("/reinstalls"), "spares", ["tag"]) {
+      _ = install(ada, "newest", [tag])
+    }
+
+    handouts = ["north", "south"].map(school => ada.post("/schools/{school}/assignments", ""))
+    expect handouts.sum(handout => handout.int_at("waiting")) <= to_buy
   })
 }

@@ -1,8 +1,10 @@
-import server/scenarios { wait }
+import server/scenarios { served_routes, wait }
+import ./replies { lines_at }
 import ./scenes {
   add_laptops, add_technician, enroll, install, mark_left, put_image, put_model,
   shelve_with_old_image, with_two_loans, with_two_spares,
 }
+import ./steps { Step, take_step, with_plain_district }
 
 test "a spare goes stale as its software ages, until it gets a newer image" with scenarios {
   with_two_spares(ada => {
@@ -102,5 +104,28 @@ test "an issued laptop whose software is merely old isn't listed" with scenarios
     shelve_with_old_image(ada)
     expect install(ada, "old", ["A"]).text_at("stale") == "aged"
     expect ada.get("/reinstalls/issued").body == `{"laptops":[]}`
+  })
+}
+
+// This goes by the server's inventory, and doesn't look at the model's lists.
+test "each laptop in service whose image is withdrawn is on one list for reinstalling" (
+  steps: List<Step>,
+) with scenarios {
+  set_time_limit(5m)
+  with_plain_district((ada, plain) => {
+    for step in steps + [:withdraw_b] { take_step(edit ada, edit plain, step) }
+    var listed = List<Text>()
+    for (_, path) in served_routes() {
+      if not path.starts_with("/reinstalls") { continue }
+      listed += lines_at(ada.get(path), if path == "/reinstalls" { "spares" } else { "laptops" }, [
+        "tag",
+      ])
+    }
+
+    for laptop in lines_at(ada.get("/laptops"), "laptops", ["tag", "image", "status"]) {
+      if laptop.words().list() is [tag, "b", "spare" | "issued"] {
+        expect listed.count(other => other == tag) == 1
+      }
+    }
   })
 }

@@ -6,8 +6,8 @@ import ./plain_district { Machine, PlainDistrict, Pupil }
 import ./replies { line_of, lines_at, status_and_field }
 import ./samples
 import ./scenes {
-  add_laptops, assign, enroll, enroll_from, hand_in, install, logged_in, post_roll, put_image,
-  put_model, RollEntry, send, set_year_end, shelve, with_district,
+  add_laptops, hand_in, install, logged_in, post_roll, put_image, put_model, RollEntry, send,
+  set_year_end, with_district,
 }
 
 // The values are few, so that generated steps often meet, and lie on both sides of each limit.

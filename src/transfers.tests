@@ -1,10 +1,11 @@
 import tasks
-import server/scenarios { kill, start }
-import ./replies { status_and_field }
+import server/scenarios { kill, start, TestClient }
+import ./replies { bodies_at, status_and_field }
 import ./scenes {
   add_school, add_technician, enroll, enroll_from, hand_in, mark_left, pickups, roll, send,
   with_two_schools,
 }
+import ./steps { LongRun, other_than, send_pupils, take_step, with_plain_district }
 
 test "students move at once, and their laptops go on the new school's list" with scenarios {
   with_two_schools((ada, middle, high) => {
@@ -134,5 +135,35 @@ test "whatever fails, a transfer moves all or none, and can be retried" with sce
 
     expect send(keyed, "middle", "high", ["1", "3"]).status() == 204
     expect roll(middle, "middle") == ["2", "4"] and roll(high, "high") == ["1", "3", "5"]
+  })
+}
+
+// Returns what the district's reports say, with no word of any student's school.
+fn apart_from_schools(ada: TestClient, this_year: Int) -> List<Text> {
+  var lines = List<Text>()
+  for school in ["north", "south"] {
+    for (path, list) in [("students", "students"), ("collections/{this_year + 1}", "laptops")] {
+      lines += bodies_at(ada.get("/schools/{school}/{path}"), list)
+    }
+  }
+
+  reports = ["/counts", "/laptops", "/purchases", "/purchases?doubtful=left_out&enrollment=steady"]
+  plan = ada.get("/plan?school_year={this_year + 1}").body.replace("south", "north")
+  lines.sorted() + reports.map(path => ada.get(path).body) + [plan]
+}
+
+// This compares the server's replies before and after, and doesn't look at the model's.
+test "a transfer changes nothing but its students' school" (steps: LongRun) with scenarios {
+  set_time_limit(5m)
+  with_plain_district((ada, plain) => {
+    for chunk in steps.chunks(16) {
+      for step in chunk { take_step(edit ada, edit plain, step) }
+      before = apart_from_schools(ada, plain.this_year())
+      for pupil in plain.pupils.values() {
+        send_pupils(ada, edit plain, pupil.school, other_than(pupil.school), [pupil.number])
+      }
+
+      expect apart_from_schools(ada, plain.this_year()) == before
+    }
   })
 }
