@@ -1,33 +1,85 @@
 # Laptops That Last Until Graduation
 
-An HTTP service for a school district. It matches each laptop's remaining security updates to a
-student's remaining years, so that no machine has to be replaced midyear. It also lists what each
-school collects in the summer, which spares need reinstalling and how many laptops to buy each year,
-and plans the summer's changeover for the whole district.
+This is an HTTP service for a school district whose laptops stop getting security updates in
+different years. It lends each student a laptop whose updates fit their remaining years, so that no
+machine has to be replaced midyear. Technicians record the laptops and their software, and each
+school's office keeps its roll of students. The service then says what each school collects in the
+summer, which spares need reinstalling, who gets which laptop next year and how many to buy.
 
 ## Running it
+
+Build the server, and start it with a name and a password for its first admin.
 
     stet build
     ADMIN_NAME=ada ADMIN_PASSWORD='a long password' tmp/main
 
 It listens on `HOST` and `PORT` (127.0.0.1:8080), and keeps its data in the folder `DATA` (data/).
-In another shell:
+
+Starting it again with a new `ADMIN_PASSWORD` doesn't replace the old one. To change a password, use
+`POST /password`. `GET /healthz` says `ok` whenever the server is running, even if nothing can be
+saved, as when the disk is full.
+
+## An example
+
+In another shell, sign in and ask which school year it is. The replies that matter are shown as
+comments, as they were in school year 2027, with line breaks added.
 
     TOKEN=$(curl -s 127.0.0.1:8080/login --json '{"name":"ada","password":"a long password"}' |
       sed 's/.*"token":"\([^"]*\)".*/\1/')
     api() { curl -s -X "$1" "127.0.0.1:8080$2" -H "Authorization: Bearer $TOKEN" --json "$3"; echo; }
+    YEAR=$(api GET /policy | sed 's/.*"school_year":\([0-9]*\).*/\1/')
+
+Record a school with four students, of whom the last two start next year.
 
     api PUT /schools/north '{"title":"North High"}'
-    api POST /schools/north/students '{"students":[{"number":"1001","graduation_year":2031}]}'
-    api PUT /models/acer-c736 '{"support_ends":"2033-06-30"}'
-    api POST /laptops '{"model":"acer-c736","tags":["L-1","L-2"]}'
-    api PUT /images/v1 "{\"released\":\"$(date +%F)\"}"
-    api POST /images/v1/installations '{"tags":["L-1"]}'
-    api POST /students/1001/assignment
-    api GET /schools/north/collections/2031
+    api POST /schools/north/students '{"students":[
+      {"number":"1001","graduation_year":'$YEAR'},
+      {"number":"1002","graduation_year":'$((YEAR + 3))'},
+      {"number":"1003","entry_year":'$((YEAR + 1))',"graduation_year":'$((YEAR + 4))'},
+      {"number":"1004","entry_year":'$((YEAR + 1))',"graduation_year":'$((YEAR + 4))'}]}'
+
+Record one older laptop and two newer ones, and install today's software on the first two.
+
+    api PUT /models/acer-c734 '{"support_ends":"'$((YEAR + 1))'-06-30"}'
+    api PUT /models/acer-c736 '{"support_ends":"'$((YEAR + 6))'-06-30"}'
+    api POST /laptops '{"model":"acer-c734","tags":["L-1"]}'
+    api POST /laptops '{"model":"acer-c736","tags":["L-2","L-3"]}'
+    api PUT /images/v1 '{"released":"'$(date -u +%F)'"}'
+    api POST /images/v1/installations '{"tags":["L-1","L-2"]}'
+
+Hand them out. The older laptop goes to the student who graduates this summer.
+
+    api POST /schools/north/assignments
+    # {"assigned":[
+    #   {"student":"1001","tag":"L-1","first_year":2027,"last_year":2027,"lasts_until_graduation":true},
+    #   {"student":"1002","tag":"L-2","first_year":2027,"last_year":2030,"lasts_until_graduation":true}
+    # ],"waiting":0,"has_more":false}
+
+That laptop is on this summer's collection list, and the spare still needs its software.
+
+    api GET /schools/north/collections/$YEAR
+    # {"laptops":[{"student":"1001","tag":"L-1","reason":"graduation","is_overdue":false}]}
+
     api GET /reinstalls
-    api GET /purchases
-    api GET /plan
+    # {"spares":[{"tag":"L-3","model":"acer-c736","stale":"no_software"}]}
+
+Next year's plan gives those two to the new students.
+
+    api GET "/plan?school_year=$((YEAR + 1))"
+    # {"students":[
+    #   {"student":"1003","school":"north","tag":"L-3","lasts_until_graduation":true,"reinstall":true},
+    #   {"student":"1004","school":"north","tag":"L-1","lasts_until_graduation":false,
+    #     "reinstall":false,"collect_from":"1001"}
+    # ],"needed":2,"waiting":0}
+
+The older one lasts only through that year, so the forecast says to buy one for the year after.
+
+    api GET "/purchases?years=3"
+    # {"years":[
+    #   {"school_year":2027,"students":2,"laptops":3,"doubtful":0,"purchases":0},
+    #   {"school_year":2028,"students":3,"laptops":3,"doubtful":0,"purchases":0},
+    #   {"school_year":2029,"students":3,"laptops":2,"doubtful":0,"purchases":1}
+    # ]}
 
 ## Terms
 
@@ -45,7 +97,8 @@ An admin can change that date and both numbers.
 
 ## Routes
 
-An admin may use every route. Technicians may also read what an office can, at any school.
+Send the `token` from `POST /login` as a bearer token, as the example does. An admin may use every
+route. Technicians may also read what an office can, at any school.
 
 | Who | Route | Body, query or reply |
 |-|-|-|
@@ -75,15 +128,32 @@ An admin may use every route. Technicians may also read what an office can, at a
 | Technician | `GET /reinstalls` | The stale spares, paged. `?by=DATE` looks ahead |
 | Technician | `GET /reinstalls/issued` | The issued `laptops` whose image is withdrawn, paged, each with `tag`, `image`, `student` and `school`. Their loans stand |
 | Technician | `GET /plan` | Who will get which laptop, paged. It takes `?school_year=`, `&school=` and `&by=DATE` |
-| Technician | `GET /purchases` | `?years=5` to plan for, `&life=5` years for a new laptop, `&enrollment=recorded` or `steady`, `&doubtful=counted` or `left_out` |
+| Technician | `GET /purchases` | `?years=5` to look ahead, `&life=5` years for a new laptop, `&enrollment=recorded` or `steady`, `&doubtful=counted` or `left_out` |
 
-While any laptop has an image, whatever its status, saving the image with a later date gets 409
-`installed_earlier`. The same date or an earlier one is accepted. To correct a date that's too
-early, save the image under a new name, and record the installations again.
+### Requests and errors
 
-Posting to a roll replaces the listed students' details, and leaves the others. But if `has_left` is
-missing or null, a student who's already on that roll keeps the recorded value. For one who's new or
-is taken over from another school, it means false.
+An error is `{"error", "message"}`, with a `field` if one is at fault. A write, or a read that takes
+a query, gives 400 `unknown_name` for a query's name that it doesn't know, with that name as the
+`field`. A write that takes no body gives 400 for any but `{}`. The routes for signing in and out,
+passwords and staff make neither check.
+
+A paged list takes `?limit=` (100 by default), and `?from=` with the previous page's `next`. A
+`from` that isn't such a cursor gives the first page, so don't send a tag or a student number there.
+
+Send an `Idempotency-Key` header to retry a write safely. A batch or a page has at most 1,000 items,
+and a district at most 200,000 laptops and 200,000 students.
+
+### Rolls
+
+A student's number is unique in the district. Posting to a roll replaces the listed students'
+details, and leaves the others. But if `has_left` is missing or null, a student who's already on
+that roll keeps the recorded value. For one who's new or is taken over from another school, it means
+false.
+
+An office can take over a student who has left another school or graduated, by posting them to its
+own roll. It doesn't need that school's consent, and any laptop goes with them. If they hold one, an
+entry that lists them as left, graduated or a newcomer gets 409 `has_laptop`. Posting any other
+student of another school gets 409 `enrolled_elsewhere`.
 
 A transfer moves students to the other school's roll at once, with their details and any laptop,
 which that school then collects. It gives 400 for a `to` that's unknown or is this school, and for a
@@ -91,16 +161,52 @@ number that isn't on this roll or is listed again. A student who holds a laptop 
 graduated or is a newcomer gets 409 `has_laptop`. The `field` says which, as in `students[1]`, and
 if anything is refused, nobody moves.
 
-Once a school year has ended, a laptop that's only worn moves to the next summer's list. So from
-July 1, 2027, an office finds it on the list for 2028, and no longer on the one for 2027.
+An office has two limits, and gets 409 `roll_full` past either. An admin isn't held to them.
+
+- **Enrolling.** A post is refused if it adds someone to the roll, and leaves more than 50,000 who
+  count. Former students count. One who was sent to the school doesn't, until they're posted to its
+  roll, unless they're back at the school that first sent them.
+- **Sending.** A transfer is refused past 50,000 students that the school has sent on, and that
+  haven't since been sent back, posted to a roll or deleted. NOTES.md has the finer rules.
+
+### Software
+
+Save an image for each release, and record the laptops that it's installed on. A spare goes stale by
+itself as its image ages, and at once if the image is withdrawn. It isn't lent until it has a fresh
+one. A withdrawal doesn't end a loan, so the issued laptops that have that image are listed apart.
+
+While any laptop has an image, whatever its status, saving the image with a later date gets 409
+`installed_earlier`. The same date or an earlier one is accepted. To correct a date that's too
+early, save the image under a new name, and record the installations again.
+
+### Loans
+
+An assignment gives a student the ready laptop that expires soonest, out of those that last until
+they graduate. If none lasts that long, they get the soonest to expire that lasts the school year,
+and swap it in a later summer. A handout does that for everyone in a school or in the district who
+attends and has no laptop. It serves those who graduate soonest first, so the youngest wait in a
+shortage.
+
+Only a return frees a laptop, and it has to name the holder. Until then the student can't be deleted
+or get another, even for next year. Send a return with an `Idempotency-Key`, since one that's
+repeated without it also ends a later loan of that laptop to that student.
+
+A loan is judged when it's made. A later correction to a support date, a laptop's model, the year's
+end or the student's entry year is accepted. If support is cut short, the loan shrinks to the school
+years that are still covered, and the collection list calls the laptop back.
+
+### The summer
+
+A school's collection list for a summer has the laptops that its students can't keep for all of the
+next year, including any that were due earlier and are still out. A laptop is overdue if its student
+has left or graduated, or its support doesn't cover this school year.
+
+A worn laptop is listed from this summer on. Once a school year has ended, one that's only worn
+moves to the next summer's list. So from July 1, 2027, an office finds it on the list for 2028, and
+no longer on the one for 2027.
 
 A laptop whose holder enters after next school year, judged today, is on their school's list for any
 summer. That alone doesn't make it overdue or doubtful, and they hold it until it's returned.
-
-Each year of the forecast has its `students`, the `laptops` whose support lasts it, how many of
-those are `doubtful`, and the `purchases`. With `doubtful=left_out`, the doubtful ones are taken
-out of `laptops`, and the purchases are planned on the rest. With `enrollment=steady`, `students` is
-the highest recorded count from this year through that one.
 
 The plan changes and reserves nothing. Its `students` are all who attend the year and hold no laptop,
 or one that's worn or won't last it. It shares out the laptops that last the year and aren't
@@ -118,20 +224,12 @@ them as it says, and `POST /assignments` gives each student the planned one.
 Every page has the totals `needed` (all who are listed) and `waiting` (those with no `tag`).
 `?school=` narrows the list and the totals, and never changes who gets what.
 
-A paged list takes `?limit=` (100 by default), and `?from=` with the previous page's `next`. An
-error is `{"error", "message"}`, with a `field` if one is at fault. A write, or a read that takes a
-query, gives 400 for a query's name that it doesn't know, with that name as the `field`. A write that
-takes no body gives 400 for any but `{}`. The routes for signing in and out, passwords and staff make
-neither check.
+### Purchases
 
-Send an `Idempotency-Key` header to retry a write safely. A batch or a page has at most 1,000 items,
-and a district at most 200,000 laptops and 200,000 students.
-
-An office's post gets 409 `roll_full` if it adds someone to its roll, and leaves more than 50,000 who
-count, though an admin may add more. Former students count. One who was sent to the school doesn't,
-until they're posted to its roll, unless they're back at the school that first sent them. An office
-gets the same from a transfer, past 50,000 students that it has sent on and that haven't since been
-sent back, posted to a roll or deleted. NOTES.md has the finer rules.
+Each year of the forecast has its `students`, the `laptops` whose support lasts it, how many of
+those are `doubtful`, and the `purchases`. With `doubtful=left_out`, the doubtful ones are taken out
+of `laptops`, and the purchases are worked out from the rest. With `enrollment=steady`, `students`
+is the highest recorded count from this year through that one.
 
 ## What an office can learn of other schools
 
@@ -153,6 +251,17 @@ An office sees only its own roll and collection list, apart from these:
   one.
 
 ## What's proved
+
+`stet prove` checks the proofs, which cover every input, and `stet test` runs the tests, which try
+some. All three of the rules in SPEC.md are proved.
+
+1. **No laptop is assigned for a school year that outlasts its support.** No route can make such a
+   loan. If a support date is corrected later, it's the collection list that calls the laptop back.
+2. **Among ready laptops that last until graduation, the one expiring soonest is chosen.** No route
+   can pass over such a laptop for one that expires later, or that doesn't last. Which is chosen of
+   two that expire on the same day is only tested.
+3. **Every laptop is counted exactly once.** No route can remove a laptop from the records, and the
+   counts of those that are issued, spare, in repair and retired add up to all of them.
 
 The proofs trust the store, the clock and the sign-in, and don't rule out a panic. They go by what's
 recorded. That support dates, battery wear, images, installations, withdrawals, the policy and each
@@ -181,9 +290,7 @@ These cover any route that's added later, too.
 All but the choice of laptop and the rule on stale software are also checked on every change. That
 an office changes nothing but students is checked there too, and isn't proved.
 
-A loan is judged when it's made. A later correction to a support date, a laptop's model or the
-year's end is accepted, and then it's the collection list that calls the laptop back. If the
-student's entry year is put off past next year, the list calls it back too.
+These rules judge a loan when it's made, and don't cover a later correction to its dates or years.
 
 ### For the functions behind the replies
 
